@@ -28,7 +28,7 @@ proof fn group_shares_cycle(waves: Waves, a: JunctionId, b: JunctionId) {
   }
 }
 
-proof fn relative_is_lag(waves: Waves, timings: Timings, a: JunctionId, b: JunctionId) {
+pub proof fn relative_is_lag(waves: Waves, timings: Timings, a: JunctionId, b: JunctionId) {
   require waves.is_timed_by(timings), are_grouped(waves.forest.places, a, b)
   claim relative(timings[a], timings[b])
     == lag(waves.forest.places, a, b).floor_mod(waves.network.cycles[a])

@@ -1,0 +1,58 @@
+// If each link's offset matches its junctions' times, the times cancel out around any loop.
+part of mismatches
+
+proof fn same_remainder(a: Int, b: Int, cycle: Cycle) {
+  claim if (a - b).floor_mod(cycle) == 0 { a.floor_mod(cycle) == b.floor_mod(cycle) }
+}
+
+proof fn multiples_add_up(a: Int, b: Int, cycle: Cycle) {
+  require a.floor_mod(cycle) == 0, b.floor_mod(cycle) == 0
+  claim (a + b).floor_mod(cycle) == 0 and (a - b).floor_mod(cycle) == 0
+}
+
+proof fn total_is_lag(waves: Waves, steps: [Step], from: JunctionId, to: JunctionId, cycle: Cycle) {
+  require leads(steps, from, to),
+    waves.network.cycles.get(from) == cycle,
+    every step in steps {
+      waves.network.links.has(step.link) and is_met(waves, step.link)
+    }
+
+  claim waves.network.cycles.get(to) == cycle
+  claim (total(steps) - lag(waves.forest.places, from, to)).floor_mod(cycle) == 0
+
+  if steps.last() is some(last) {
+    rest = steps[..steps.size - 1]
+    total_is_lag(waves, rest, from, last.from(), cycle)
+    prove last.link.cycle == cycle
+    prove total(steps) == total(rest) + last.offset()
+    multiples_add_up(
+      total(rest) - lag(waves.forest.places, from, last.from()),
+      last.link.offset - lag(waves.forest.places, last.link.from, last.link.to),
+      cycle,
+    )
+  }
+}
+
+proof fn met_links_agree(waves: Waves, extra: [Link]) {
+  require every link in waves.network.links {
+    link.is_dropped or extra.has(link) or is_met(waves, link)
+  }
+
+  claim loops_are_whole(waves.network.links, extra)
+
+  prove every walk: Walk {
+    if walk.steps.first() is some(first)
+        and leads(walk.steps, first.from(), first.from())
+        and keeps_to(walk.steps, waves.network.links, extra) {
+      total(walk.steps).floor_mod(first.link.cycle) == 0
+    }
+  } by {
+    total_is_lag(
+      waves,
+      walk.steps,
+      walk.steps[0].from(),
+      walk.steps[0].from(),
+      walk.steps[0].link.cycle,
+    )
+  }
+}

@@ -5,8 +5,11 @@ import json { Json }
 import keys
 import sql { Row }
 import server/auth
-import server/http { MaybeStaff, SignedIn, Staff }
+import server/db { Tx }
+import server/http { SignedIn, Staff }
+import server/owned
 import server/tables
+import server/verbs
 
 // ## Callers
 // In order of rank, since the library knows a role by its number.
@@ -35,6 +38,26 @@ pub fn sign_in(request: http.SignInRequest, admin_token: keys.Key) -> auth.SignI
   })
 }
 
+// What a member does in one town. An engineer may work for several towns.
+pub type Duty = engineer | reviewer
+pub Duty is Json
+pub Duty is Row
+
+data Membership is Row { duty: Duty }
+data InTown { town: Int }
+
+// Anyone who has a duty in the path's town. Others get 404. In a change, this locks the town, so
+// its changes take turns, and what one has read stays true until it commits.
+pub check Member { town: owned.TenantOf<Town>, duty: Duty }
+
+pub Member is verbs.Caller<Text> {
+  checks = ["member"]
+  fn admit(take by: SignedIn<Text>, given: InTown, edit tx: Tx) -> Member {
+    (town, membership) = Memberships.admit_in(edit tx, by.owner(), "{given.town}")
+    Member { town, duty: membership.duty }
+  }
+}
+
 // ## Tables
 // Each has a line that says whose its rows are.
 
@@ -56,6 +79,19 @@ Towns is tables.OfTenant {
   tenant_column = "id"
 }
 
+pub type Memberships {}
+
+Memberships is tables.OfTenant {
+  Tenant = Town
+  name = "membership"
+  tenant_column = "town_id"
+}
+
+Memberships is tables.Admits {
+  Row = Membership
+  member_column = "account_id"
+}
+
 pub fn accounts_for_staff(staff: Staff<Text>) -> sql.Writable<Accounts, sql.Everyone> {
   Accounts.whole().for_staff(staff)
 }
@@ -63,3 +99,13 @@ pub fn accounts_for_staff(staff: Staff<Text>) -> sql.Writable<Accounts, sql.Ever
 pub fn towns_for_staff(staff: Staff<Text>) -> sql.Writable<Towns, sql.Everyone> {
   Towns.whole().for_staff(staff)
 }
+
+pub fn memberships_for_staff(staff: Staff<Text>) -> sql.Writable<Memberships, sql.Everyone> {
+  Memberships.whole().for_staff(staff)
+}
+
+pub fn towns_of(user: SignedIn<Text>) -> sql.Rows<Towns> {
+  Towns.readable_in(Memberships.tenants_of(user.owner()))
+}
+
+pub fn Member.memberships(self) -> sql.Rows<Memberships> { Memberships.readable(@town) }

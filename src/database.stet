@@ -22,5 +22,16 @@ pub Migrations is db.Schema {
         """,
     ),
     db.step("create_town", "create table town (id bigserial primary key, name text not null)"),
+    db.step(
+      "create_membership",
+      """
+        create table membership (
+          town_id bigint not null references town,
+          account_id bigint not null references account,
+          duty text not null check (duty in ('engineer', 'reviewer')),
+          primary key (town_id, account_id));
+        create index membership_by_account on membership (account_id, town_id)
+        """,
+    ),
   ]
 }

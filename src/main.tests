@@ -1,5 +1,4 @@
 // These tests run the real server beside an empty database, on a simulated network and clock.
-import json
 import keys { FakeKeys }
 import tasks
 import server/db { Schema }
@@ -7,10 +6,9 @@ import server/scenarios {
   Reply, TestClient, anonymous, as_user, becomes_true, day, kill, start, wait,
 }
 import server/test_db
+import ./clients { add_member, add_town, admin, admin_token }
 
 with scenarios
-
-const admin_token: Str = "the admin's token for tests"
 
 // The test database accepts any client, so its password is empty.
 with Keys, KeyChecks =
@@ -18,21 +16,11 @@ with Keys, KeyChecks =
 
 fn with_server(scene: fn()) { test_db.run(main, database.Migrations.steps, scene) }
 
-fn with_token(name: Str, token: Str) -> TestClient {
-  as_user(name).with_header("authorization", "Bearer {token}")
-}
-
-fn admin() -> TestClient { with_token("admin", admin_token) }
-
-fn add_member(name: Str) -> TestClient {
-  body = json.object().text("name", name).text("role", "member").finish()
-  id = admin().post("/accounts", body).int_at("id")
-  with_token(name, admin().post("/accounts/{id}/token", "").text_at("token"))
-}
+// ## Accounts and towns
 
 test "only staff hand out tokens, and a new token ends the last one" {
   with_server(() => {
-    ann = add_member("ann")
+    ann = add_member("ann").client
     expect anonymous().post("/accounts/2/token", "").status() == 401
     expect ann.post("/accounts/2/token", "").status() == 403
     expect admin().post("/accounts/2/token", "").status() == 201
@@ -42,8 +30,28 @@ test "only staff hand out tokens, and a new token ends the last one" {
 
 test "only staff add towns" {
   with_server(() => {
-    expect add_member("ann").post("/towns", `{"name":"Steyr"}`).status() == 403
+    expect add_member("ann").client.post("/towns", `{"name":"Steyr"}`).status() == 403
     expect admin().post("/towns", `{"name":" "}`).status() == 400
     expect admin().post("/towns", `{"name":"Steyr"}`).status() == 201
+  })
+}
+
+test "staff give people duties in a town, and take them away" {
+  with_server(() => {
+    (steyr, wels) = (add_town("Steyr"), add_town("Wels"))
+    expect steyr.engineer.get("/towns").json_at("items") == `[{"id":1,"name":"Steyr"}]`
+    expect steyr.reviewer.get("{steyr.path}/members").json_at("items")
+      == `[{"account_id":2,"duty":"engineer"},{"account_id":3,"duty":"reviewer"}]`
+    expect steyr.engineer.get("{wels.path}/members").status() == 404
+
+    seat = "{wels.path}/members/2"
+    expect wels.reviewer.put(seat, `{"duty":"engineer"}`).status() == 403
+    expect admin().put(seat, `{"duty":"engineer"}`).status() == 204
+    expect admin().put(seat, `{"duty":"reviewer"}`).status() == 204
+    expect steyr.engineer.get("{wels.path}/members").text_at("items.0.duty") == "reviewer"
+
+    expect admin().delete(seat).status() == 204
+    expect steyr.engineer.get("{wels.path}/members").status() == 404
+    expect admin().put("{wels.path}/members/99", `{"duty":"engineer"}`).status() == 404
   })
 }

@@ -106,7 +106,11 @@ pub proof fn still_joins(
   to: JunctionId,
   lag: Int,
 ) {
-  require joins(links, least, from, to, lag), every link in links { link.priority < least or (more.has(link) and link.priority >= other) }
+  require joins(links, least, from, to, lag),
+    every link in links {
+      link.priority < least or (more.has(link) and link.priority >= other)
+    }
+
   claim joins(more, other, from, to, lag)
   prove every walk: Walk {
     if walk.joins(links, least, from, to, lag) { joins(more, other, from, to, lag) }

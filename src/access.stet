@@ -1,6 +1,7 @@
 // Who is calling, and which rows they may reach. A statement takes each table from one of these
 // functions, and the library adds the owner's condition, so a handler can't forget it.
 
+import error
 import json { Json }
 import keys
 import sql { Row }
@@ -8,6 +9,7 @@ import server/auth
 import server/db { Tx }
 import server/http { SignedIn, Staff }
 import server/owned
+import server/row_ids
 import server/tables
 import server/verbs
 
@@ -55,6 +57,21 @@ pub Member is verbs.Caller<Text> {
   fn admit(take by: SignedIn<Text>, given: InTown, edit tx: Tx) -> Member {
     (town, membership) = Memberships.admit_in(edit tx, by.owner(), "{given.town}")
     Member { town, duty: membership.duty }
+  }
+}
+
+fn admit_for(duty: Duty, by: SignedIn<Text>, given: InTown, edit tx: Tx) -> Member {
+  (town, membership) = Memberships.admit_in(edit tx, by.owner(), "{given.town}")
+  if membership.duty != duty { fail error.forbidden("only the town's {duty}s may do that") }
+  Member { town, duty }
+}
+
+pub check Engineer { pub readonly member: Member }
+
+pub Engineer is verbs.Caller<Text> {
+  checks = ["member", "engineer"]
+  fn admit(take by: SignedIn<Text>, given: InTown, edit tx: Tx) -> Engineer {
+    Engineer { member: admit_for(:engineer, by, given, edit tx) }
   }
 }
 
@@ -109,3 +126,19 @@ pub fn towns_of(user: SignedIn<Text>) -> sql.Rows<Towns> {
 }
 
 pub fn Member.memberships(self) -> sql.Rows<Memberships> { Memberships.readable(@town) }
+
+pub type Junctions {}
+
+Junctions is tables.OfTenant {
+  Tenant = Town
+  name = "junction"
+  tenant_column = "town_id"
+}
+
+pub Junctions is row_ids.Table {
+  Key = Int
+  fn column() -> row_ids.Column { Junctions.whole().ids_in("id") }
+}
+
+pub fn Member.junctions(self) -> sql.Rows<Junctions> { Junctions.readable(@town) }
+pub fn Engineer.junctions(self) -> sql.Writable<Junctions> { Junctions.writable(@member.town) }

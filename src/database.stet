@@ -33,5 +33,16 @@ pub Migrations is db.Schema {
         create index membership_by_account on membership (account_id, town_id)
         """,
     ),
+    db.step(
+      "create_junction",
+      """
+        create table junction (
+          id bigserial primary key,
+          town_id bigint not null references town,
+          name text not null,
+          unique (town_id, id),
+          unique (town_id, name))
+        """,
+    ),
   ]
 }

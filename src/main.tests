@@ -6,7 +6,7 @@ import server/scenarios {
   Reply, TestClient, anonymous, as_user, becomes_true, day, kill, start, wait,
 }
 import server/test_db
-import ./clients { add_member, add_town, admin, admin_token }
+import ./clients { add_member, add_town, admin, admin_token, named }
 
 with scenarios
 
@@ -53,5 +53,25 @@ test "staff give people duties in a town, and take them away" {
     expect admin().delete(seat).status() == 204
     expect steyr.engineer.get("{wels.path}/members").status() == 404
     expect admin().put("{wels.path}/members/99", `{"duty":"engineer"}`).status() == 404
+  })
+}
+
+// ## Junctions
+
+test "engineers keep the town's list of junctions" {
+  with_server(() => {
+    (steyr, wels) = (add_town("Steyr"), add_town("Wels"))
+    list = "{steyr.path}/junctions"
+    expect steyr.reviewer.post(list, named("Ennsbrücke")).status() == 403
+    expect steyr.engineer.post(list, named("Ensbrücke")).int_at("id") == 1
+    expect steyr.engineer.put("{list}/1", named("Ennsbrücke")).status() == 200
+    expect steyr.engineer.post(list, named("Ennsbrücke")).status() == 409
+    expect steyr.engineer.post(list, named("a\0b")).status() == 400
+    expect wels.engineer.post("{wels.path}/junctions", named("Ennsbrücke")).status() == 201
+    expect steyr.reviewer.get(list).json_at("items") == `[{"id":1,"name":"Ennsbrücke"}]`
+
+    expect wels.engineer.delete("{wels.path}/junctions/1").status() == 404
+    expect steyr.engineer.delete("{list}/1").status() == 204
+    expect steyr.reviewer.get(list).int_at("items.size") == 0
   })
 }

@@ -1,0 +1,56 @@
+// A town's junctions, which all of its plans share. Streets name them by id, so that a misspelled
+// name can't make a second junction and hide a loop.
+import error
+import json { Json }
+import sql { Row }
+import server/db { Page, Tx }
+import server/http { Created }
+import server/owned
+import server/row
+import server/row_ids { Id }
+import server/verbs { Verbs }
+import ./access { Engineer, Junctions, Member }
+import ./names { Name }
+
+const max_junctions = 10_000
+
+pub fn add_routes(edit router: http.Router<Text>) {
+  router.query("GET /towns/:town/junctions", list_junctions)
+  router.change("POST /towns/:town/junctions", add_junction)
+  router.change("PUT /towns/:town/junctions/:junction", rename_junction)
+  router.change("DELETE /towns/:town/junctions/:junction", remove_junction)
+}
+
+pub data Junction is Json, Row { id: Id<Junctions>, name: Text }
+data NewJunction is Json { name: Name }
+
+fn list_junctions(member: Member, edit tx: Tx, paging: owned.Wanted<1000>) -> Page<Junction> {
+  tx.page<Junction>(member.junctions(), "id", paging.page())
+}
+
+fn add_junction(engineer: Engineer, edit tx: Tx, new: NewJunction) -> Created<Junction> {
+  junctions = engineer.junctions()
+  if row.required(tx.one<Int>("select count(*) from {junctions}")) >= max_junctions {
+    fail error.conflict("a town can have {max_junctions} junctions", code: "over_quota")
+  }
+
+  Created(
+    row.required(
+      tx.execute_one<Junction>(
+        "insert into {junctions} (name) values ({new.name}) returning id, name"
+      )
+    )
+  )
+}
+
+fn rename_junction(engineer: Engineer, edit tx: Tx, junction: Int, new: NewJunction) -> Junction {
+  error.found(
+    tx.execute_one<Junction>(
+      "update {engineer.junctions()} set name = {new.name} where id = {junction} returning id, name"
+    )
+  )
+}
+
+fn remove_junction(engineer: Engineer, edit tx: Tx, junction: Int) {
+  tx.must_change("delete from {engineer.junctions()} where id = {junction}")
+}

@@ -9,6 +9,7 @@ import server/auth
 import server/db { Tx }
 import server/http { SignedIn, Staff }
 import server/owned
+import server/row
 import server/row_ids
 import server/tables
 import server/verbs
@@ -142,3 +143,45 @@ pub Junctions is row_ids.Table {
 
 pub fn Member.junctions(self) -> sql.Rows<Junctions> { Junctions.readable(@town) }
 pub fn Engineer.junctions(self) -> sql.Writable<Junctions> { Junctions.writable(@member.town) }
+
+pub type Plans {}
+
+Plans is tables.OfTenant {
+  Tenant = Town
+  name = "plan"
+  tenant_column = "town_id"
+}
+
+pub Plans is row_ids.Table {
+  Key = Int
+  fn column() -> row_ids.Column { Plans.whole().ids_in("id") }
+}
+
+pub fn Member.plans(self) -> sql.Rows<Plans> { Plans.readable(@town) }
+
+// Returns the new draft's id.
+pub fn Engineer.add_plan(self, edit tx: Tx, name: Str) -> Int {
+  row.required(
+    tx.execute_one<Int>(
+      "insert into {Plans.writable(@member.town)} (name) values ({name}) returning id"
+    )
+  )
+}
+
+// ## Changing a plan
+
+// The only way for an engineer to write to a plan. Opening one starts a new revision, so that a
+// reviewer can't approve a change that they haven't seen.
+pub check Draft { pub readonly member: Member, pub readonly id: Int }
+
+pub fn Engineer.open_draft(self, edit tx: Tx, id: Int) -> Draft {
+  plans = Plans.writable(@member.town)
+  if error.found(tx.one<Bool>("select status = 'approved' from {plans} where id = {id}")) {
+    fail error.conflict("an approved plan can't change, so copy it", code: "plan_approved")
+  }
+
+  tx.must_change("update {plans} set revision = revision + 1 where id = {id}")
+  Draft { member: @member, id }
+}
+
+pub fn Draft.plan(self) -> sql.Writable<Plans> { Plans.writable(@member.town).where("id = {@id}") }

@@ -44,5 +44,20 @@ pub Migrations is db.Schema {
           unique (town_id, name))
         """,
     ),
+    db.step(
+      "create_plan",
+      """
+        create table plan (
+          id bigserial primary key,
+          town_id bigint not null references town,
+          name text not null,
+          status text not null default 'draft' check (status in ('draft', 'approved')),
+          revision bigint not null default 0,
+          approved_by bigint,
+          approved_at timestamptz,
+          check ((status = 'approved') = (approved_by is not null and approved_at is not null)),
+          unique (town_id, id))
+        """,
+    ),
   ]
 }

@@ -12,12 +12,14 @@ import ./access { Role }
 import ./accounts
 import ./database
 import ./junctions
+import ./plans
 import ./towns
 
 fn add_routes(edit router: http.Router<Text>) {
   accounts.add_routes(edit router)
   towns.add_routes(edit router)
   junctions.add_routes(edit router)
+  plans.add_routes(edit router)
   router.health("/healthz", () => true)
 }
 

@@ -75,3 +75,20 @@ test "engineers keep the town's list of junctions" {
     expect steyr.reviewer.get(list).int_at("items.size") == 0
   })
 }
+
+// ## Plans
+
+test "engineers add and delete drafts" {
+  with_server(() => {
+    steyr = add_town("Steyr")
+    list = "{steyr.path}/plans"
+    expect steyr.reviewer.post(list, named("Morning")).status() == 403
+    expect steyr.engineer.post(list, named("Morning")).status() == 201
+    expect steyr.reviewer.get(list).json_at("items")
+      == `[{"id":1,"name":"Morning","status":"draft","revision":0}]`
+
+    expect steyr.reviewer.delete("{list}/1").status() == 403
+    expect steyr.engineer.delete("{list}/1").status() == 204
+    expect steyr.engineer.get("{list}/1").status() == 404
+  })
+}

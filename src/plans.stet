@@ -1,0 +1,59 @@
+// A plan is one way to time a town's lights, such as for the morning peak. It's a draft until a
+// reviewer approves it, and then it never changes.
+import error
+import json { Json }
+import sql { Row }
+import server/db { Page, Tx }
+import server/http { Created }
+import server/owned
+import server/row
+import server/row_ids { Id }
+import server/verbs { Verbs }
+import ./access { Engineer, Member, Plans }
+import ./names { Name }
+
+const max_plans = 10_000
+
+pub fn add_routes(edit router: http.Router<Text>) {
+  router.query("GET /towns/:town/plans", list_plans)
+  router.change("POST /towns/:town/plans", add_plan)
+  router.query("GET /towns/:town/plans/:plan", find)
+  router.change("DELETE /towns/:town/plans/:plan", remove_plan)
+}
+
+pub type Status = draft | approved
+pub Status is Json
+pub Status is Row
+
+// `revision` goes up with each change to the plan.
+pub data Plan is Json, Row {
+  id: Id<Plans>,
+  name: Text,
+  status: Status,
+  revision: Int,
+  approved_by: Int?,
+  approved_at: Moment?,
+}
+
+fn list_plans(member: Member, edit tx: Tx, paging: owned.Wanted<100>) -> Page<Plan> {
+  tx.page<Plan>(member.plans(), "id", paging.page())
+}
+
+pub fn find(member: Member, edit tx: Tx, plan: Int) -> Plan {
+  error.found(tx.find<Plan>(member.plans(), plan))
+}
+
+data NewPlan is Json { name: Name }
+
+fn add_plan(engineer: Engineer, edit tx: Tx, new: NewPlan) -> Created<Plan> {
+  if row.required(tx.one<Int>("select count(*) from {engineer.member.plans()}")) >= max_plans {
+    fail error.conflict("a town can have {max_plans} plans", code: "over_quota")
+  }
+
+  Created(find(engineer.member, edit tx, engineer.add_plan(edit tx, new.name)))
+}
+
+fn remove_plan(engineer: Engineer, edit tx: Tx, plan: Int) {
+  draft = engineer.open_draft(edit tx, plan)
+  tx.must_change("delete from {draft.plan()} where id = {plan}")
+}

@@ -168,6 +168,35 @@ pub fn Engineer.add_plan(self, edit tx: Tx, name: Str) -> Int {
   )
 }
 
+pub type Streets {}
+
+Streets is tables.OfTenant {
+  Tenant = Town
+  name = "street"
+  tenant_column = "town_id"
+  fixed = ["plan_id"]
+}
+
+pub Streets is row_ids.Table {
+  Key = Int
+  fn column() -> row_ids.Column { Streets.whole().ids_in("id") }
+}
+
+pub type Links {}
+
+Links is tables.OfTenant {
+  Tenant = Town
+  name = "link"
+  tenant_column = "town_id"
+
+  // Members read all of their town's streets, and `Draft.links` limits writes.
+  mentions = ["street_id"]
+  fixed = ["street_id"]
+}
+
+pub fn Member.streets(self) -> sql.Rows<Streets> { Streets.readable(@town) }
+pub fn Member.links(self) -> sql.Rows<Links> { Links.readable(@town) }
+
 // ## Changing a plan
 
 // The only way for an engineer to write to a plan. Opening one starts a new revision, so that a
@@ -185,3 +214,11 @@ pub fn Engineer.open_draft(self, edit tx: Tx, id: Int) -> Draft {
 }
 
 pub fn Draft.plan(self) -> sql.Writable<Plans> { Plans.writable(@member.town).where("id = {@id}") }
+
+pub fn Draft.streets(self) -> sql.Writable<Streets> {
+  Streets.writable(@member.town).restrict_to("plan_id = {@id}")
+}
+
+pub fn Draft.links(self) -> sql.Writable<Links> {
+  Links.writable(@member.town).restrict_to("street_id in (select id from {@streets()})")
+}

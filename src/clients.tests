@@ -37,3 +37,35 @@ pub fn add_town(name: Str) -> Town {
     reviewer: appoint(path, "{name}-reviewer", "reviewer").client,
   }
 }
+
+// Returns the plan's path.
+pub fn Town.add_plan(self, name: Str) -> Text {
+  "{@path}/plans/{@engineer.post("{@path}/plans", named(name)).int_at("id")}"
+}
+
+pub fn Town.add_junctions(self, names: [Str]) -> List<Int> {
+  names.map(name => @engineer.post("{@path}/junctions", named(name)).int_at("id"))
+}
+
+data Leg is json.Json { to: Int, offset: Int, priority: Int }
+
+// Each leg is (to, offset, priority).
+pub fn street(name: Str, cycle: Int, start: Int, legs: [(Int, Int, Int)]) -> Text {
+  links = legs.map(((to, offset, priority)) => Leg { to, offset, priority })
+  json.object()
+    .put("name", name)
+    .put("cycle", cycle)
+    .put("start", start)
+    .put("links", links)
+    .finish()
+}
+
+// A town whose junctions A to F have the ids 1 to 6, and the path of its empty plan.
+pub fn first_town() -> (Town, Text) {
+  town = add_town("Steyr")
+  expect town.add_junctions(["A", "B", "C", "D", "E", "F"]) == [1, 2, 3, 4, 5, 6]
+  plan = town.add_plan("Morning")
+  (town, plan)
+}
+
+pub fn refusal(reply: Reply) -> Text { "{reply.status()} {reply.text_at("code")}" }

@@ -59,5 +59,35 @@ pub Migrations is db.Schema {
           unique (town_id, id))
         """,
     ),
+    db.step(
+      "create_street_and_link",
+      """
+        create table street (
+          id bigserial primary key,
+          town_id bigint not null,
+          plan_id bigint not null,
+          name text not null,
+          cycle integer not null check (cycle between 1 and 3600),
+          foreign key (town_id, plan_id) references plan (town_id, id) on delete cascade,
+          unique (town_id, id),
+          unique (town_id, plan_id, name));
+        create table link (
+          id bigserial primary key,
+          town_id bigint not null,
+          street_id bigint not null,
+          position integer not null,
+          from_id bigint not null,
+          to_id bigint not null check (to_id <> from_id),
+          offset_seconds integer not null check (offset_seconds between -3600 and 3600),
+          priority integer not null check (priority between 0 and 1000000),
+          is_dropped boolean not null,
+          foreign key (town_id, street_id) references street (town_id, id) on delete cascade,
+          foreign key (town_id, from_id) references junction (town_id, id),
+          foreign key (town_id, to_id) references junction (town_id, id),
+          unique (town_id, street_id, position));
+        create index link_by_from on link (town_id, from_id);
+        create index link_by_to on link (town_id, to_id)
+        """,
+    ),
   ]
 }

@@ -52,5 +52,11 @@ fn rename_junction(engineer: Engineer, edit tx: Tx, junction: Int, new: NewJunct
 }
 
 fn remove_junction(engineer: Engineer, edit tx: Tx, junction: Int) {
+  links = engineer.member.links()
+  if tx.one<Int>("select id from {links} where from_id = {junction} or to_id = {junction} limit 1")
+      is not none {
+    fail error.conflict("a street passes that junction", code: "junction_in_use")
+  }
+
   tx.must_change("delete from {engineer.junctions()} where id = {junction}")
 }

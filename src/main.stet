@@ -13,6 +13,7 @@ import ./accounts
 import ./database
 import ./junctions
 import ./plans
+import ./streets
 import ./towns
 
 fn add_routes(edit router: http.Router<Text>) {
@@ -20,6 +21,7 @@ fn add_routes(edit router: http.Router<Text>) {
   towns.add_routes(edit router)
   junctions.add_routes(edit router)
   plans.add_routes(edit router)
+  streets.add_routes(edit router)
   router.health("/healthz", () => true)
 }
 

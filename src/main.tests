@@ -6,7 +6,7 @@ import server/scenarios {
   Reply, TestClient, anonymous, as_user, becomes_true, day, kill, start, wait,
 }
 import server/test_db
-import ./clients { add_member, add_town, admin, admin_token, named }
+import ./clients { add_member, add_town, admin, admin_token, first_town, named, refusal, street }
 
 with scenarios
 
@@ -90,5 +90,72 @@ test "engineers add and delete drafts" {
     expect steyr.reviewer.delete("{list}/1").status() == 403
     expect steyr.engineer.delete("{list}/1").status() == 204
     expect steyr.engineer.get("{list}/1").status() == 404
+  })
+}
+
+// ## Streets
+
+test "a street is a chain of links, and keeps its junctions from being deleted" {
+  with_server(() => {
+    (town, plan) = first_town()
+    body = street("Ring", 90, 1, [(2, 20, 5), (3, -15, 1)])
+    expect town.reviewer.post("{plan}/streets", body).status() == 403
+    added = town.engineer.post("{plan}/streets", body)
+    expect added.json_at("links.1")
+      == `{"id":2,"from":2,"to":3,"offset":-15,"priority":1,"is_dropped":false}`
+
+    listed = town.reviewer.get("{plan}/streets")
+    expect listed.json_at("streets.0") == added.body and listed.int_at("revision") == 1
+    expect town.engineer.post("{plan}/streets", body).status() == 409
+
+    expect refusal(town.engineer.delete("{town.path}/junctions/3")) == "409 junction_in_use"
+    expect town.engineer.delete(plan).status() == 204
+    expect town.engineer.delete("{town.path}/junctions/3").status() == 204
+  })
+}
+
+test "a street that makes no sense is refused, and leaves nothing behind" {
+  with_server(() => {
+    (town, plan) = first_town()
+    foreign = add_town("Wels").add_junctions(["Z"])[0]
+    streets = "{plan}/streets"
+    expect refusal(town.engineer.post(streets, street("Ring", 90, 1, [(1, 0, 0)])))
+      == "400 self_link"
+    expect refusal(town.engineer.post(streets, street("Ring", 90, 1, [(foreign, 0, 0)])))
+      == "400 unknown_junction"
+    for body in [
+      street("Ring", 90, 1, []),
+      street("Ring", 0, 1, [(2, 0, 0)]),
+      street("Ring", 90, 1, [(2, Int.min_value(), 0)]),
+      street("Ring", 90, 1, [(2, 0, -1)]),
+    ] {
+      expect town.engineer.post(streets, body).status() == 400
+    }
+
+    expect town.engineer.get(streets).body == `{"revision":0,"streets":[]}`
+  })
+}
+
+test "of two streets that meet with different cycles, only one is saved" {
+  with_server(() => {
+    (town, plan) = first_town()
+    bodies = [street("Ring", 90, 1, [(2, 20, 0)]), street("Cross", 60, 3, [(2, 20, 0)])]
+    replies = tasks.map_index(2, i => town.engineer.post("{plan}/streets", bodies[i]))
+    expect replies.filter(reply => reply.status() != 201).map(reply => refusal(reply))
+      == ["409 cycle_clash"]
+    expect town.engineer.get("{plan}/streets").int_at("streets.size") == 1
+    expect town.engineer.post("{plan}/streets", street("Far", 75, 5, [(6, 20, 0)])).status() == 201
+  })
+}
+
+// This runs many times, and loses a different reply each time.
+test "a retry doesn't add a street twice, even if a reply is lost" {
+  with_server(() => {
+    (town, plan) = first_town()
+    engineer = town.engineer.with_header("idempotency-key", "k")
+    body = street("Ring", 90, 1, [(2, 20, 0)])
+    _ = simulate(only: [:lost_reply], () => engineer.post("{plan}/streets", body))
+    expect engineer.post("{plan}/streets", body).status() == 201
+    expect town.engineer.get(plan).int_at("revision") == 1
   })
 }

@@ -1,5 +1,7 @@
 // A plan's links, which join junctions that share a cycle length. All times are whole seconds.
 
+import sql
+
 // The ranges are far wider than any street needs.
 pub type Cycle = Int where 1 <= it <= 3600
 pub type Offset = Int where -3600 <= it <= 3600
@@ -18,6 +20,12 @@ pub data Link {
   priority: Priority,
   cycle: Cycle,
   is_dropped: Bool = false,
+}
+
+pub Link is sql.Row {
+  from as "from_id"
+  to as "to_id"
+  offset as "offset_seconds"
 }
 
 pub fn Link.touches(self, junction: JunctionId) -> Bool { @from == junction or @to == junction }

@@ -1,0 +1,54 @@
+// A plan's streets and their links, as they're stored.
+import error
+import sql { Row }
+import server/db { Tx }
+import server/row_ids { Id }
+import ./access { Draft, Member, Streets }
+import ./network { Cycle, JunctionId, Link, Network, Offset, Priority }
+
+// Vienna has about 1,300 sets of lights.
+const max_links = 5000
+
+pub data Street is Row { id: Id<Streets>, name: Text, cycle: Cycle }
+
+pub fn streets_of(member: Member, edit tx: Tx, plan: Int) -> List<Street> {
+  tx.all<Street>(
+    "select id, name, cycle from {member.streets()} where plan_id = {plan} order by id"
+  )
+}
+
+// In the order that the streets were added, and then along each.
+pub fn links_of(member: Member, edit tx: Tx, plan: Int) -> List<Link> {
+  tx.all<Link>("""
+    select link.id, street_id, from_id, to_id, offset_seconds, priority, cycle, is_dropped
+    from {member.links()} join {member.streets()} on street.id = street_id
+    where street.plan_id = {plan}
+    order by street_id, position
+    """)
+}
+
+pub data NewLink is Row {
+  street_id: Int,
+  position: Int,
+  from_id: JunctionId,
+  to_id: JunctionId,
+  offset_seconds: Offset,
+  priority: Priority,
+  is_dropped: Bool,
+}
+
+// Call this after a change to the draft's streets. If they're no longer a network, it fails, which
+// rolls that change back.
+pub fn checked_network(draft: Draft, edit tx: Tx) -> Network {
+  links = links_of(draft.member, edit tx, draft.id)
+  if links.size > max_links {
+    fail error.conflict("a plan can have {max_links} links", code: "over_quota")
+  }
+
+  Network.of(links) catch clash {
+    fail error.conflict(
+      "junction {clash.junction} would have cycles of both {clash.first} s and {clash.second} s",
+      code: "cycle_clash",
+    )
+  }
+}

@@ -1,0 +1,106 @@
+// Engineers enter a street as the junctions along it, with the offset from each to the next.
+import error
+import json { Json }
+import server/db { Tx }
+import server/http { Created }
+import server/row
+import server/row_ids { Id }
+import server/verbs { Verbs }
+import ./access { Draft, Engineer, Member, Streets }
+import ./layout { NewLink, Street }
+import ./names { Name }
+import ./network { Cycle, JunctionId, Link, Offset, Priority }
+import ./plans
+
+pub fn add_routes(edit router: http.Router<Text>) {
+  router.query("GET /towns/:town/plans/:plan/streets", list_streets)
+  router.change("POST /towns/:town/plans/:plan/streets", add_street)
+}
+
+data StreetView is Json { id: Id<Streets>, name: Text, cycle: Cycle, links: List<LinkView> }
+
+data LinkView is Json {
+  id: Int,
+  from: JunctionId,
+  to: JunctionId,
+  offset: Offset,
+  priority: Priority,
+  is_dropped: Bool,
+}
+
+fn view(street: Street, links: [Link]) -> StreetView {
+  StreetView {
+    id: street.id,
+    name: street.name,
+    cycle: street.cycle,
+    links: links.map(link => {
+      Link { id, from, to, offset, priority, is_dropped, .. } = link
+      LinkView { id, from, to, offset, priority, is_dropped }
+    }),
+  }
+}
+
+data StreetList is Json { revision: Int, streets: List<StreetView> }
+
+fn list_streets(member: Member, edit tx: Tx, plan: Int) -> StreetList {
+  revision = plans.find(member, edit tx, plan).revision
+  links = layout.links_of(member, edit tx, plan).group_by(link => link.street_id)
+  streets = layout.streets_of(member, edit tx, plan)
+  StreetList { revision, streets: streets.map(street => view(street, links[street.id.value])) }
+}
+
+// The next junction along the street, and how long after the one before it turns green.
+data Leg is Json {
+  to: JunctionId,
+  offset: Offset,
+  priority: Priority = 0,
+  is_dropped: Bool = false,
+}
+
+type Legs = List<Leg> where not it.is_empty(), "can't be empty"
+
+data NewStreet is Json { name: Name, cycle: Cycle, start: JunctionId, links: Legs }
+
+fn add_street(engineer: Engineer, edit tx: Tx, plan: Int, new: NewStreet) -> Created<StreetView> {
+  draft = engineer.open_draft(edit tx, plan)
+  street = row.required(tx.execute_one<Street>("""
+    insert into {draft.streets()} (plan_id, name, cycle) values ({draft.id}, {new.name}, {new.cycle})
+    returning id, name, cycle
+    """))
+
+  Created(lay_links(draft, edit tx, street, new))
+}
+
+fn lay_links(draft: Draft, edit tx: Tx, street: Street, new: NewStreet) -> StreetView {
+  require_known(draft.member, edit tx, [new.start] + new.links.map(leg => leg.to))
+
+  var links = List<NewLink>(), from = new.start
+  for position, leg in new.links {
+    if leg.to == from {
+      fail error.bad_request("junction {from} can't follow itself", code: "self_link")
+    }
+
+    links.push(NewLink {
+      street_id: street.id.value,
+      position,
+      from_id: from,
+      to_id: leg.to,
+      offset_seconds: leg.offset,
+      priority: leg.priority,
+      is_dropped: leg.is_dropped,
+    })
+
+    from = leg.to
+  }
+
+  _ = tx.insert_all(draft.links(), links)
+  network = layout.checked_network(draft, edit tx)
+  view(street, network.links.filter(link => link.street_id == street.id.value))
+}
+
+fn require_known(member: Member, edit tx: Tx, junctions: [JunctionId]) {
+  known = Set.of(tx.all<Int>("select id from {member.junctions()} where id = any({junctions})"))
+  if junctions.first_where(junction => not known.has(junction)) is some(unknown) {
+    fail error.bad_request("the town has no junction {unknown}", code: "unknown_junction")
+  }
+}

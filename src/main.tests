@@ -148,6 +148,49 @@ test "of two streets that meet with different cycles, only one is saved" {
   })
 }
 
+test "a street is replaced or removed only through its own plan" {
+  with_server(() => {
+    (town, plan) = first_town()
+    other = town.add_plan("Night")
+    _ = town.engineer.post("{plan}/streets", street("Ring", 90, 1, [(2, 20, 0), (3, 20, 0)]))
+    body = street("Outer ring", 80, 4, [(5, 10, 0)])
+    expect town.engineer.put("{other}/streets/1", body).status() == 404
+    expect town.engineer.delete("{other}/streets/1").status() == 404
+
+    replaced = town.engineer.put("{plan}/streets/1", body)
+    expect replaced.int_at("cycle") == 80 and replaced.int_at("links.size") == 1
+    expect town.engineer.get("{plan}/streets").json_at("streets") == "[{replaced.body}]"
+    expect town.engineer.delete("{plan}/streets/1").status() == 204
+    expect town.engineer.get("{plan}/streets").body == `{"revision":3,"streets":[]}`
+  })
+}
+
+test "streets that meet change their cycle together" {
+  with_server(() => {
+    (town, plan) = first_town()
+    _ = town.engineer.post("{plan}/streets", street("Ring", 90, 1, [(2, 20, 0)]))
+    _ = town.engineer.post("{plan}/streets", street("Cross", 90, 2, [(3, 20, 0)]))
+    _ = town.engineer.post("{plan}/streets", street("Far", 90, 5, [(6, 20, 0)]))
+
+    cycle = "{plan}/cycle"
+    expect refusal(town.engineer.put("{plan}/streets/1", street("Ring", 70, 1, [(2, 20, 0)])))
+      == "409 cycle_clash"
+    expect refusal(town.engineer.put(cycle, `{"cycle":70,"streets":[1]}`)) == "409 cycle_clash"
+    expect refusal(town.engineer.put(cycle, `{"cycle":70,"streets":[3,9]}`)) == "400 unknown_street"
+    expect cycles(town, plan) == [90, 90, 90]
+
+    expect town.engineer.put(cycle, `{"cycle":70,"streets":[1,2,2]}`).status() == 204
+    expect cycles(town, plan) == [70, 70, 90]
+    expect town.engineer.put(cycle, `{"cycle":60}`).status() == 204
+    expect cycles(town, plan) == [60, 60, 60]
+  })
+}
+
+fn cycles(town: clients.Town, plan: Str) -> List<Int> {
+  reply = town.reviewer.get("{plan}/streets")
+  List.filled_by(reply.int_at("streets.size"), at => reply.int_at("streets.{at}.cycle"))
+}
+
 // This runs many times, and loses a different reply each time.
 test "a retry doesn't add a street twice, even if a reply is lost" {
   with_server(() => {

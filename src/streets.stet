@@ -15,6 +15,9 @@ import ./plans
 pub fn add_routes(edit router: http.Router<Text>) {
   router.query("GET /towns/:town/plans/:plan/streets", list_streets)
   router.change("POST /towns/:town/plans/:plan/streets", add_street)
+  router.change("PUT /towns/:town/plans/:plan/streets/:street", replace_street)
+  router.change("DELETE /towns/:town/plans/:plan/streets/:street", remove_street)
+  router.change("PUT /towns/:town/plans/:plan/cycle", set_cycle)
 }
 
 data StreetView is Json { id: Id<Streets>, name: Text, cycle: Cycle, links: List<LinkView> }
@@ -69,6 +72,46 @@ fn add_street(engineer: Engineer, edit tx: Tx, plan: Int, new: NewStreet) -> Cre
     """))
 
   Created(lay_links(draft, edit tx, street, new))
+}
+
+// The street keeps its place among the others, and its links get new ids.
+fn replace_street(
+  engineer: Engineer,
+  edit tx: Tx,
+  plan: Int,
+  street: Int,
+  new: NewStreet,
+) -> StreetView {
+  draft = engineer.open_draft(edit tx, plan)
+  saved = error.found(tx.execute_one<Street>("""
+    update {draft.streets()} set name = {new.name}, cycle = {new.cycle} where id = {street}
+    returning id, name, cycle
+    """))
+
+  tx.execute("delete from {draft.links()} where street_id = {street}")
+  lay_links(draft, edit tx, saved, new)
+}
+
+fn remove_street(engineer: Engineer, edit tx: Tx, plan: Int, street: Int) {
+  draft = engineer.open_draft(edit tx, plan)
+  tx.must_change("delete from {draft.streets()} where id = {street}")
+}
+
+type StreetIds = List<Int> where not it.is_empty(), "can't be empty"
+data NewCycle is Json { cycle: Cycle, streets: StreetIds? = none }
+
+// Streets that meet can only change their cycle together. With no list, all of the plan's do.
+fn set_cycle(engineer: Engineer, edit tx: Tx, plan: Int, new: NewCycle) {
+  draft = engineer.open_draft(edit tx, plan)
+  var streets = draft.streets()
+  if new.streets is some(ids) { streets = streets.where("id = any({ids})") }
+
+  changed = tx.execute_and_count("update {streets} set cycle = {new.cycle}")
+  if new.streets is some(ids) and changed != Set.of(ids).size {
+    fail error.bad_request("one of those streets isn't in the plan", code: "unknown_street")
+  }
+
+  _ = layout.checked_network(draft, edit tx)
 }
 
 fn lay_links(draft: Draft, edit tx: Tx, street: Street, new: NewStreet) -> StreetView {

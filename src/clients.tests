@@ -69,3 +69,28 @@ pub fn first_town() -> (Town, Text) {
 }
 
 pub fn refusal(reply: Reply) -> Text { "{reply.status()} {reply.text_at("code")}" }
+
+pub fn Town.add_street(self, plan: Str, body: Str) {
+  expect @engineer.post("{plan}/streets", body).status() == 201
+}
+
+pub fn Town.choose_master(self, plan: Str, junction: Int) -> Reply {
+  @engineer.post("{plan}/masters", json.object().put("junction", junction).finish())
+}
+
+// Each group as its cycle and its lights, with a star on the master, as in "90: A*0 B20".
+pub fn Town.timings(self, plan: Str) -> List<Text> {
+  reply = json.parse(@reviewer.get("{plan}/timings").body)
+  var groups = List<Text>()
+  for group in reply.at("groups").items() {
+    var line = "{group.at("cycle").int()}:"
+    for light in group.at("lights").items() {
+      star = if light.at("junction").int() == group.at("master").int() { "*" } else { "" }
+      line += " {light.at("name").text()}{star}{light.at("green_at").int()}"
+    }
+
+    groups.push(line)
+  }
+
+  groups
+}

@@ -89,5 +89,9 @@ pub Migrations is db.Schema {
         create index link_by_to on link (town_id, to_id)
         """,
     ),
+    db.step(
+      "add_chosen_masters",
+      "alter table plan add chosen_masters bigint[] not null default array[]::bigint[]",
+    ),
   ]
 }

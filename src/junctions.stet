@@ -21,11 +21,16 @@ pub fn add_routes(edit router: http.Router<Text>) {
   router.change("DELETE /towns/:town/junctions/:junction", remove_junction)
 }
 
-pub data Junction is Json, Row { id: Id<Junctions>, name: Text }
+data Junction is Json, Row { id: Id<Junctions>, name: Text }
 data NewJunction is Json { name: Name }
 
 fn list_junctions(member: Member, edit tx: Tx, paging: owned.Wanted<1000>) -> Page<Junction> {
   tx.page<Junction>(member.junctions(), "id", paging.page())
+}
+
+pub fn names_of(member: Member, edit tx: Tx, ids: [Int]) -> Map<Int, Text> {
+  found = tx.all<Junction>("select id, name from {member.junctions()} where id = any({ids})")
+  Map.of(found, junction => (junction.id.value, junction.name))
 }
 
 fn add_junction(engineer: Engineer, edit tx: Tx, new: NewJunction) -> Created<Junction> {

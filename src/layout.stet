@@ -27,6 +27,16 @@ pub fn links_of(member: Member, edit tx: Tx, plan: Int) -> List<Link> {
     """)
 }
 
+pub fn network_of(member: Member, edit tx: Tx, plan: Int) -> Network {
+  links = links_of(member, edit tx, plan)
+  Network.of(links) catch _ { panic("streets are only saved if their cycles agree") }
+}
+
+// The junctions that engineers have made masters, oldest first.
+pub fn chosen_masters(member: Member, edit tx: Tx, plan: Int) -> List<JunctionId> {
+  error.found(tx.one<List<Int>>("select chosen_masters from {member.plans()} where id = {plan}"))
+}
+
 pub data NewLink is Row {
   street_id: Int,
   position: Int,

@@ -14,6 +14,7 @@ import ./database
 import ./junctions
 import ./plans
 import ./streets
+import ./timings
 import ./towns
 
 fn add_routes(edit router: http.Router<Text>) {
@@ -22,6 +23,7 @@ fn add_routes(edit router: http.Router<Text>) {
   junctions.add_routes(edit router)
   plans.add_routes(edit router)
   streets.add_routes(edit router)
+  timings.add_routes(edit router)
   router.health("/healthz", () => true)
 }
 

@@ -202,3 +202,37 @@ test "a retry doesn't add a street twice, even if a reply is lost" {
     expect town.engineer.get(plan).int_at("revision") == 1
   })
 }
+
+// ## Timings
+
+test "each group is timed from its one master" {
+  with_server(() => {
+    (town, plan) = first_town()
+    expect town.timings(plan).is_empty()
+    town.add_street(plan, street("Ring", 90, 2, [(1, 50, 0), (3, 60, 0)]))
+    town.add_street(plan, street("Far", 60, 5, [(6, -10, 0)]))
+    expect town.timings(plan) == ["90: B*0 A50 C20", "60: E*0 F50"]
+
+    for junction in [1, 6, 3] { expect town.choose_master(plan, junction).status() == 204 }
+    expect town.timings(plan) == ["90: B70 A30 C*0", "60: E10 F*0"]
+    expect refusal(town.choose_master(plan, 4)) == "400 unknown_junction"
+    expect town.reviewer.post("{plan}/masters", `{"junction":1}`).status() == 403
+  })
+}
+
+test "joined groups keep the master that was chosen last, and get their own back when they part" {
+  with_server(() => {
+    (town, plan) = first_town()
+    town.add_street(plan, street("North", 90, 1, [(2, 10, 0)]))
+    town.add_street(plan, street("South", 90, 3, [(4, 10, 0)]))
+    for junction in [4, 2] { _ = town.choose_master(plan, junction) }
+
+    town.add_street(plan, street("Bridge", 90, 2, [(3, 30, 0)]))
+    expect town.timings(plan) == ["90: A80 B*0 C30 D40"]
+    _ = town.engineer.delete("{plan}/streets/3")
+    expect town.timings(plan) == ["90: A80 B*0", "90: C80 D*0"]
+
+    _ = town.engineer.put("{plan}/streets/1", street("North", 90, 1, [(5, 10, 0)]))
+    expect town.timings(plan) == ["90: A*0 E10", "90: C80 D*0"]
+  })
+}

@@ -7,6 +7,7 @@ import server/row
 import server/row_ids { Id }
 import server/verbs { Verbs }
 import ./access { Draft, Engineer, Member, Streets }
+import ./junctions
 import ./layout { NewLink, Street }
 import ./names { Name }
 import ./network { Cycle, JunctionId, Link, Offset, Priority }
@@ -141,9 +142,9 @@ fn lay_links(draft: Draft, edit tx: Tx, street: Street, new: NewStreet) -> Stree
   view(street, network.links.filter(link => link.street_id == street.id.value))
 }
 
-fn require_known(member: Member, edit tx: Tx, junctions: [JunctionId]) {
-  known = Set.of(tx.all<Int>("select id from {member.junctions()} where id = any({junctions})"))
-  if junctions.first_where(junction => not known.has(junction)) is some(unknown) {
+fn require_known(member: Member, edit tx: Tx, ids: [JunctionId]) {
+  known = junctions.names_of(member, edit tx, ids)
+  if ids.first_where(junction => not known.has(junction)) is some(unknown) {
     fail error.bad_request("the town has no junction {unknown}", code: "unknown_junction")
   }
 }

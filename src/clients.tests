@@ -94,3 +94,15 @@ pub fn Town.timings(self, plan: Str) -> List<Text> {
 
   groups
 }
+
+// Two streets from A to D around a block. They disagree by 5 s, and link 2 is the weakest.
+pub fn town_with_mismatch() -> (Town, Text) {
+  (town, plan) = first_town()
+  town.add_street(plan, street("North", 90, 1, [(2, 20, 5), (4, 25, 1)]))
+  town.add_street(plan, street("South", 90, 1, [(3, 70, 5), (4, 60, 5)]))
+  (town, plan)
+}
+
+pub fn Town.set_dropped(self, plan: Str, link: Int, is_dropped: Bool) -> Reply {
+  @engineer.patch("{plan}/links/{link}", json.object().put("is_dropped", is_dropped).finish())
+}

@@ -13,6 +13,7 @@ import ./accounts
 import ./database
 import ./junctions
 import ./plans
+import ./reviews
 import ./streets
 import ./timings
 import ./towns
@@ -24,6 +25,7 @@ fn add_routes(edit router: http.Router<Text>) {
   plans.add_routes(edit router)
   streets.add_routes(edit router)
   timings.add_routes(edit router)
+  reviews.add_routes(edit router)
   router.health("/healthz", () => true)
 }
 

@@ -6,7 +6,9 @@ import server/scenarios {
   Reply, TestClient, anonymous, as_user, becomes_true, day, kill, start, wait,
 }
 import server/test_db
-import ./clients { add_member, add_town, admin, admin_token, first_town, named, refusal, street }
+import ./clients {
+  add_member, add_town, admin, admin_token, first_town, named, refusal, street, town_with_mismatch,
+}
 
 with scenarios
 
@@ -234,5 +236,43 @@ test "joined groups keep the master that was chosen last, and get their own back
 
     _ = town.engineer.put("{plan}/streets/1", street("North", 90, 1, [(5, 10, 0)]))
     expect town.timings(plan) == ["90: A*0 E10", "90: C80 D*0"]
+  })
+}
+
+// ## Mismatches
+
+test "a reviewer sees a mismatch, its loop and the link to drop" {
+  with_server(() => {
+    (town, plan) = town_with_mismatch()
+    review = town.reviewer.get("{plan}/mismatches")
+    expect review.int_at("revision") == 2 and review.int_at("mismatches.size") == 1
+    expect review.json_at("mismatches.0")
+      == `{"drop":{"link":2,"street":{"id":1,"name":"North"},"from":{"id":2,"name":"B"},`
+        + `"to":{"id":4,"name":"D"},"offset":25,"priority":1},"cycle":90,"off_by":5,"actual_offset":20}`
+
+    found = town.reviewer.get("{plan}/mismatches/2")
+    expect found.int_at("total") == -85 and found.int_at("off_by") == 5
+    steps = List.filled_by(
+      found.int_at("steps.size"),
+      at => "{found.text_at("steps.{at}.to.name")} {found.int_at("steps.{at}.offset")}",
+    )
+    expect steps == ["D 25", "C -60", "A -70", "B 20"]
+    expect town.reviewer.get("{plan}/mismatches/1").status() == 404
+  })
+}
+
+test "dropping the suggested link removes the mismatch, and moves no light" {
+  with_server(() => {
+    (town, plan) = town_with_mismatch()
+    expect town.timings(plan) == ["90: A*0 B20 D40 C70"]
+    expect town.reviewer.patch("{plan}/links/2", `{"is_dropped":true}`).status() == 403
+    expect town.set_dropped(town.add_plan("Night"), 2, true).status() == 404
+
+    expect town.set_dropped(plan, 2, true).status() == 204
+    expect town.reviewer.get("{plan}/mismatches").body == `{"revision":3,"mismatches":[]}`
+    expect town.timings(plan) == ["90: A*0 B20 D40 C70"]
+
+    expect town.set_dropped(plan, 2, false).status() == 204
+    expect town.reviewer.get("{plan}/mismatches").int_at("mismatches.size") == 1
   })
 }

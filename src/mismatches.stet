@@ -44,17 +44,21 @@ pub fn links_to_drop(waves: Waves) -> List<Link> {
       and (link.offset - other_way).floor_mod(link.cycle) != 0
   }
 
-  waves.network.links.filter(link => not link.is_dropped and excess(waves, link) != 0)
+  waves.network.links.filter(link => {
+    not link.is_dropped and actual_offset(waves, link) != link.offset.floor_mod(link.cycle)
+  })
 }
 
 pub spec fn is_met(waves: Waves, link: Link) -> Bool {
   (link.offset - lag(waves.forest.places, link.from, link.to)).floor_mod(link.cycle) == 0
 }
 
-// How far the link's loop runs past a whole number of cycles.
-fn excess(waves: Waves, link: Link) -> Int {
+// How long after the link's first junction its second really turns green.
+pub fn actual_offset(waves: Waves, link: Link) -> Int {
+  claim result == lag(waves.forest.places, link.from, link.to).floor_mod(link.cycle)
+
   (from, to) = (waves.forest.places[link.from], waves.forest.places[link.to])
-  (link.offset - (to.time - from.time)).floor_mod(link.cycle)
+  (to.time - from.time).floor_mod(link.cycle)
 }
 
 // Whichever masters are chosen, the lights keep the offset of every link that stays.

@@ -19,6 +19,7 @@ pub fn add_routes(edit router: http.Router<Text>) {
   router.change("PUT /towns/:town/plans/:plan/streets/:street", replace_street)
   router.change("DELETE /towns/:town/plans/:plan/streets/:street", remove_street)
   router.change("PUT /towns/:town/plans/:plan/cycle", set_cycle)
+  router.change("PATCH /towns/:town/plans/:plan/links/:link", drop_or_restore)
 }
 
 data StreetView is Json { id: Id<Streets>, name: Text, cycle: Cycle, links: List<LinkView> }
@@ -113,6 +114,13 @@ fn set_cycle(engineer: Engineer, edit tx: Tx, plan: Int, new: NewCycle) {
   }
 
   _ = layout.checked_network(draft, edit tx)
+}
+
+data LinkChange is Json { is_dropped: Bool }
+
+fn drop_or_restore(engineer: Engineer, edit tx: Tx, plan: Int, link: Int, change: LinkChange) {
+  draft = engineer.open_draft(edit tx, plan)
+  tx.must_change("update {draft.links()} set is_dropped = {change.is_dropped} where id = {link}")
 }
 
 fn lay_links(draft: Draft, edit tx: Tx, street: Street, new: NewStreet) -> StreetView {

@@ -1,0 +1,96 @@
+// What a reviewer sees of a plan: each mismatch, its loop, and the link that could be dropped.
+import error
+import json { Json }
+import server/db { Tx }
+import server/http
+import server/verbs { Verbs }
+import ./access { Member }
+import ./junctions
+import ./layout
+import ./loops { Tracer }
+import ./mismatches
+import ./network { Cycle, JunctionId, Network, Priority }
+import ./plans
+import ./walks { Step }
+import ./waves { Waves }
+
+pub fn add_routes(edit router: http.Router<Text>) {
+  router.query("GET /towns/:town/plans/:plan/mismatches", list_mismatches)
+  router.query("GET /towns/:town/plans/:plan/mismatches/:link", show_loop)
+}
+
+// ## Links as people know them
+
+data Named is Json { id: Int, name: Text }
+
+data StepView is Json {
+  link: Int,
+  street: Named,
+  from: Named,
+  to: Named,
+  offset: Int,
+  priority: Priority,
+}
+
+type Names { streets: Map<Int, Text>, junctions: Map<JunctionId, Text> }
+
+fn Names.load(member: Member, edit tx: Tx, plan: Int, network: Network) -> Names {
+  Names {
+    streets: Map.of(
+      layout.streets_of(member, edit tx, plan),
+      street => (street.id.value, street.name),
+    ),
+    junctions: junctions.names_of(member, edit tx, network.cycles.keys()),
+  }
+}
+
+fn Names.view(self, step: Step) -> StepView {
+  StepView {
+    link: step.link.id,
+    street: Named { id: step.link.street_id, name: @streets[step.link.street_id] },
+    from: Named { id: step.from(), name: @junctions[step.from()] },
+    to: Named { id: step.to(), name: @junctions[step.to()] },
+    offset: step.offset(),
+    priority: step.link.priority,
+  }
+}
+
+// ## Mismatches
+
+// `actual_offset` is what the lights do in place of the link's offset, so it would also mend the
+// loop.
+data Mismatch is Json { drop: StepView, cycle: Cycle, off_by: Int, actual_offset: Int }
+data Review is Json { revision: Int, mismatches: List<Mismatch> }
+
+// A loop can have thousands of links, so each has a route of its own.
+fn list_mismatches(member: Member, edit tx: Tx, plan: Int) -> Review {
+  revision = plans.find(member, edit tx, plan).revision
+  waves = Waves.of(layout.network_of(member, edit tx, plan))
+  names = Names.load(member, edit tx, plan, waves.network)
+  found = mismatches.links_to_drop(waves).map(link => {
+    actual_offset = mismatches.actual_offset(waves, link)
+    Mismatch {
+      drop: names.view(Step { link, is_forward: true }),
+      cycle: link.cycle,
+      off_by: loops.off_by(link.offset - actual_offset, link.cycle),
+      actual_offset,
+    }
+  })
+
+  Review { revision, mismatches: found }
+}
+
+data Loop is Json { revision: Int, cycle: Cycle, total: Int, off_by: Int, steps: List<StepView> }
+
+fn show_loop(member: Member, edit tx: Tx, plan: Int, link: Int) -> Loop {
+  revision = plans.find(member, edit tx, plan).revision
+  waves = Waves.of(layout.network_of(member, edit tx, plan))
+  to_drop = mismatches.links_to_drop(waves)
+  weakest = to_drop.first_where(each => each.id == link)
+    else fail error.not_found("that link has no mismatch")
+
+  names = Names.load(member, edit tx, plan, waves.network)
+  steps = Tracer.of(waves.forest).broken_loop(weakest).map(step => names.view(step))
+  total = steps.sum(step => step.offset)
+  Loop { revision, cycle: weakest.cycle, total, off_by: loops.off_by(total, weakest.cycle), steps }
+}

@@ -76,6 +76,15 @@ pub Engineer is verbs.Caller<Text> {
   }
 }
 
+pub check Reviewer { pub readonly member: Member, account: Text }
+
+pub Reviewer is verbs.Caller<Text> {
+  checks = ["member", "reviewer"]
+  fn admit(take by: SignedIn<Text>, given: InTown, edit tx: Tx) -> Reviewer {
+    Reviewer { member: admit_for(:reviewer, by, given, edit tx), account: by.id }
+  }
+}
+
 // ## Tables
 // Each has a line that says whose its rows are.
 
@@ -213,7 +222,15 @@ pub fn Engineer.open_draft(self, edit tx: Tx, id: Int) -> Draft {
   Draft { member: @member, id }
 }
 
-pub fn Draft.plan(self) -> sql.Writable<Plans> { Plans.writable(@member.town).where("id = {@id}") }
+pub fn Draft.delete(self, edit tx: Tx) {
+  tx.must_change("delete from {Plans.writable(@member.town)} where id = {@id}")
+}
+
+pub fn Draft.set_chosen_masters(self, edit tx: Tx, junctions: [Int]) {
+  tx.must_change("""
+    update {Plans.writable(@member.town)} set chosen_masters = {junctions}::bigint[] where id = {@id}
+    """)
+}
 
 pub fn Draft.streets(self) -> sql.Writable<Streets> {
   Streets.writable(@member.town).restrict_to("plan_id = {@id}")
@@ -221,4 +238,14 @@ pub fn Draft.streets(self) -> sql.Writable<Streets> {
 
 pub fn Draft.links(self) -> sql.Writable<Links> {
   Links.writable(@member.town).restrict_to("street_id in (select id from {@streets()})")
+}
+
+// The only write to a plan's status. main.stet lets only `approvals.approve` call this.
+pub fn Reviewer.approve(self, edit tx: Tx, plan: Int) {
+  account = @account.to_int() else panic("an account's id is a number")
+  tx.must_change("""
+    update {Plans.writable(@member.town)}
+    set status = 'approved', approved_by = {account}, approved_at = now()
+    where id = {plan}
+    """)
 }

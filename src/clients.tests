@@ -106,3 +106,15 @@ pub fn town_with_mismatch() -> (Town, Text) {
 pub fn Town.set_dropped(self, plan: Str, link: Int, is_dropped: Bool) -> Reply {
   @engineer.patch("{plan}/links/{link}", json.object().put("is_dropped", is_dropped).finish())
 }
+
+pub fn approve(client: TestClient, plan: Str, revision: Int) -> Reply {
+  client.post("{plan}/approval", json.object().put("revision", revision).finish())
+}
+
+// The same plan, once its weakest link has been dropped and a reviewer has approved it.
+pub fn town_with_approval() -> (Town, Text) {
+  (town, plan) = town_with_mismatch()
+  _ = town.set_dropped(plan, 2, true)
+  expect approve(town.reviewer, plan, 3).status() == 200
+  (town, plan)
+}

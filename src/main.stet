@@ -10,6 +10,7 @@ import server/db { Db, Tx }
 import server/http
 import ./access { Role }
 import ./accounts
+import ./approvals
 import ./database
 import ./junctions
 import ./plans
@@ -17,6 +18,9 @@ import ./reviews
 import ./streets
 import ./timings
 import ./towns
+
+// No route approves a plan but the one that checks its loops.
+claim never uses access.Reviewer.approve except [approvals.approve]
 
 fn add_routes(edit router: http.Router<Text>) {
   accounts.add_routes(edit router)
@@ -26,6 +30,7 @@ fn add_routes(edit router: http.Router<Text>) {
   streets.add_routes(edit router)
   timings.add_routes(edit router)
   reviews.add_routes(edit router)
+  approvals.add_routes(edit router)
   router.health("/healthz", () => true)
 }
 

@@ -8,6 +8,7 @@ import server/scenarios {
 import server/test_db
 import ./clients {
   add_member, add_town, admin, admin_token, first_town, named, refusal, street, town_with_mismatch,
+  town_with_approval, approve,
 }
 
 with scenarios
@@ -274,5 +275,79 @@ test "dropping the suggested link removes the mismatch, and moves no light" {
 
     expect town.set_dropped(plan, 2, false).status() == 204
     expect town.reviewer.get("{plan}/mismatches").int_at("mismatches.size") == 1
+  })
+}
+
+// ## Approval
+
+test "a reviewer approves a plan once its loops agree" {
+  with_server(() => {
+    (town, plan) = town_with_mismatch()
+    expect refusal(approve(town.reviewer, town.add_plan("Night"), 0)) == "409 plan_empty"
+    expect refusal(approve(town.reviewer, plan, 2)) == "409 loop_mismatch"
+
+    _ = town.engineer.put("{plan}/streets/1", street("North", 90, 1, [(2, 20, 5), (4, 20, 1)]))
+    expect approve(town.engineer, plan, 3).status() == 403
+    expect approve(add_town("Wels").reviewer, plan, 3).status() == 404
+    expect approve(admin(), plan, 3).status() == 404
+    expect refusal(approve(town.reviewer, plan, 2)) == "409 plan_changed"
+
+    approved = approve(town.reviewer, plan, 3)
+    expect approved.text_at("status") == "approved" and approved.int_at("approved_by") == 3
+    expect refusal(approve(town.reviewer, plan, 3)) == "409 plan_approved"
+
+    kill()
+    start([])
+    expect town.engineer.get(plan).body == approved.body
+  })
+}
+
+// One of each way to change the plan that `town_with_mismatch` makes.
+const changes: List<(Text, Text, Text)> = [
+  ("POST", "/streets", `{"name":"New","cycle":90,"start":5,"links":[{"to":6,"offset":1}]}`),
+  ("PUT", "/cycle", `{"cycle":80}`),
+  ("POST", "/masters", `{"junction":2}`),
+  ("PATCH", "/links/2", `{"is_dropped":false}`),
+  ("PUT", "/streets/1", `{"name":"New way","cycle":80,"start":1,"links":[{"to":2,"offset":1}]}`),
+  ("DELETE", "/streets/1", ""),
+]
+
+test "every change to a draft has to be reviewed again" {
+  with_server(() => {
+    (town, plan) = town_with_mismatch()
+    for (method, path, body) in changes {
+      seen = town.reviewer.get(plan).int_at("revision")
+      expect town.engineer.call(method, "{plan}{path}", body).status() < 300
+      expect refusal(approve(town.reviewer, plan, seen)) == "409 plan_changed"
+    }
+  })
+}
+
+test "an approved plan can't be changed or deleted" {
+  with_server(() => {
+    (town, plan) = town_with_approval()
+    for (method, path, body) in changes {
+      expect refusal(town.engineer.call(method, "{plan}{path}", body)) == "409 plan_approved"
+    }
+
+    expect refusal(town.engineer.delete(plan)) == "409 plan_approved"
+    expect town.timings(plan) == ["90: A*0 B20 D40 C70"]
+  })
+}
+
+test "when an approval races a change that breaks a loop, only one of them happens" {
+  with_server(() => {
+    (town, plan) = town_with_mismatch()
+    _ = town.set_dropped(plan, 2, true)
+    first = each(0, 1)
+    replies = tasks.map_index(2, i => {
+      if i == first { approve(town.reviewer, plan, 3) } else { town.set_dropped(plan, 2, false) }
+    })
+
+    expect replies.count(reply => reply.status() == 409) == 1
+    is_approved = town.reviewer.get(plan).text_at("status") == "approved"
+    expect is_approved == (replies[first].status() == 200)
+    expect town.reviewer.get("{plan}/mismatches").int_at("mismatches.size")
+      == if is_approved { 0 } else { 1 }
   })
 }

@@ -54,6 +54,5 @@ fn add_plan(engineer: Engineer, edit tx: Tx, new: NewPlan) -> Created<Plan> {
 }
 
 fn remove_plan(engineer: Engineer, edit tx: Tx, plan: Int) {
-  draft = engineer.open_draft(edit tx, plan)
-  tx.must_change("delete from {draft.plan()} where id = {plan}")
+  engineer.open_draft(edit tx, plan).delete(edit tx)
 }

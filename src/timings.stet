@@ -56,5 +56,5 @@ fn choose_master(engineer: Engineer, edit tx: Tx, plan: Int, new: NewMaster) {
   var chosen = layout.chosen_masters(draft.member, edit tx, plan)
   chosen.retain(junction => junction != new.junction and network.cycles.has(junction))
   chosen.push(new.junction)
-  tx.must_change("update {draft.plan()} set chosen_masters = {chosen}::bigint[] where id = {plan}")
+  draft.set_chosen_masters(edit tx, chosen)
 }

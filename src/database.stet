@@ -1,5 +1,6 @@
 // The tables. `stet test` checks every statement in the program against them.
 import server/db
+import server/db_rules
 import server/idempotency_sql
 
 pub type Migrations {}
@@ -92,6 +93,52 @@ pub Migrations is db.Schema {
     db.step(
       "add_chosen_masters",
       "alter table plan add chosen_masters bigint[] not null default array[]::bigint[]",
+    ),
+
+    // An approved plan is final, whichever route or program writes.
+    db_rules.on_update("approved_plan_is_final", "plan", "old.status = 'draft'"),
+    db_rules.on_delete("approved_plan_is_kept", "plan", "old.status = 'draft'"),
+    db_rules.on_insert(
+      "street_is_added_in_draft",
+      "street",
+      "not exists (select 1 from plan where id = new.plan_id and status = 'approved')",
+    ),
+    db_rules.on_update(
+      "street_is_changed_in_draft",
+      "street",
+      "not exists (select 1 from plan where id = old.plan_id and status = 'approved')",
+    ),
+    db_rules.on_delete(
+      "street_is_removed_in_draft",
+      "street",
+      "not exists (select 1 from plan where id = old.plan_id and status = 'approved')",
+    ),
+    db_rules.on_insert(
+      "link_is_added_in_draft",
+      "link",
+      """
+        not exists (
+          select 1 from street join plan on plan.id = street.plan_id
+          where street.id = new.street_id and plan.status = 'approved')
+        """,
+    ),
+    db_rules.on_update(
+      "link_is_changed_in_draft",
+      "link",
+      """
+        not exists (
+          select 1 from street join plan on plan.id = street.plan_id
+          where street.id = old.street_id and plan.status = 'approved')
+        """,
+    ),
+    db_rules.on_delete(
+      "link_is_removed_in_draft",
+      "link",
+      """
+        not exists (
+          select 1 from street join plan on plan.id = street.plan_id
+          where street.id = old.street_id and plan.status = 'approved')
+        """,
     ),
   ]
 }

@@ -1,5 +1,6 @@
 // These tests run the real server beside an empty database, on a simulated network and clock.
 import keys { FakeKeys }
+import sql
 import tasks
 import server/db { Schema }
 import server/scenarios {
@@ -333,6 +334,30 @@ test "an approved plan can't be changed or deleted" {
     expect refusal(town.engineer.delete(plan)) == "409 plan_approved"
     expect town.timings(plan) == ["90: A*0 B20 D40 C70"]
   })
+}
+
+test "the database itself refuses to change an approved plan" {
+  with_server(() => {
+    (town, plan) = town_with_approval()
+    with db.Pool = db.new_pool(), db.Db = test_db.of_scene() {
+      breaks("approved_plan_is_final", "update plan set status = 'draft', approved_by = null")
+      breaks("approved_plan_is_kept", "delete from plan")
+      breaks("street_is_added_in_draft", "insert into street values (9, 1, 1, 'New', 90)")
+      breaks("street_is_changed_in_draft", "update street set cycle = 80")
+      breaks("street_is_removed_in_draft", "delete from street")
+      breaks("link_is_added_in_draft", "insert into link values (9, 1, 1, 2, 4, 1, 7, 0, false)")
+      breaks("link_is_changed_in_draft", "update link set is_dropped = false")
+      breaks("link_is_removed_in_draft", "delete from link")
+    }
+
+    expect town.timings(plan) == ["90: A*0 B20 D40 C70"]
+  })
+}
+
+fn breaks(rule: Str, statement: sql.Statement) {
+  var outcome = "it was saved"
+  db.transaction(tx => tx.execute(statement)) catch e { outcome = "{e}" }
+  expect outcome == "it broke the rule {rule}"
 }
 
 test "when an approval races a change that breaks a loop, only one of them happens" {

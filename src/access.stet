@@ -168,15 +168,6 @@ pub Plans is row_ids.Table {
 
 pub fn Member.plans(self) -> sql.Rows<Plans> { Plans.readable(@town) }
 
-// Returns the new draft's id.
-pub fn Engineer.add_plan(self, edit tx: Tx, name: Str) -> Int {
-  row.required(
-    tx.execute_one<Int>(
-      "insert into {Plans.writable(@member.town)} (name) values ({name}) returning id"
-    )
-  )
-}
-
 pub type Streets {}
 
 Streets is tables.OfTenant {
@@ -211,6 +202,12 @@ pub fn Member.links(self) -> sql.Rows<Links> { Links.readable(@town) }
 // The only way for an engineer to write to a plan. Opening one starts a new revision, so that a
 // reviewer can't approve a change that they haven't seen.
 pub check Draft { pub readonly member: Member, pub readonly id: Int }
+
+pub fn Engineer.add_plan(self, edit tx: Tx, name: Str) -> Draft {
+  plans = Plans.writable(@member.town)
+  id = row.required(tx.execute_one<Int>("insert into {plans} (name) values ({name}) returning id"))
+  Draft { member: @member, id }
+}
 
 pub fn Engineer.open_draft(self, edit tx: Tx, id: Int) -> Draft {
   plans = Plans.writable(@member.town)

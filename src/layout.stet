@@ -62,3 +62,31 @@ pub fn checked_network(draft: Draft, edit tx: Tx) -> Network {
     )
   }
 }
+
+data NewStreet is Row { plan_id: Int, name: Text, cycle: Cycle }
+
+// Fills an empty draft. The streets keep their order, since that settles ties and masters.
+pub fn copy_into(draft: Draft, edit tx: Tx, source: Int) {
+  originals = streets_of(draft.member, edit tx, source)
+  _ = tx.insert_all(
+    draft.streets(),
+    originals.map(street => NewStreet {
+      plan_id: draft.id,
+      name: street.name,
+      cycle: street.cycle,
+    }),
+  )
+
+  copies =
+    Map.of(streets_of(draft.member, edit tx, draft.id), street => (street.name, street.id.value))
+  new_ids = Map.of(originals, street => (street.id.value, copies[street.name]))
+  var links = tx.all<NewLink>("""
+    select street_id, position, from_id, to_id, offset_seconds, priority, is_dropped
+    from {draft.member.links()} where street_id = any({new_ids.keys()})
+    order by street_id, position
+    """)
+
+  for edit link in links { link.street_id = new_ids[link.street_id] }
+  _ = tx.insert_all(draft.links(), links)
+  draft.set_chosen_masters(edit tx, chosen_masters(draft.member, edit tx, source))
+}

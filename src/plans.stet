@@ -10,6 +10,7 @@ import server/row
 import server/row_ids { Id }
 import server/verbs { Verbs }
 import ./access { Engineer, Member, Plans }
+import ./layout
 import ./names { Name }
 
 const max_plans = 10_000
@@ -43,14 +44,18 @@ pub fn find(member: Member, edit tx: Tx, plan: Int) -> Plan {
   error.found(tx.find<Plan>(member.plans(), plan))
 }
 
-data NewPlan is Json { name: Name }
+data NewPlan is Json { name: Name, copy_of: Int? = none }
 
 fn add_plan(engineer: Engineer, edit tx: Tx, new: NewPlan) -> Created<Plan> {
   if row.required(tx.one<Int>("select count(*) from {engineer.member.plans()}")) >= max_plans {
     fail error.conflict("a town can have {max_plans} plans", code: "over_quota")
   }
 
-  Created(find(engineer.member, edit tx, engineer.add_plan(edit tx, new.name)))
+  if new.copy_of is some(source) { _ = find(engineer.member, edit tx, source) }
+
+  draft = engineer.add_plan(edit tx, new.name)
+  if new.copy_of is some(source) { layout.copy_into(draft, edit tx, source) }
+  Created(find(engineer.member, edit tx, draft.id))
 }
 
 fn remove_plan(engineer: Engineer, edit tx: Tx, plan: Int) {

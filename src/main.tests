@@ -2,7 +2,9 @@
 import keys { FakeKeys }
 import sql
 import tasks
+import server/access_test { Customer }
 import server/db { Schema }
+import server/request_search
 import server/scenarios {
   Reply, TestClient, anonymous, as_user, becomes_true, day, kill, start, wait,
 }
@@ -27,6 +29,7 @@ test "only staff hand out tokens, and a new token ends the last one" {
     ann = add_member("ann").client
     expect anonymous().post("/accounts/2/token", "").status() == 401
     expect ann.post("/accounts/2/token", "").status() == 403
+    expect ann.post("/accounts", `{"name":"bo","role":"staff"}`).status() == 403
     expect admin().post("/accounts/2/token", "").status() == 201
     expect ann.post("/accounts/2/token", "").status() == 401
   })
@@ -54,6 +57,7 @@ test "staff give people duties in a town, and take them away" {
     expect admin().put(seat, `{"duty":"reviewer"}`).status() == 204
     expect steyr.engineer.get("{wels.path}/members").text_at("items.0.duty") == "reviewer"
 
+    expect wels.engineer.delete(seat).status() == 403
     expect admin().delete(seat).status() == 204
     expect steyr.engineer.get("{wels.path}/members").status() == 404
     expect admin().put("{wels.path}/members/99", `{"duty":"engineer"}`).status() == 404
@@ -402,4 +406,52 @@ test "a copy of an approved plan is a draft with the same timings, and changes a
     wels = add_town("Wels")
     expect wels.engineer.post("{wels.path}/plans", body).status() == 404
   })
+}
+
+// ## Every route
+
+// Makes an approved plan and a draft with a mismatch, and sends the requests that are hard to
+// guess.
+fn set_up_town(name: Str) -> Customer {
+  town = add_town(name)
+  spare = clients.appoint(town.path, "{name}-spare", "engineer")
+  ids = town.add_junctions(["{name} A", "{name} B", "{name} unused"])
+  (a, b) = (ids[0], ids[1])
+
+  approved = town.add_plan("{name} morning")
+  town.add_street(approved, street("{name} ring", 90, a, [(b, 20, 1), (a, 70, 1)]))
+  expect approve(town.reviewer, approved, 1).status() == 200
+
+  draft = town.add_plan("{name} night")
+  body = street("{name} ring", 90, a, [(b, 20, 1), (a, 20, 0)])
+  id = town.engineer.post("{draft}/streets", body).int_at("id")
+  link = town.engineer.put("{draft}/streets/{id}", body).int_at("links.1.id")
+  _ = town.choose_master(draft, b)
+  _ = town.set_dropped(draft, link, false)
+  _ = town.reviewer.get("{draft}/mismatches/{link}")
+
+  Customer {
+    people: [town.engineer, town.reviewer],
+    refused: [
+      (town.engineer, "POST /towns/:town/plans/:plan/approval"),
+      (town.reviewer, "POST PUT PATCH DELETE /towns/* except /towns/:town/plans/:plan/approval"),
+    ],
+    leavers: [(spare.client, admin().new_request("DELETE", "{town.path}/members/{spare.id}", ""))],
+  }
+}
+
+// This finds each route by itself, and fails if one town can see or change another's data.
+test "each route keeps towns apart" {
+  set_time_limit(10m)
+  access_test.run(with_server, set_up_town, [
+    // Only staff can call these, which the first scenes test.
+    :untested("/accounts/*"),
+    :untested("POST /towns"),
+    :untested("/towns/:town/members/:account"),
+  ])
+}
+
+test "no request panics or gets a 500" (seed: request_search.Seed) {
+  set_time_limit(10m)
+  request_search.run(with_server, seed, set_up_town, requests: 250)
 }

@@ -28,9 +28,15 @@ fn add_routes(edit router: http.Router<Text>) {
   junctions.add_routes(edit router)
   plans.add_routes(edit router)
   streets.add_routes(edit router)
-  timings.add_routes(edit router)
-  reviews.add_routes(edit router)
-  approvals.add_routes(edit router)
+
+  // These work out a plan's times. The largest plan takes about 60 ms, so a slow machine could pass
+  // the usual limit.
+  router.with(http.Options { cpu: 2s }, group => {
+    timings.add_routes(edit group)
+    reviews.add_routes(edit group)
+    approvals.add_routes(edit group)
+  })
+
   router.health("/healthz", () => true)
 }
 

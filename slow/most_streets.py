@@ -1,0 +1,30 @@
+#!/usr/bin/env python3
+"""The limits that take minutes to reach. It needs PROGRAM, PORT and an empty DATABASE_URL."""
+import pathlib
+import sys
+
+sys.path.insert(0, str(pathlib.Path(__file__).resolve().parent.parent / "test"))
+from largest_plans import MAX_JUNCTIONS, check_review, run
+
+MAX_PLANS = 10_000
+
+
+def try_short_streets(town):
+    """The most streets, junctions and groups: each link is a street that meets no other."""
+    plan = town.enter("short", [town.junctions[at : at + 2] for at in range(0, MAX_JUNCTIONS, 2)])
+    assert check_review(town, plan) == []
+    assert town.approve(plan, 200)["status"] == "approved"
+
+    copy = town.add_plan(name="copy", copy_of=int(plan.split("/")[-1]))
+    assert town.greens(copy) == town.greens(plan)
+    town.send("PUT", f"{copy}/cycle", {"cycle": 80})
+    town.send("DELETE", copy)
+
+
+def try_most_plans(town):
+    for _ in range(MAX_PLANS - len(town.send("GET", f"{town.path}/plans")["items"])):
+        town.add_plan(name="empty")
+    assert town.refusal("POST", f"{town.path}/plans", {"name": "one more"}) == "over_quota"
+
+
+run(try_short_streets, try_most_plans)

@@ -17,3 +17,27 @@
    loop, and dropping those links leaves no mismatch.
 6. Only my town's reviewers approve its plans, and an approved plan is exactly what they reviewed.
 7. Nobody outside my town sees or changes its junctions and plans.
+
+## Other rules
+- Staff manage towns, accounts and duties. They see a town's plans only if they're given a duty there.
+- A person has one duty in a town, and may have duties in several towns.
+- A reviewer doesn't drop links. They see the suggestion, and an engineer acts on it.
+- Links are honored in order of priority, so several weak links may give way to one strong one. The
+  list of links to drop isn't always the shortest possible.
+- Of links that tie, the one on the street that was added later gives way, and on one street, the one
+  further along. Replacing a street keeps its place in that order, and gives its links new ids.
+- A draft with mismatches still has timings, which ignore the links to drop.
+- A street that would give a junction a second cycle length is refused, even in a draft, and even if
+  its link there is dropped.
+- A junction whose links are all dropped stays in the plan, as a group of one.
+- A two-way wave is entered as two streets, whose opposite links form loops.
+- When two groups are joined, the master that was chosen last stays. When a group parts, each part
+  gets the last of its own junctions that was chosen, or else its first.
+- Every change to a draft, including a choice of master, starts a new revision.
+- A plan with no streets can't be approved, and an approved plan can't be deleted. A town may have
+  several approved plans, and they aren't compared with each other.
+- Junctions' names are unique in a town, and streets' names in a plan. Renaming a junction shows in
+  every plan, including approved ones. A junction that a street passes can't be deleted.
+- A cycle is 1 to 3,600 s, an offset -3,600 to 3,600 s, and a priority 0 (the default) to 1,000,000.
+- A name has 1 to 100 characters, and a request up to 64 KiB. A town can have 10,000 junctions and
+  10,000 plans, and a plan 5,000 links.

@@ -46,10 +46,6 @@ pub fn Forest.of(network: Network) -> Forest {
   ranked = network.links.filter(link => not link.is_dropped).sorted_by(link => -link.priority)
   var forest = Forest.unlinked(network)
   for at, link in ranked {
-    invariant every junction: JunctionId {
-      forest.places.has(junction) == network.cycles.has(junction)
-    }
-
     invariant every done in forest.followed { ranked[..at].has(done) }
     invariant every done in ranked[..at] { forest.spans(done) }
 

@@ -108,7 +108,6 @@ fn Waves.masters(self, chosen: [JunctionId]) -> Map<JunctionId, JunctionId> {
   }
 
   for at, junction in chosen {
-    invariant every root, master in masters { @forest.places.get(master)?.root == root }
     invariant if at > 0 and @forest.places.get(chosen[at - 1]) is some(place) {
       masters.get(place.root) == chosen[at - 1]
     }

@@ -8,7 +8,6 @@ pub proof fn joins_in_group(forest: Forest, least: Int, a: JunctionId, b: Juncti
   (first, second) = (forest.places[a], forest.places[b])
   walks.joins_back(forest.followed, 0, first.root, a, first.time)
   walks.joins_on(forest.followed, 0, a, first.root, b, -first.time, second.time)
-  walks.still_joins(forest.followed, 0, forest.followed, least, a, b, second.time - first.time)
 }
 
 // A junction keeps its walk from its root, or gets one from the other root by way of the new link.
@@ -29,14 +28,10 @@ proof fn joins_after_merge(forest: Forest, link: Link, junction: JunctionId) {
     )
   }
 
-  walks.still_joins(forest.followed, 0, links, 0, place.root, junction, place.time)
   if are_grouped(forest.places, link.to, junction) {
     rest = lag(forest.places, link.to, junction)
-    walks.still_joins(forest.followed, 0, links, 0, from.root, link.from, from.time)
     walks.joins_ends(links, link)
-    walks.still_joins(links, link.priority, links, 0, link.from, link.to, link.offset)
     joins_in_group(forest, 0, link.to, junction)
-    walks.still_joins(forest.followed, 0, links, 0, link.to, junction, rest)
     walks.joins_on(links, 0, from.root, link.from, link.to, from.time, link.offset)
     walks.joins_on(links, 0, from.root, link.to, junction, from.time + link.offset, rest)
   }

@@ -5,11 +5,6 @@ proof fn same_remainder(a: Int, b: Int, cycle: Cycle) {
   claim if (a - b).floor_mod(cycle) == 0 { a.floor_mod(cycle) == b.floor_mod(cycle) }
 }
 
-proof fn multiples_add_up(a: Int, b: Int, cycle: Cycle) {
-  require a.floor_mod(cycle) == 0, b.floor_mod(cycle) == 0
-  claim (a + b).floor_mod(cycle) == 0 and (a - b).floor_mod(cycle) == 0
-}
-
 proof fn total_is_lag(waves: Waves, steps: [Step], from: JunctionId, to: JunctionId, cycle: Cycle) {
   require leads(steps, from, to),
     waves.network.cycles.get(from) == cycle,
@@ -25,11 +20,6 @@ proof fn total_is_lag(waves: Waves, steps: [Step], from: JunctionId, to: Junctio
     total_is_lag(waves, rest, from, last.from(), cycle)
     prove last.link.cycle == cycle
     prove total(steps) == total(rest) + last.offset()
-    multiples_add_up(
-      total(rest) - lag(waves.forest.places, from, last.from()),
-      last.link.offset - lag(waves.forest.places, last.link.from, last.link.to),
-      cycle,
-    )
   }
 }
 

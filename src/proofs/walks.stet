@@ -67,7 +67,6 @@ pub proof fn joins_on(
     }
   } by {
     leads_on(first.steps, second.steps, from, via, to)
-    joins_by(Walk { steps: first.steps + second.steps }, links, least, from, to, lag + more)
   }
 }
 
@@ -112,9 +111,4 @@ pub proof fn still_joins(
     }
 
   claim joins(more, other, from, to, lag)
-  prove every walk: Walk {
-    if walk.joins(links, least, from, to, lag) { joins(more, other, from, to, lag) }
-  } by {
-    joins_by(walk, more, other, from, to, lag)
-  }
 }

@@ -451,7 +451,19 @@ test "each route keeps towns apart" {
   ])
 }
 
-test "no request panics or gets a 500" (seed: request_search.Seed) {
+// Each seed takes seconds to get going, so a few long searches cost less than many short ones.
+type SearchSeed = request_search.Seed where it < 32
+
+test "no request panics or gets a 500" (seed: SearchSeed) {
   set_time_limit(10m)
-  request_search.run(with_server, seed, set_up_town, requests: 250)
+
+  // A town's people can't save through these, since only staff may call them.
+  staff_only = [
+    "POST /accounts",
+    "POST /accounts/:id/token",
+    "POST /towns",
+    "PUT /towns/:town/members/:account",
+    "DELETE /towns/:town/members/:account",
+  ]
+  request_search.run(with_server, seed, set_up_town, except: staff_only, requests: 1_000)
 }

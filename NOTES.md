@@ -33,7 +33,8 @@
 - A two-way wave is entered as two streets, whose opposite links form loops.
 - When two groups are joined, the master that was chosen last stays. When a group parts, each part
   gets the last of its own junctions that was chosen, or else its first.
-- Every change to a draft, including a choice of master, starts a new revision.
+- Every change to a draft starts a new revision. That includes a choice of master, and a new name
+  for a junction that it passes.
 - A plan with no streets can't be approved, and an approved plan can't be deleted. A town may have
   several approved plans, and they aren't compared with each other.
 - Junctions' names are unique in a town, and streets' names in a plan. Renaming a junction shows in

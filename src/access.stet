@@ -151,7 +151,6 @@ pub Junctions is row_ids.Table {
 }
 
 pub fn Member.junctions(self) -> sql.Rows<Junctions> { Junctions.readable(@town) }
-pub fn Engineer.junctions(self) -> sql.Writable<Junctions> { Junctions.writable(@member.town) }
 
 pub type Plans {}
 
@@ -196,6 +195,32 @@ Links is tables.OfTenant {
 
 pub fn Member.streets(self) -> sql.Rows<Streets> { Streets.readable(@town) }
 pub fn Member.links(self) -> sql.Rows<Links> { Links.readable(@town) }
+
+// ## Changing a junction
+// People know a plan's lights by their junctions' names, so no other module can write those.
+
+pub fn Engineer.add_junction(self, edit tx: Tx, name: Str) -> Int {
+  row.required(
+    tx.execute_one<Int>(
+      "insert into {Junctions.writable(@member.town)} (name) values ({name}) returning id"
+    )
+  )
+}
+
+// This starts a new revision of each draft that passes the junction.
+pub fn Engineer.rename_junction(self, edit tx: Tx, id: Int, name: Str) {
+  tx.must_change("update {Junctions.writable(@member.town)} set name = {name} where id = {id}")
+  tx.execute("""
+    update {Plans.writable(@member.town)} set revision = revision + 1
+    where status = 'draft' and id in (
+      select street.plan_id from {@member.streets()} join {@member.links()} on street.id = link.street_id
+      where link.from_id = {id} or link.to_id = {id})
+    """)
+}
+
+pub fn Engineer.remove_junction(self, edit tx: Tx, id: Int) {
+  tx.must_change("delete from {Junctions.writable(@member.town)} where id = {id}")
+}
 
 // ## Changing a plan
 

@@ -47,6 +47,16 @@ pub fn Town.add_junctions(self, names: [Str]) -> List<Int> {
   names.map(name => @engineer.post("{@path}/junctions", named(name)).int_at("id"))
 }
 
+pub fn Town.rename(self, junction: Int, name: Str) -> Reply {
+  @engineer.put("{@path}/junctions/{junction}", named(name))
+}
+
+pub fn Town.swap_names_of_a_and_b(self) {
+  for (junction, name) in [(1, "Spare"), (2, "A"), (1, "B")] {
+    expect @rename(junction, name).status() == 200
+  }
+}
+
 data Leg is json.Json { to: Int, offset: Int, priority: Int }
 
 // Each leg is (to, offset, priority).

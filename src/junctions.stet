@@ -33,27 +33,24 @@ pub fn names_of(member: Member, edit tx: Tx, ids: [Int]) -> Map<Int, Text> {
   Map.of(found, junction => (junction.id.value, junction.name))
 }
 
+fn find(member: Member, edit tx: Tx, junction: Int) -> Junction {
+  error.found(tx.find<Junction>(member.junctions(), junction))
+}
+
 fn add_junction(engineer: Engineer, edit tx: Tx, new: NewJunction) -> Created<Junction> {
-  junctions = engineer.junctions()
+  junctions = engineer.member.junctions()
   if row.required(tx.one<Int>("select count(*) from {junctions}")) >= max_junctions {
     fail error.conflict("a town can have {max_junctions} junctions", code: "over_quota")
   }
 
-  Created(
-    row.required(
-      tx.execute_one<Junction>(
-        "insert into {junctions} (name) values ({new.name}) returning id, name"
-      )
-    )
-  )
+  id = engineer.add_junction(edit tx, new.name)
+  Created(find(engineer.member, edit tx, id))
 }
 
 fn rename_junction(engineer: Engineer, edit tx: Tx, junction: Int, new: NewJunction) -> Junction {
-  error.found(
-    tx.execute_one<Junction>(
-      "update {engineer.junctions()} set name = {new.name} where id = {junction} returning id, name"
-    )
-  )
+  found = find(engineer.member, edit tx, junction)
+  if found.name != new.name { engineer.rename_junction(edit tx, junction, new.name) }
+  Junction { ..found, name: new.name }
 }
 
 fn remove_junction(engineer: Engineer, edit tx: Tx, junction: Int) {
@@ -63,5 +60,5 @@ fn remove_junction(engineer: Engineer, edit tx: Tx, junction: Int) {
     fail error.conflict("a street passes that junction", code: "junction_in_use")
   }
 
-  tx.must_change("delete from {engineer.junctions()} where id = {junction}")
+  engineer.remove_junction(edit tx, junction)
 }

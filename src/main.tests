@@ -328,6 +328,29 @@ test "every change to a draft has to be reviewed again" {
   })
 }
 
+test "renaming a junction has each draft that passes it reviewed again" {
+  with_server(() => {
+    (town, plan) = first_town()
+    (dropped, elsewhere) = (town.add_plan("Noon"), town.add_plan("Night"))
+    town.add_street(plan, street("Ring", 90, 1, [(2, 10, 0)]))
+    town.add_street(dropped, street("Ring", 90, 3, [(2, 10, 0)]))
+    _ = town.set_dropped(dropped, 2, true)
+    town.add_street(elsewhere, street("Far", 90, 5, [(6, 10, 0)]))
+    expect town.timings(plan) == ["90: A*0 B10"]
+
+    town.swap_names_of_a_and_b()
+    expect town.timings(plan) == ["90: B*0 A10"]
+    expect refusal(approve(town.reviewer, plan, 1)) == "409 plan_changed"
+    expect refusal(approve(town.reviewer, dropped, 2)) == "409 plan_changed"
+
+    // A rename that's refused, or that changes nothing, costs nobody their review.
+    expect town.rename(5, "F").status() == 409 and town.rename(5, "E").status() == 200
+    expect town.rename(99, "Z").status() == 404
+    expect approve(town.reviewer, elsewhere, 1).status() == 200
+    expect approve(town.reviewer, plan, 4).status() == 200
+  })
+}
+
 test "an approved plan can't be changed or deleted" {
   with_server(() => {
     (town, plan) = town_with_approval()

@@ -37,8 +37,9 @@
   for a junction that it passes.
 - A plan with no streets can't be approved, and an approved plan can't be deleted. A town may have
   several approved plans, and they aren't compared with each other.
-- Junctions' names are unique in a town, and streets' names in a plan. Renaming a junction shows in
-  every plan, including approved ones. A junction that a street passes can't be deleted.
+- Junctions' names are unique in a town, and streets' names in a plan. A junction's new name shows
+  in drafts and in later copies, while an approved plan keeps the name that it was approved with.
+- A junction that a street passes can't be deleted.
 - A cycle is 1 to 3,600 s, an offset -3,600 to 3,600 s, and a priority 0 (the default) to 1,000,000.
 - A name has 1 to 100 characters, and a request up to 64 KiB. A town can have 10,000 junctions and
   10,000 plans, and a plan 5,000 links.

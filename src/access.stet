@@ -196,6 +196,16 @@ Links is tables.OfTenant {
 pub fn Member.streets(self) -> sql.Rows<Streets> { Streets.readable(@town) }
 pub fn Member.links(self) -> sql.Rows<Links> { Links.readable(@town) }
 
+pub type ApprovedLights {}
+
+ApprovedLights is tables.OfTenant {
+  Tenant = Town
+  name = "approved_light"
+  tenant_column = "town_id"
+}
+
+pub fn Member.approved_lights(self) -> sql.Rows<ApprovedLights> { ApprovedLights.readable(@town) }
+
 // ## Changing a junction
 // People know a plan's lights by their junctions' names, so no other module can write those.
 
@@ -262,9 +272,14 @@ pub fn Draft.links(self) -> sql.Writable<Links> {
   Links.writable(@member.town).restrict_to("street_id in (select id from {@streets()})")
 }
 
+// ## Approving a plan
+
+pub data ApprovedLight is Row { plan_id: Int, junction_id: Int, name: Text }
+
 // The only write to a plan's status. main.stet lets only `approvals.approve` call this.
-pub fn Reviewer.approve(self, edit tx: Tx, plan: Int) {
+pub fn Reviewer.approve(self, edit tx: Tx, plan: Int, lights: [ApprovedLight]) {
   account = @account.to_int() else panic("an account's id is a number")
+  _ = tx.insert_all(ApprovedLights.writable(@member.town), lights)
   tx.must_change("""
     update {Plans.writable(@member.town)}
     set status = 'approved', approved_by = {account}, approved_at = now()

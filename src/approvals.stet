@@ -4,7 +4,8 @@ import json { Json }
 import server/db { Tx }
 import server/http
 import server/verbs { Verbs }
-import ./access { Reviewer }
+import ./access { ApprovedLight, Reviewer }
+import ./junctions
 import ./layout
 import ./mismatches { loops_are_whole }
 import ./network { Network }
@@ -19,7 +20,7 @@ data Reviewed is Json { revision: Int }
 
 fn approve(reviewer: Reviewer, edit tx: Tx, plan: Int, reviewed: Reviewed) -> Plan {
   // The plan that's approved is the one whose links were read, and all of their loops agree.
-  claim before Reviewer.approve(_, _, approved) {
+  claim before Reviewer.approve(_, _, approved, _) {
     any layout.network_of(_, _, loaded) returned network {
       loaded == approved and loops_are_whole(network.links, [])
     }
@@ -34,8 +35,11 @@ fn approve(reviewer: Reviewer, edit tx: Tx, plan: Int, reviewed: Reviewed) -> Pl
     fail error.conflict("the plan is now at revision {found.revision}", code: "plan_changed")
   }
 
-  require_agreement(layout.network_of(reviewer.member, edit tx, plan))
-  reviewer.approve(edit tx, plan)
+  network = layout.network_of(reviewer.member, edit tx, plan)
+  require_agreement(network)
+  lights = junctions.names_in(reviewer.member, edit tx, found, network)
+    .map((junction_id, name) => ApprovedLight { plan_id: plan, junction_id, name })
+  reviewer.approve(edit tx, plan, lights)
   plans.find(reviewer.member, edit tx, plan)
 }
 

@@ -140,5 +140,31 @@ pub Migrations is db.Schema {
           where street.id = old.street_id and plan.status = 'approved')
         """,
     ),
+
+    // An approved plan keeps the names that its reviewer saw. An older build would show later ones.
+    db.step(
+      "create_approved_light",
+      """
+        create table approved_light (
+          town_id bigint not null,
+          plan_id bigint not null,
+          junction_id bigint not null,
+          name text not null,
+          primary key (town_id, plan_id, junction_id),
+          foreign key (town_id, plan_id) references plan (town_id, id) on delete cascade,
+          foreign key (town_id, junction_id) references junction (town_id, id));
+        create index approved_light_by_junction on approved_light (town_id, junction_id);
+        insert into approved_light (town_id, plan_id, junction_id, name)
+          select distinct plan.town_id, plan.id, junction.id, junction.name
+          from plan
+            join street on street.plan_id = plan.id
+            join link on link.street_id = street.id
+            cross join lateral (values (link.from_id), (link.to_id)) ends (id)
+            join junction on junction.id = ends.id
+          where plan.status = 'approved'
+        """,
+    ).block_rollback(),
+    db_rules.on_update("approved_light_is_final", "approved_light", "false"),
+    db_rules.on_delete("approved_light_is_kept", "approved_light", "false"),
   ]
 }

@@ -11,6 +11,8 @@ import server/row_ids { Id }
 import server/verbs { Verbs }
 import ./access { Engineer, Junctions, Member }
 import ./names { Name }
+import ./network { Network }
+import ./plans { Plan }
 
 const max_junctions = 10_000
 
@@ -31,6 +33,16 @@ fn list_junctions(member: Member, edit tx: Tx, paging: owned.Wanted<1000>) -> Pa
 pub fn names_of(member: Member, edit tx: Tx, ids: [Int]) -> Map<Int, Text> {
   found = tx.all<Junction>("select id, name from {member.junctions()} where id = any({ids})")
   Map.of(found, junction => (junction.id.value, junction.name))
+}
+
+// What a plan calls its junctions. An approved plan keeps the names that it was approved with.
+pub fn names_in(member: Member, edit tx: Tx, plan: Plan, network: Network) -> Map<Int, Text> {
+  if plan.status is :draft { return names_of(member, edit tx, network.cycles.keys()) }
+
+  kept = tx.all<Junction>(
+    "select junction_id as id, name from {member.approved_lights()} where plan_id = {plan.id}"
+  )
+  Map.of(kept, junction => (junction.id.value, junction.name))
 }
 
 fn find(member: Member, edit tx: Tx, junction: Int) -> Junction {

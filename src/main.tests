@@ -363,6 +363,64 @@ test "an approved plan can't be changed or deleted" {
   })
 }
 
+test "an approved plan keeps the names that were reviewed, and its copy has the new ones" {
+  with_server(() => {
+    (town, plan) = town_with_approval()
+    reviewed = town.reviewer.get("{plan}/timings").body
+    town.swap_names_of_a_and_b()
+    expect town.reviewer.get("{plan}/timings").body == reviewed
+
+    _ = town.engineer.post("{town.path}/plans", `{"name":"Summer","copy_of":1}`)
+    expect town.timings("{town.path}/plans/2") == ["90: B*0 A20 D40 C70"]
+  })
+}
+
+test "when an approval races a rename, the reviewer never approves a name that they didn't see" {
+  with_server(() => {
+    (town, plan) = first_town()
+    town.add_street(plan, street("Ring", 90, 1, [(2, 10, 0)]))
+    first = each(0, 1)
+    replies = simulate(only: [], () => tasks.map_index(2, i => {
+      if i == first { approve(town.reviewer, plan, 1) } else { town.rename(2, "Z") }
+    }))
+
+    expect replies[1 - first].status() == 200
+    if replies[first].status() == 200 {
+      expect town.timings(plan) == ["90: A*0 B10"]
+    } else {
+      expect refusal(replies[first]) == "409 plan_changed"
+      expect town.timings(plan) == ["90: A*0 Z10"]
+    }
+  })
+}
+
+// An approved plan and a draft, as the first release saved them.
+const first_release_rows: Sql = """
+  insert into town values (1, 'Steyr');
+  insert into membership values (1, 1, 'engineer');
+  insert into junction values (1, 1, 'A'), (2, 1, 'B'), (3, 1, 'C'), (4, 1, 'D');
+  insert into plan (id, town_id, name) values (1, 1, 'Morning'), (2, 1, 'Night');
+  insert into street values (1, 1, 1, 'Ring', 90), (2, 1, 2, 'Ring', 60);
+  insert into link values
+    (1, 1, 1, 0, 1, 2, 10, 0, false), (2, 1, 1, 1, 2, 3, 10, 0, true), (3, 1, 2, 0, 4, 2, 5, 0, false);
+  """
+
+test "a plan that the first release approved keeps its names from the upgrade on" {
+  approval: Sql =
+    "update plan set status = 'approved', approved_by = 1, approved_at = now() where id = 1"
+  test_db.run(
+    main,
+    database.Migrations.steps[..17],
+    inserts: [first_release_rows, approval],
+    () => {
+      town = clients.Town { path: "/towns/1", engineer: admin(), reviewer: admin() }
+      expect town.rename(2, "Z").status() == 200
+      expect town.timings("/towns/1/plans/1") == ["90: A*0 B10", "90: C*0"]
+      expect town.timings("/towns/1/plans/2") == ["60: D*0 Z5"]
+    },
+  )
+}
+
 test "the database itself refuses to change an approved plan" {
   with_server(() => {
     (town, plan) = town_with_approval()
@@ -375,6 +433,8 @@ test "the database itself refuses to change an approved plan" {
       breaks("link_is_added_in_draft", "insert into link values (9, 1, 1, 2, 4, 1, 7, 0, false)")
       breaks("link_is_changed_in_draft", "update link set is_dropped = false")
       breaks("link_is_removed_in_draft", "delete from link")
+      breaks("approved_light_is_final", "update approved_light set name = 'New'")
+      breaks("approved_light_is_kept", "delete from approved_light")
     }
 
     expect town.timings(plan) == ["90: A*0 B20 D40 C70"]

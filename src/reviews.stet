@@ -10,7 +10,7 @@ import ./layout
 import ./loops { Tracer }
 import ./mismatches
 import ./network { Cycle, JunctionId, Network, Priority }
-import ./plans
+import ./plans { Plan }
 import ./walks { Step }
 import ./waves { Waves }
 
@@ -34,13 +34,13 @@ data StepView is Json {
 
 type Names { streets: Map<Int, Text>, junctions: Map<JunctionId, Text> }
 
-fn Names.load(member: Member, edit tx: Tx, plan: Int, network: Network) -> Names {
+fn Names.load(member: Member, edit tx: Tx, plan: Plan, network: Network) -> Names {
   Names {
     streets: Map.of(
-      layout.streets_of(member, edit tx, plan),
+      layout.streets_of(member, edit tx, plan.id.value),
       street => (street.id.value, street.name),
     ),
-    junctions: junctions.names_of(member, edit tx, network.cycles.keys()),
+    junctions: junctions.names_in(member, edit tx, plan, network),
   }
 }
 
@@ -64,10 +64,10 @@ data Review is Json { revision: Int, mismatches: List<Mismatch> }
 
 // A loop can have thousands of links, so each has a route of its own.
 fn list_mismatches(member: Member, edit tx: Tx, plan: Int) -> Review {
-  revision = plans.find(member, edit tx, plan).revision
+  found = plans.find(member, edit tx, plan)
   waves = Waves.of(layout.network_of(member, edit tx, plan))
-  names = Names.load(member, edit tx, plan, waves.network)
-  found = mismatches.links_to_drop(waves).map(link => {
+  names = Names.load(member, edit tx, found, waves.network)
+  listed = mismatches.links_to_drop(waves).map(link => {
     actual_offset = mismatches.actual_offset(waves, link)
     Mismatch {
       drop: names.view(Step { link, is_forward: true }),
@@ -77,20 +77,21 @@ fn list_mismatches(member: Member, edit tx: Tx, plan: Int) -> Review {
     }
   })
 
-  Review { revision, mismatches: found }
+  Review { revision: found.revision, mismatches: listed }
 }
 
 data Loop is Json { revision: Int, cycle: Cycle, total: Int, off_by: Int, steps: List<StepView> }
 
 fn show_loop(member: Member, edit tx: Tx, plan: Int, link: Int) -> Loop {
-  revision = plans.find(member, edit tx, plan).revision
+  found = plans.find(member, edit tx, plan)
   waves = Waves.of(layout.network_of(member, edit tx, plan))
   to_drop = mismatches.links_to_drop(waves)
   weakest = to_drop.first_where(each => each.id == link)
     else fail error.not_found("that link has no mismatch")
 
-  names = Names.load(member, edit tx, plan, waves.network)
+  names = Names.load(member, edit tx, found, waves.network)
   steps = Tracer.of(waves.forest).broken_loop(weakest).map(step => names.view(step))
   total = steps.sum(step => step.offset)
-  Loop { revision, cycle: weakest.cycle, total, off_by: loops.off_by(total, weakest.cycle), steps }
+  off_by = loops.off_by(total, weakest.cycle)
+  Loop { revision: found.revision, cycle: weakest.cycle, total, off_by, steps }
 }

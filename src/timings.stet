@@ -23,7 +23,7 @@ data Schedule is Json { status: Status, revision: Int, groups: List<Group> }
 fn show_timings(member: Member, edit tx: Tx, plan: Int) -> Schedule {
   found = plans.find(member, edit tx, plan)
   network = layout.network_of(member, edit tx, plan)
-  names = junctions.names_of(member, edit tx, network.cycles.keys())
+  names = junctions.names_in(member, edit tx, found, network)
   chosen = layout.chosen_masters(member, edit tx, plan)
 
   var groups = Map<JunctionId, Group>()

@@ -221,7 +221,7 @@ pub fn Engineer.add_junction(self, edit tx: Tx, name: Str) -> Int {
 pub fn Engineer.rename_junction(self, edit tx: Tx, id: Int, name: Str) {
   tx.must_change("update {Junctions.writable(@member.town)} set name = {name} where id = {id}")
   tx.execute("""
-    update {Plans.writable(@member.town)} set revision = revision + 1
+    update {Plans.writable(@member.town)} set revision = revision + 1, renames = renames + 1
     where status = 'draft' and id in (
       select street.plan_id from {@member.streets()} join {@member.links()} on street.id = link.street_id
       where link.from_id = {id} or link.to_id = {id})

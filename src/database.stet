@@ -166,5 +166,37 @@ pub Migrations is db.Schema {
     ).block_rollback(),
     db_rules.on_update("approved_light_is_final", "approved_light", "false"),
     db_rules.on_delete("approved_light_is_kept", "approved_light", "false"),
+
+    // Linked junctions share one cycle length, even if a route forgets `layout.checked_network`.
+    // Whoever gets an `access.Draft` has written the plan's row, so these run once for each change.
+    // `db_rules.always` would run once for each street that's written, and a large copy would time
+    // out. A rename is let off, since it moves no link and may touch thousands of plans.
+    db.step("add_renames", "alter table plan add renames bigint not null default 0"),
+    db_rules.on_insert(
+      "new_plan_has_no_cycle_clash",
+      "plan",
+      """
+        not exists (
+          select 1
+          from street
+            join link on link.town_id = street.town_id and link.street_id = street.id
+            cross join unnest(array[link.from_id, link.to_id]) as ends (id)
+          where street.town_id = new.town_id and street.plan_id = new.id
+          group by ends.id having min(street.cycle) <> max(street.cycle))
+        """,
+    ),
+    db_rules.on_update(
+      "changed_plan_has_no_cycle_clash",
+      "plan",
+      """
+        (new.status = 'draft' and new.renames > old.renames) or not exists (
+          select 1
+          from street
+            join link on link.town_id = street.town_id and link.street_id = street.id
+            cross join unnest(array[link.from_id, link.to_id]) as ends (id)
+          where street.town_id = new.town_id and street.plan_id = new.id
+          group by ends.id having min(street.cycle) <> max(street.cycle))
+        """,
+    ),
   ]
 }

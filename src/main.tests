@@ -421,32 +421,6 @@ test "a plan that the first release approved keeps its names from the upgrade on
   )
 }
 
-test "the database itself refuses to change an approved plan" {
-  with_server(() => {
-    (town, plan) = town_with_approval()
-    with db.Pool = db.new_pool(), db.Db = test_db.of_scene() {
-      breaks("approved_plan_is_final", "update plan set status = 'draft', approved_by = null")
-      breaks("approved_plan_is_kept", "delete from plan")
-      breaks("street_is_added_in_draft", "insert into street values (9, 1, 1, 'New', 90)")
-      breaks("street_is_changed_in_draft", "update street set cycle = 80")
-      breaks("street_is_removed_in_draft", "delete from street")
-      breaks("link_is_added_in_draft", "insert into link values (9, 1, 1, 2, 4, 1, 7, 0, false)")
-      breaks("link_is_changed_in_draft", "update link set is_dropped = false")
-      breaks("link_is_removed_in_draft", "delete from link")
-      breaks("approved_light_is_final", "update approved_light set name = 'New'")
-      breaks("approved_light_is_kept", "delete from approved_light")
-    }
-
-    expect town.timings(plan) == ["90: A*0 B20 D40 C70"]
-  })
-}
-
-fn breaks(rule: Str, statement: sql.Statement) {
-  var outcome = "it was saved"
-  db.transaction(tx => tx.execute(statement)) catch e { outcome = "{e}" }
-  expect outcome == "it broke the rule {rule}"
-}
-
 test "when an approval races a change that breaks a loop, only one of them happens" {
   with_server(() => {
     (town, plan) = town_with_mismatch()
@@ -488,6 +462,72 @@ test "a copy of an approved plan is a draft with the same timings, and changes a
 
     wels = add_town("Wels")
     expect wels.engineer.post("{wels.path}/plans", body).status() == 404
+  })
+}
+
+// ## What the database refuses
+// These send what no route does today, as a route that's added later might.
+
+// Runs the statements in one transaction, and says how that ended.
+fn outcome_of(statements: [sql.Statement]) -> Text {
+  with db.Pool = db.new_pool(), db.Db = test_db.of_scene() {
+    db.transaction(tx => for statement in statements { tx.execute(statement) }) catch e {
+      return "{e}"
+    }
+  }
+
+  "it was saved"
+}
+
+fn breaks(rule: Str, statements: [sql.Statement]) {
+  expect outcome_of(statements) == "it broke the rule {rule}"
+}
+
+test "the database itself refuses to change an approved plan" {
+  with_server(() => {
+    (town, plan) = town_with_approval()
+    breaks("approved_plan_is_final", ["update plan set status = 'draft', approved_by = null"])
+    breaks("approved_plan_is_kept", ["delete from plan"])
+    breaks("street_is_added_in_draft", ["insert into street values (9, 1, 1, 'New', 90)"])
+    breaks("street_is_changed_in_draft", ["update street set cycle = 80"])
+    breaks("street_is_removed_in_draft", ["delete from street"])
+    breaks("link_is_added_in_draft", ["insert into link values (9, 1, 1, 2, 4, 1, 7, 0, false)"])
+    breaks("link_is_changed_in_draft", ["update link set is_dropped = false"])
+    breaks("link_is_removed_in_draft", ["delete from link"])
+    breaks("approved_light_is_final", ["update approved_light set name = 'New'"])
+    breaks("approved_light_is_kept", ["delete from approved_light"])
+
+    expect town.timings(plan) == ["90: A*0 B20 D40 C70"]
+  })
+}
+
+test "the database refuses a draft that gives a junction two cycles" {
+  with_server(() => {
+    (town, plan) = first_town()
+    town.add_street(plan, street("Ring", 90, 1, [(2, 20, 0)]))
+    town.add_street(plan, street("Far", 60, 5, [(6, 20, 0)]))
+
+    // Each end of Far in turn meets each end of Ring.
+    (junction, is_dropped) = (each(1, 2), each(false, true))
+    breaks("changed_plan_has_no_cycle_clash", [
+      "update plan set revision = revision + 1",
+      "update link set is_dropped = {is_dropped} where id = 2",
+      if each(false, true) {
+        "update link set from_id = {junction} where id = 2"
+      } else {
+        "update link set to_id = {junction} where id = 2"
+      },
+    ])
+
+    breaks("new_plan_has_no_cycle_clash", [
+      "insert into plan (id, town_id, name) values (9, 1, 'New')",
+      "insert into street values (8, 1, 9, 'Ring', 90), (9, 1, 9, 'Cross', 60)",
+      "insert into link values (8, 1, 8, 0, 1, 2, 5, 0, false), (9, 1, 9, 0, 2, 3, 5, 0, false)",
+    ])
+
+    // Another plan may give the same junctions another cycle.
+    town.add_street(town.add_plan("Night"), street("Ring", 70, 1, [(2, 20, 0)]))
+    expect town.timings(plan) == ["90: A*0 B20", "60: E*0 F20"]
   })
 }
 

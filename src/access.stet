@@ -274,9 +274,10 @@ pub fn Draft.links(self) -> sql.Writable<Links> {
 
 // ## Approving a plan
 
-pub data ApprovedLight is Row { plan_id: Int, junction_id: Int, name: Text }
+pub data ApprovedLight is Row { plan_id: Int, junction_id: Int, name: Text, green_at: Int }
 
-// The only write to a plan's status. main.stet lets only `approvals.approve` call this.
+// The only write to a plan's status. main.stet lets only `approvals.approve` call this, and the
+// database checks `lights` against the plan's links.
 pub fn Reviewer.approve(self, edit tx: Tx, plan: Int, lights: [ApprovedLight]) {
   account = @account.to_int() else panic("an account's id is a number")
   _ = tx.insert_all(ApprovedLights.writable(@member.town), lights)

@@ -8,7 +8,6 @@ import ./access { ApprovedLight, Reviewer }
 import ./junctions
 import ./layout
 import ./mismatches { loops_are_whole }
-import ./network { Network }
 import ./plans { Plan }
 import ./waves { Waves }
 
@@ -35,22 +34,30 @@ fn approve(reviewer: Reviewer, edit tx: Tx, plan: Int, reviewed: Reviewed) -> Pl
     fail error.conflict("the plan is now at revision {found.revision}", code: "plan_changed")
   }
 
-  network = layout.network_of(reviewer.member, edit tx, plan)
-  require_agreement(network)
-  lights = junctions.names_in(reviewer.member, edit tx, found, network)
-    .map((junction_id, name) => ApprovedLight { plan_id: plan, junction_id, name })
+  waves = Waves.of(layout.network_of(reviewer.member, edit tx, plan))
+  require_agreement(waves)
+
+  names = junctions.names_in(reviewer.member, edit tx, found, waves.network)
+  chosen = layout.chosen_masters(reviewer.member, edit tx, plan)
+  lights = waves.timings(chosen).map((junction, timing) => ApprovedLight {
+    plan_id: plan,
+    junction_id: junction,
+    name: names[junction],
+    green_at: timing.green_at,
+  })
+
   reviewer.approve(edit tx, plan, lights)
   plans.find(reviewer.member, edit tx, plan)
 }
 
-fn require_agreement(network: Network) {
-  claim if succeeds { loops_are_whole(network.links, []) }
+fn require_agreement(waves: Waves) {
+  claim if succeeds { loops_are_whole(waves.network.links, []) }
 
-  if network.links.is_empty() {
+  if waves.network.links.is_empty() {
     fail error.conflict("the plan has no streets", code: "plan_empty")
   }
 
-  to_drop = mismatches.links_to_drop(Waves.of(network))
+  to_drop = mismatches.links_to_drop(waves)
   if not to_drop.is_empty() {
     fail error.conflict("the plan has mismatches: {to_drop.size} to mend", code: "loop_mismatch")
   }

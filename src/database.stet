@@ -198,5 +198,27 @@ pub Migrations is db.Schema {
           group by ends.id having min(street.cycle) <> max(street.cycle))
         """,
     ),
+
+    // Whichever statement approves a plan has to save a time for each light, and those have to meet
+    // every saved link. The times cancel out around a loop, so its offsets then add up to whole
+    // cycles. Any two times meet a dropped link. Lights that were approved earlier have no time.
+    db.step("add_approved_green_at", "alter table approved_light add green_at integer"),
+    db_rules.on_insert("plan_begins_as_draft", "plan", "new.status = 'draft'"),
+    db_rules.on_update(
+      "approved_lights_meet_every_link",
+      "plan",
+      """
+        new.status = 'draft' or not exists (
+          select 1
+          from street join link on link.town_id = street.town_id and link.street_id = street.id
+          where street.town_id = new.town_id and street.plan_id = new.id and (
+            (select green_at from approved_light
+              where town_id = new.town_id and plan_id = new.id and junction_id = link.to_id)
+            - (select green_at from approved_light
+              where town_id = new.town_id and plan_id = new.id and junction_id = link.from_id)
+            - link.offset_seconds
+          ) % (case when link.is_dropped then 1 else street.cycle end) is distinct from 0)
+        """,
+    ),
   ]
 }

@@ -531,6 +531,39 @@ test "the database refuses a draft that gives a junction two cycles" {
   })
 }
 
+// Saves a time for each of A to D that has one, and approves plan 1 as its reviewer.
+fn approval_with(greens: [Int]) -> List<sql.Statement> {
+  [
+    """
+      insert into approved_light
+      select 1, 1, id, name, ({greens}::int[])[id] from junction where id <= {greens.size}
+      """,
+    "update plan set status = 'approved', approved_by = 3, approved_at = now() where id = 1",
+  ]
+}
+
+test "the database refuses to approve a plan unless its lights meet every saved link" {
+  with_server(() => {
+    (town, plan) = town_with_mismatch()
+    rule = "approved_lights_meet_every_link"
+
+    // Each of these misses just one of the four links.
+    for greens in [[0, 15, 70, 40], [0, 20, 70, 40], [0, 20, 75, 45], [0, 20, 70, 45]] {
+      breaks(rule, approval_with(greens))
+    }
+
+    breaks(rule, approval_with([]))
+    breaks("plan_begins_as_draft", [
+      "insert into plan values (9, 1, 'New', 'approved', 0, 3, now())",
+    ])
+
+    // D's links ask for nothing once they're dropped, but it's still one of the plan's lights.
+    for link in [2, 4] { _ = town.set_dropped(plan, link, true) }
+    breaks(rule, approval_with([0, 20, 70]))
+    expect outcome_of(approval_with([30, 50, 10, 7])) == "it was saved"
+  })
+}
+
 // ## Every route
 
 // Makes an approved plan and a draft with a mismatch, and sends the requests that are hard to

@@ -220,5 +220,39 @@ pub Migrations is db.Schema {
           ) % (case when link.is_dropped then 1 else street.cycle end) is distinct from 0)
         """,
     ),
+
+    // An approval is by one of the town's reviewers, and of the plan as it stood.
+    db_rules.on_update(
+      "plan_is_approved_by_its_reviewer",
+      "plan",
+      """
+        new.status = 'draft' or exists (
+          select 1 from membership
+          where town_id = new.town_id and account_id = new.approved_by and duty = 'reviewer')
+        """,
+    ),
+    db_rules.on_update(
+      "approval_changes_nothing_else",
+      "plan",
+      """
+        (new.revision = old.revision and new.name = old.name
+          and new.chosen_masters = old.chosen_masters)
+        or not exists (select 1 from plan where id = new.id and status = 'approved')
+        """,
+    ),
+    db_rules.on_update(
+      "approved_lights_have_their_names",
+      "plan",
+      """
+        new.status = 'draft' or not exists (
+          select 1 from approved_light light
+          where light.town_id = new.town_id and light.plan_id = new.id and light.name <> (
+            select name from junction where town_id = new.town_id and id = light.junction_id))
+        """,
+    ),
+
+    // The rules above on changed streets and links only look at the plan that they were in.
+    db_rules.on_update("street_stays_in_its_plan", "street", "new.plan_id = old.plan_id"),
+    db_rules.on_update("link_stays_on_its_street", "link", "new.street_id = old.street_id"),
   ]
 }

@@ -497,6 +497,10 @@ test "the database itself refuses to change an approved plan" {
     breaks("approved_light_is_final", ["update approved_light set name = 'New'"])
     breaks("approved_light_is_kept", ["delete from approved_light"])
 
+    town.add_street(town.add_plan("Night"), street("Cross", 90, 1, [(4, 7, 0)]))
+    breaks("street_stays_in_its_plan", ["update street set plan_id = 1 where plan_id = 2"])
+    breaks("link_stays_on_its_street", ["update link set street_id = 1, position = 2 where id = 5"])
+
     expect town.timings(plan) == ["90: A*0 B20 D40 C70"]
   })
 }
@@ -531,14 +535,14 @@ test "the database refuses a draft that gives a junction two cycles" {
   })
 }
 
-// Saves a time for each of A to D that has one, and approves plan 1 as its reviewer.
-fn approval_with(greens: [Int]) -> List<sql.Statement> {
+// Saves a time for each of A to D that has one, and approves plan 1. Account 3 is its reviewer.
+fn approval_with(greens: [Int], account: Int = 3) -> List<sql.Statement> {
   [
     """
       insert into approved_light
       select 1, 1, id, name, ({greens}::int[])[id] from junction where id <= {greens.size}
       """,
-    "update plan set status = 'approved', approved_by = 3, approved_at = now() where id = 1",
+    "update plan set status = 'approved', approved_by = {account}, approved_at = now() where id = 1",
   ]
 }
 
@@ -562,6 +566,39 @@ test "the database refuses to approve a plan unless its lights meet every saved 
     breaks(rule, approval_with([0, 20, 70]))
     expect outcome_of(approval_with([30, 50, 10, 7])) == "it was saved"
   })
+}
+
+test "the database refuses an approval that isn't a reviewer's, or that changes the plan" {
+  with_server(() => {
+    (town, plan) = town_with_mismatch()
+    _ = town.set_dropped(plan, 2, true)
+    _ = add_town("Wels")
+    greens = [0, 20, 70, 40]
+
+    // The admin, the town's engineer, the other town's reviewer, and nobody.
+    for account in [1, 2, 5, 99] {
+      breaks("plan_is_approved_by_its_reviewer", approval_with(greens, account))
+    }
+
+    breaks_along("approval_changes_nothing_else", "update plan set revision = 4", greens)
+    breaks_along("approval_changes_nothing_else", "update plan set name = 'New'", greens)
+    breaks_along(
+      "approval_changes_nothing_else",
+      "update plan set chosen_masters = array[2]",
+      greens,
+    )
+    breaks_along("link_is_changed_in_draft", "update link set priority = 9", greens)
+    breaks(
+      "approved_lights_have_their_names",
+      approval_with(greens) + ["update junction set name = 'Z' where id = 1"],
+    )
+    expect outcome_of(approval_with(greens)) == "it was saved"
+  })
+}
+
+// Makes a change just before an approval, in the same transaction.
+fn breaks_along(rule: Str, change: sql.Statement, greens: [Int]) {
+  breaks(rule, [change] + approval_with(greens))
 }
 
 // ## Every route

@@ -5,9 +5,10 @@ import server/db { Tx }
 import server/http
 import server/verbs { Verbs }
 import ./access { Engineer, Member }
+import ./groups { Group, groups_of }
 import ./junctions
 import ./layout
-import ./network { Cycle, JunctionId }
+import ./network { JunctionId }
 import ./plans { Status }
 import ./waves { Waves }
 
@@ -16,28 +17,26 @@ pub fn add_routes(edit router: http.Router<Text>) {
   router.change("POST /towns/:town/plans/:plan/masters", choose_master)
 }
 
-data Light is Json { junction: JunctionId, name: Text, green_at: Int }
-data Group is Json { master: JunctionId, cycle: Cycle, lights: List<Light> }
 data Schedule is Json { status: Status, revision: Int, groups: List<Group> }
 
 fn show_timings(member: Member, edit tx: Tx, plan: Int) -> Schedule {
+  // The reply has just the groups of the links and the masters that were read for this plan.
+  claim if succeeds {
+    any groups_of(waves, chosen, _) returned groups {
+      groups == result.groups
+        and any layout.network_of(_, _, id) returned network {
+          id == plan and identical(network, waves.network)
+        }
+        and any layout.chosen_masters(_, _, id) returned saved { id == plan and saved == chosen }
+    }
+  }
+
   found = plans.find(member, edit tx, plan)
   network = layout.network_of(member, edit tx, plan)
   names = junctions.names_in(member, edit tx, found, network)
   chosen = layout.chosen_masters(member, edit tx, plan)
-
-  var groups = Map<JunctionId, Group>()
-  for junction, timing in Waves.of(network).timings(chosen) {
-    edit group = groups.get_or_insert(timing.master, Group {
-      master: timing.master,
-      cycle: timing.cycle,
-      lights: [],
-    })
-
-    group.lights.push(Light { junction, name: names[junction], green_at: timing.green_at })
-  }
-
-  Schedule { status: found.status, revision: found.revision, groups: groups.values() }
+  groups = groups_of(Waves.of(network), chosen, names)
+  Schedule { status: found.status, revision: found.revision, groups }
 }
 
 data NewMaster is Json { junction: JunctionId }

@@ -39,6 +39,10 @@ pub fn Waves.timings(self, chosen: [JunctionId]) -> Timings {
     result.get(timing.master) is some(own) and own.master == timing.master and own.green_at == 0
   }
 
+  claim every junction, timing in result { result[timing.master].cycle == timing.cycle } by {
+    group_shares_cycle(self, timing.master, junction)
+  }
+
   // Links lead from a junction's master to it, so groups that aren't linked don't share one.
   claim every junction, timing in result {
     joins(

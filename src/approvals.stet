@@ -8,6 +8,7 @@ import ./access { ApprovedLight, Reviewer }
 import ./junctions
 import ./layout
 import ./mismatches { loops_are_whole }
+import ./network { Link }
 import ./plans { Plan }
 import ./waves { Waves }
 
@@ -23,6 +24,23 @@ fn approve(reviewer: Reviewer, edit tx: Tx, plan: Int, reviewed: Reviewed) -> Pl
     any layout.network_of(_, _, loaded) returned network {
       loaded == approved and loops_are_whole(network.links, [])
     }
+  }
+
+  // It's a draft, at the revision that the reviewer named.
+  claim before Reviewer.approve(_, _, approved, _) {
+    approved == plan
+      and last plans.find(_, _, id) returned found
+      and id == plan
+      and is_as_reviewed(found, reviewed)
+  }
+
+  claim if succeeds { Reviewer.approve returned _ }
+
+  // Nothing else stands in a plan's way.
+  claim if fails and not has_query_failed() {
+    Reviewer.approve never called
+      and (any plans.find(_, _, _) returned found { not is_as_reviewed(found, reviewed) }
+        or any layout.network_of(_, _, _) returned network { not is_sound(network.links) })
   }
 
   found = plans.find(reviewer.member, edit tx, plan)
@@ -50,8 +68,23 @@ fn approve(reviewer: Reviewer, edit tx: Tx, plan: Int, reviewed: Reviewed) -> Pl
   plans.find(reviewer.member, edit tx, plan)
 }
 
+spec fn is_as_reviewed(found: Plan, reviewed: Reviewed) -> Bool {
+  found.status is :draft and found.revision == reviewed.revision
+}
+
+spec fn is_sound(links: [Link]) -> Bool { not links.is_empty() and loops_are_whole(links, []) }
+
+// There's no such plan, or the database didn't answer or refused.
+spec fn has_query_failed() -> Bool {
+  plans.find failed _
+    or layout.network_of failed _
+    or junctions.names_in failed _
+    or layout.chosen_masters failed _
+    or Reviewer.approve failed _
+}
+
 fn require_agreement(waves: Waves) {
-  claim if succeeds { loops_are_whole(waves.network.links, []) }
+  claim succeeds == is_sound(waves.network.links)
 
   if waves.network.links.is_empty() {
     fail error.conflict("the plan has no streets", code: "plan_empty")

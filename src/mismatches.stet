@@ -35,6 +35,11 @@ pub fn links_to_drop(waves: Waves) -> List<Link> {
   // Dropping these leaves no mismatch.
   claim loops_are_whole(waves.network.links, result) by { met_links_agree(waves, result) }
 
+  // If every loop agrees, there's nothing to drop.
+  claim if not result.is_empty() { not loops_are_whole(waves.network.links, []) } by {
+    unmet_link_breaks_a_loop(waves, result[0])
+  }
+
   // Each mismatch is real. Other links, which all stay and have no lower priority, lead between the
   // same two junctions, and their offsets add up to a different point in the cycle.
   claim every link in waves.forest.followed { not result.has(link) }

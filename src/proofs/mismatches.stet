@@ -46,3 +46,33 @@ proof fn met_links_agree(waves: Waves, extra: [Link]) {
     )
   }
 }
+
+// A link that isn't met closes a loop with the way between its junctions, and that loop isn't
+// whole.
+proof fn unmet_link_breaks_a_loop(waves: Waves, link: Link) {
+  require waves.network.links.has(link), not link.is_dropped, not is_met(waves, link)
+  claim not loops_are_whole(waves.network.links, [])
+
+  other_way = lag(waves.forest.places, link.from, link.to)
+  prove every walk: Walk {
+    if walk.joins(waves.forest.followed, link.priority, link.from, link.to, other_way) {
+      not loops_are_whole(waves.network.links, [])
+    }
+  } by {
+    closed_loop_is_broken(waves.network.links, link, walk.steps)
+  }
+}
+
+proof fn closed_loop_is_broken(links: [Link], link: Link, way: [Step]) {
+  require links.has(link), not link.is_dropped
+  require leads(way, link.from, link.to), keeps_to(way, links, [])
+  require (link.offset - total(way)).floor_mod(link.cycle) != 0
+  claim not loops_are_whole(links, [])
+
+  back = Step { link, is_forward: false }
+  around = Walk { steps: [back] + way }
+  walks.leads_on([back], way, link.to, link.from, link.to)
+  prove total(around.steps) == total(way) - link.offset
+  prove total(around.steps).floor_mod(link.cycle) != 0
+  prove around.steps.first() == back and keeps_to(around.steps, links, [])
+}

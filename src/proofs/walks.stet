@@ -33,7 +33,7 @@ pub proof fn joins_ends(links: [Link], link: Link) {
   )
 }
 
-proof fn leads_on(
+pub proof fn leads_on(
   first: [Step],
   second: [Step],
   from: JunctionId,

@@ -8,3 +8,6 @@ limits src/main.stet
   // One file says which rows a statement can reach. Plain SQL can reach any (stet doc POSTGRES).
   only src/access may use server/tables
   nobody may use db.unchecked
+
+  // Some of these reach a town's rows without a membership (stet doc TENANTS.other).
+  nobody may use other opt-outs

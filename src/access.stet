@@ -56,18 +56,31 @@ pub check Member { town: owned.TenantOf<Town>, duty: Duty }
 pub Member is verbs.Caller<Text> {
   checks = ["member"]
   fn admit(take by: SignedIn<Text>, given: InTown, edit tx: Tx) -> Member {
-    (town, membership) = Memberships.admit_in(edit tx, by.owner(), "{given.town}")
-    Member { town, duty: membership.duty }
+    admit_member(by, given, edit tx)
   }
 }
 
-fn admit_for(duty: Duty, by: SignedIn<Text>, given: InTown, edit tx: Tx) -> Member {
+fn admit_member(by: SignedIn<Text>, given: InTown, edit tx: Tx) -> Member {
+  // The caller's own membership of the path's town was found.
+  claim if succeeds {
+    any tables.Admits.admit_in<Memberships>(_, who, id, _) returned _ {
+      SignedIn<Text>.owner(by) returned who and id == "{given.town}"
+    }
+  }
+
   (town, membership) = Memberships.admit_in(edit tx, by.owner(), "{given.town}")
-  if membership.duty != duty { fail error.forbidden("only the town's {duty}s may do that") }
-  Member { town, duty }
+  Member { town, duty: membership.duty }
 }
 
-pub check Engineer { pub readonly member: Member }
+fn admit_for(duty: Duty, by: SignedIn<Text>, given: InTown, edit tx: Tx) -> Member {
+  claim if succeeds { result.duty == duty }
+
+  member = admit_member(by, given, edit tx)
+  if member.duty != duty { fail error.forbidden("only the town's {duty}s may do that") }
+  member
+}
+
+pub check Engineer { pub readonly member: Member } where member.duty is :engineer
 
 pub Engineer is verbs.Caller<Text> {
   checks = ["member", "engineer"]
@@ -76,7 +89,7 @@ pub Engineer is verbs.Caller<Text> {
   }
 }
 
-pub check Reviewer { pub readonly member: Member, account: Text }
+pub check Reviewer { pub readonly member: Member, account: Text } where member.duty is :reviewer
 
 pub Reviewer is verbs.Caller<Text> {
   checks = ["member", "reviewer"]
@@ -236,7 +249,7 @@ pub fn Engineer.remove_junction(self, edit tx: Tx, id: Int) {
 
 // The only way for an engineer to write to a plan. Opening one starts a new revision, so that a
 // reviewer can't approve a change that they haven't seen.
-pub check Draft { pub readonly member: Member, pub readonly id: Int }
+pub check Draft { pub readonly member: Member, pub readonly id: Int } where member.duty is :engineer
 
 pub fn Engineer.add_plan(self, edit tx: Tx, name: Str) -> Draft {
   plans = Plans.writable(@member.town)

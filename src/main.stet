@@ -8,6 +8,8 @@ import system
 import server/config
 import server/db { Db, Tx }
 import server/http
+import server/owned
+import server/tables
 import ./access { Role }
 import ./accounts
 import ./approvals
@@ -21,6 +23,33 @@ import ./towns
 
 // No route approves a plan but the one that checks its loops.
 claim never uses access.Reviewer.approve except [approvals.approve]
+
+// A town's rows are only reached through the caller's membership of it. Staff reach three tables,
+// which have no junctions or plans.
+claim never uses tables.Admits.admit_in except [access.admit_member]
+claim never uses tables.OfTenant.add_tenant
+claim never uses tables.OfTenant.readable_in except [access.towns_of]
+
+claim never uses owned.Whole.for_staff except [
+  access.accounts_for_staff,
+  access.towns_for_staff,
+  access.memberships_for_staff,
+]
+
+// Only these write to a town's junctions and plans, and each needs the right duty. A new one that
+// changes what a draft shows has to start a revision, as taking a Draft does.
+claim never uses tables.OfTenant.writable except [
+  access.Engineer.add_junction,
+  access.Engineer.rename_junction,
+  access.Engineer.remove_junction,
+  access.Engineer.add_plan,
+  access.Engineer.open_draft,
+  access.Draft.delete,
+  access.Draft.set_chosen_masters,
+  access.Draft.streets,
+  access.Draft.links,
+  access.Reviewer.approve,
+]
 
 fn add_routes(edit router: http.Router<Text>) {
   accounts.add_routes(edit router)

@@ -9,6 +9,7 @@ import server/scenarios {
   Reply, TestClient, anonymous, as_user, becomes_true, day, kill, start, wait,
 }
 import server/test_db
+import server/two_worlds
 import ./clients {
   add_member, add_town, admin, admin_token, first_town, named, refusal, street, town_with_mismatch,
   town_with_approval, approve,
@@ -633,15 +634,77 @@ fn set_up_town(name: Str) -> Customer {
   }
 }
 
+// Adds what only the access test needs: staff, and the rows that each duty may never change.
+fn set_up_with_staff(name: Str) -> Customer {
+  customer = set_up_town(name)
+  (engineer, reviewer) = (customer.people[0], customer.people[1])
+
+  // A list's `after` can't be guessed. The list of towns only has one if there's a second town.
+  town = "/towns/{engineer.get("/towns").int_at("items.0.id")}"
+  account = engineer.get("{town}/members").int_at("items.0.account_id")
+  annex = admin().post("/towns", named("{name} annex")).int_at("id")
+  _ = admin().put("/towns/{annex}/members/{account}", `{"duty":"engineer"}`)
+  for list in ["/towns", "{town}/members", "{town}/junctions", "{town}/plans"] {
+    next = engineer.get("{list}?limit=1").text_at("next")
+    expect engineer.get("{list}?limit=1&after={next}").int_at("items.size") == 1
+  }
+
+  Customer {
+    ..customer,
+    staff: [admin()],
+    staff_only: ["/accounts/*", "POST /towns", "/towns/:town/members/:account"],
+    never_changes: [
+      ([engineer, reviewer], "select * from membership"),
+      ([engineer], "select * from plan where status = 'approved'"),
+      ([engineer], "select * from approved_light"),
+    ],
+  }
+}
+
 // This finds each route by itself, and fails if one town can see or change another's data.
 test "each route keeps towns apart" {
   set_time_limit(10m)
-  access_test.run(with_server, set_up_town, [
-    // Only staff can call these, which the first scenes test.
-    :untested("/accounts/*"),
-    :untested("POST /towns"),
-    :untested("/towns/:town/members/:account"),
-  ])
+  access_test.run(with_server, set_up_with_staff, read_rows: test_db.rows)
+}
+
+// Steyr's work differs in every name, number and status. It has as many rows either way, since ids
+// count up across towns (NOTES.md).
+test "outsiders and staff can't tell what a town has planned, even by a refusal" {
+  set_time_limit(10m)
+  two_worlds.run(with_server, worlds => {
+    (steyr, plan) = first_town()
+    wels = add_town("Wels")
+    _ = worlds.secretly_either(
+      owner: steyr.engineer,
+      outsiders: [wels.engineer, wels.reviewer, admin()],
+      () => {
+        _ = steyr.rename(1, "Bahnhof")
+        _ = steyr.add_plan("Parade")
+        steyr.add_street(plan, street("Ring", 90, 1, [(2, 20, 1), (1, 70, 1)]))
+        approve(steyr.reviewer, plan, 1)
+      },
+      () => {
+        _ = steyr.rename(2, "Tabor")
+        _ = steyr.add_plan("Roadworks")
+        steyr.add_street(plan, street("Cross", 60, 3, [(4, 20, 0), (3, 20, 5)]))
+        steyr.choose_master(plan, 4)
+      },
+    )
+
+    // Wels tries Steyr's names and ids in its own town, where it's let in.
+    ids = wels.add_junctions(["Bahnhof", "Tabor"])
+    own = wels.add_plan("Parade")
+    wels.add_street(own, street("Ring", 60, ids[0], [(ids[1], 5, 0)]))
+    for junction in [1, 3] {
+      _ = wels.engineer.post("{own}/streets", street("Cross", 60, junction, [(ids[0], 5, 0)]))
+      _ = wels.engineer.delete("{wels.path}/junctions/{junction}")
+      _ = wels.rename(junction, "Mine")
+    }
+
+    _ = wels.engineer.post("{wels.path}/plans", `{"name":"Copy","copy_of":1}`)
+    _ = wels.set_dropped("{wels.path}/plans/1", 1, true)
+    _ = approve(wels.reviewer, "{wels.path}/plans/1", 1)
+  })
 }
 
 // Each seed takes seconds to get going, so a few long searches cost less than many short ones.

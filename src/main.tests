@@ -1,4 +1,5 @@
 // These tests run the real server beside an empty database, on a simulated network and clock.
+import json
 import keys { FakeKeys }
 import sql
 import tasks
@@ -14,6 +15,7 @@ import ./clients {
   add_member, add_town, admin, admin_token, first_town, named, refusal, street, town_with_mismatch,
   town_with_approval, approve,
 }
+import ./model { Change, Corner }
 
 with scenarios
 
@@ -284,6 +286,17 @@ test "dropping the suggested link removes the mismatch, and moves no light" {
   })
 }
 
+test "of two links that tie, the later street's gives way, even once the earlier is replaced" {
+  with_server(() => {
+    (town, plan) = first_town()
+    north = street("North", 90, 1, [(2, 20, 0)])
+    town.add_street(plan, north)
+    town.add_street(plan, street("South", 90, 1, [(2, 30, 0)]))
+    expect town.engineer.put("{plan}/streets/1", north).int_at("links.0.id") == 3
+    expect town.reviewer.get("{plan}/mismatches").int_at("mismatches.0.drop.link") == 2
+  })
+}
+
 // ## Approval
 
 test "a reviewer approves a plan once its loops agree" {
@@ -464,6 +477,156 @@ test "a copy of an approved plan is a draft with the same timings, and changes a
     wels = add_town("Wels")
     expect wels.engineer.post("{wels.path}/plans", body).status() == 404
   })
+}
+
+// ## Against a plain model
+
+type Action = change(Change) | rename(Corner) | mend | approve | start_copy
+
+// Each case of Action is as likely as another, so a round has a few changes before one of any kind.
+type Changes = List<Change> where it.size <= 3
+type Rounds = List<(Changes, Action)> where it.size <= 8
+
+test "the server agrees with a plain model after every action" (
+  first: model.Street,
+  rounds: Rounds,
+) {
+  set_time_limit(5m)
+  with_server(() => {
+    (town, path) = first_town()
+    var trial = Trial { town, path }
+    trial.act(:change(:add(first)))
+    for (edits, action) in rounds {
+      for change in edits { trial.act(:change(change)) }
+      trial.act(action)
+    }
+  })
+}
+
+type Trial {
+  town: clients.Town,
+  path: Text,
+  plan: model.Plan = model.Plan {},
+  names: List<Text> = ["A", "B", "C", "D"],  // the town's, which an approved plan doesn't follow
+  street_ids: List<Int> = [],
+  link_ids: List<Int> = [],
+  actions: Int = 0,
+}
+
+fn Trial.act(edit self, action: Action) {
+  @actions += 1
+  (_, refused) = @plan.sort_out()
+  match action {
+    :change(change) => {
+      status = @send(change).status()
+      expect status < 500 and (status < 300) == @plan.apply(change)
+    }
+    :rename(junction) => {
+      @names[junction - 1] = "N{@actions}."
+      expect @town.rename(junction, @names[junction - 1]).status() == 200
+      @plan.rename(junction, @names[junction - 1])
+    }
+    :mend => for at in refused {
+      expect @town.set_dropped(@path, @link_ids[at], true).status() == 204
+      @plan.toggle(at)
+      @plan.revision += 1
+    }
+    :approve => {
+      may = not @plan.is_approved and not @plan.streets.is_empty() and refused.is_empty()
+      expect approve(@town.reviewer, @path, @plan.revision - 1).status() == 409
+      expect approve(@town.reviewer, @path, @plan.revision).status() == if may { 200 } else { 409 }
+      if may { @plan.is_approved = true }
+    }
+    :start_copy => {
+      source = @town.engineer.get(@path).int_at("id")
+      body = json.object().put("name", "Copy").put("copy_of", source).finish()
+      @path = "{@town.path}/plans/{@town.engineer.post("{@town.path}/plans", body).int_at("id")}"
+      @plan = model.Plan { streets: @plan.streets, chosen: @plan.chosen, names: @names }
+    }
+  }
+
+  @compare_streets()
+  expect @town.timings(@path) == @plan.timings()
+  @compare_mismatches()
+}
+
+fn Trial.send(self, change: Change) -> Reply {
+  engineer = @town.engineer
+  match change {
+    :add(new) => engineer.post("{@path}/streets", @body_of(new))
+    :replace(pick, new) =>
+      engineer.put("{@path}/streets/{one_of(@street_ids, pick)}", @body_of(new))
+    :remove(pick) => engineer.delete("{@path}/streets/{one_of(@street_ids, pick)}")
+    :set_cycle(cycle) => engineer.put("{@path}/cycle", json.object().put("cycle", cycle).finish())
+    :toggle(pick) => {
+      was_dropped = one_of(@plan.wishes().map(wish => Int(wish.leg.is_dropped)), pick) == 1
+      @town.set_dropped(@path, one_of(@link_ids, pick), not was_dropped)
+    }
+    :choose(junction) => @town.choose_master(@path, junction)
+  }
+}
+
+fn one_of(ids: [Int], pick: Int) -> Int {
+  if ids.is_empty() { 0 } else { ids[pick % ids.size] }
+}
+
+fn Trial.body_of(self, new: model.Street) -> Text {
+  json.object()
+    .put("name", "Street {@actions}")
+    .put("cycle", new.cycle)
+    .put("start", new.start)
+    .put("links", new.legs)
+    .finish()
+}
+
+// This also learns the ids that the server gave out.
+fn Trial.compare_streets(edit self) {
+  reply = json.parse(@town.reviewer.get("{@path}/streets").body)
+  expect reply.at("revision").int() == @plan.revision
+
+  var wishes = List<model.Wish>()
+  @street_ids = []
+  @link_ids = []
+  for saved in reply.at("streets").items() {
+    @street_ids.push(saved.at("id").int())
+    for link in saved.at("links").items() {
+      @link_ids.push(link.at("id").int())
+      leg = link.decode<model.Leg>()
+      wishes.push(model.Wish { from: link.at("from").int(), leg, cycle: saved.at("cycle").int() })
+    }
+  }
+
+  expect wishes == @plan.wishes()
+}
+
+// Each mismatch's loop is added up from the model's own links.
+fn Trial.compare_mismatches(self) {
+  (wishes, refused) = (@plan.wishes(), @plan.sort_out().1)
+  review = @town.reviewer.get("{@path}/mismatches")
+  expect review.int_at("mismatches.size") == refused.size
+  for number, position in refused {
+    (id, weakest) = (@link_ids[position], wishes[position])
+    expect review.int_at("mismatches.{number}.drop.link") == id
+
+    shown = json.parse(@town.reviewer.get("{@path}/mismatches/{id}").body)
+    var here = weakest.from, total = 0
+    for step in shown.at("steps").items() {
+      at = @link_ids.find(step.at("link").int()) else panic("a step takes one of the plan's links")
+      model.Wish { from, leg, .. } = wishes[at]
+      expect at == position or not refused.has(at)
+      expect not leg.is_dropped and leg.priority >= weakest.leg.priority
+      expect here == from or here == leg.to
+      total += if here == from { leg.offset } else { -leg.offset }
+      here = if here == from { leg.to } else { from }
+      expect step.at("to").at("name").text() == @plan.names[here - 1]
+    }
+
+    expect here == weakest.from and total == shown.at("total").int() and total % weakest.cycle != 0
+    off_by = review.int_at("mismatches.{number}.off_by")
+    actual_offset = review.int_at("mismatches.{number}.actual_offset")
+    expect (total - off_by) % weakest.cycle == 0
+    expect (total - weakest.leg.offset + actual_offset) % weakest.cycle == 0
+  }
 }
 
 // ## What the database refuses

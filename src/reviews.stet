@@ -9,7 +9,7 @@ import ./junctions
 import ./layout
 import ./loops { Tracer }
 import ./mismatches
-import ./network { Cycle, JunctionId, Network, Priority }
+import ./network { Cycle, JunctionId, Link, Network, Priority }
 import ./plans { Plan }
 import ./walks { Step }
 import ./waves { Waves }
@@ -62,8 +62,29 @@ fn Names.view(self, step: Step) -> StepView {
 data Mismatch is Json { drop: StepView, cycle: Cycle, off_by: Int, actual_offset: Int }
 data Review is Json { revision: Int, mismatches: List<Mismatch> }
 
+// It names the link, and doesn't say that its loop is off by nothing.
+spec fn Mismatch.is_about(self, link: Link) -> Bool {
+  @drop.link == link.id
+    and @drop.from.id == link.from
+    and @drop.to.id == link.to
+    and @drop.offset == link.offset
+    and @drop.priority == link.priority
+    and @off_by != 0
+}
+
 // A loop can have thousands of links, so each has a route of its own.
 fn list_mismatches(member: Member, edit tx: Tx, plan: Int) -> Review {
+  // The reply has just the links to drop, of the links that were read for this plan.
+  claim if succeeds {
+    any mismatches.links_to_drop(waves) returned to_drop {
+      result.mismatches.size == to_drop.size
+        and every at, link in to_drop { result.mismatches[at].is_about(link) }
+        and any layout.network_of(_, _, id) returned network {
+          id == plan and identical(network, waves.network)
+        }
+    }
+  }
+
   found = plans.find(member, edit tx, plan)
   waves = Waves.of(layout.network_of(member, edit tx, plan))
   names = Names.load(member, edit tx, found, waves.network)

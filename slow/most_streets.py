@@ -22,9 +22,14 @@ def try_short_streets(town):
 
 
 def try_most_plans(town):
+    """The most drafts, which all pass a junction that's then renamed."""
+    source = int(town.enter("small", [town.junctions[:3]]).split("/")[-1])
     for _ in range(MAX_PLANS - len(town.send("GET", f"{town.path}/plans")["items"])):
-        town.add_plan(name="empty")
+        last = town.add_plan(name="copy", copy_of=source)
     assert town.refusal("POST", f"{town.path}/plans", {"name": "one more"}) == "over_quota"
+
+    town.send("PUT", f"{town.path}/junctions/{town.junctions[1]}", {"name": "renamed"})
+    assert town.send("GET", last)["revision"] == 1
 
 
 run(try_short_streets, try_most_plans)

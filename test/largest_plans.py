@@ -144,6 +144,10 @@ def try_ring(town):
     assert check_review(town, plan) == []
     assert town.approve(plan, 200)["status"] == "approved"
 
+    approved = town.send("GET", f"{plan}/timings")
+    town.send("PUT", f"{town.path}/junctions/{stops[0]}", {"name": "renamed"})
+    assert town.send("GET", f"{plan}/timings") == approved
+
 
 def run(*trials):
     random.seed(1)

@@ -7,6 +7,10 @@
   entered first, so a group never has none, or two.
 - **Can an approved plan change?** We took it that it can't. Engineers copy it and change the copy.
 - **Are whole seconds fine enough?** We took it that they are, and allow no tolerance in a loop.
+- **Should an approved plan show a junction's later name?** We took it that it shouldn't, since
+  that isn't what was reviewed. So a misspelled name stays in it until a copy is approved.
+- **Is it private how much a town enters?** We took it that it isn't. Ids count up across all towns,
+  so gaps tell a town how many junctions, plans, streets and links the others have added in all.
 
 ## What must always hold
 1. In an approved plan, the offsets around every loop add up to a whole number of cycles.
@@ -20,6 +24,7 @@
 
 ## Other rules
 - Staff manage towns, accounts and duties. They see a town's plans only if they're given a duty there.
+  They're trusted, since they can give themselves one, or issue a token for any account.
 - A person has one duty in a town, and may have duties in several towns.
 - A reviewer doesn't drop links. They see the suggestion, and an engineer acts on it.
 - Links are honored in order of priority, so several weak links may give way to one strong one. The
@@ -34,7 +39,7 @@
 - When two groups are joined, the master that was chosen last stays. When a group parts, each part
   gets the last of its own junctions that was chosen, or else its first.
 - Every change to a draft starts a new revision. That includes a choice of master, and a new name
-  for a junction that it passes.
+  for a junction that it passes, but not giving a junction the name that it has.
 - A plan with no streets can't be approved, and an approved plan can't be deleted. A town may have
   several approved plans, and they aren't compared with each other.
 - Junctions' names are unique in a town, and streets' names in a plan. A junction's new name shows

@@ -13,7 +13,9 @@ development database:
     stet run
 
 `stet release` builds it for production, where it reads `DATABASE_URL`, `ADMIN_TOKEN`, `HOST`, `PORT`
-and `HOSTS` (the names that it answers to). Any number of copies can share a database.
+and `HOSTS` (the names that it answers to). Any number of copies can share a database. Stop any
+copies of the first release before you upgrade from it. They can't approve a plan afterward, and
+their renames don't start a new revision.
 
 ## An example
 In a shell that has the same `ADMIN_TOKEN`, and on an empty database:
@@ -87,27 +89,51 @@ A refusal has an `error`. A 409 may have the `code` `cycle_clash`, `loop_mismatc
 `unknown_junction` or `unknown_street`.
 
 ## What's proved
-These hold for any links, as they were read from the database:
-- A plan is only approved if the offsets around every loop of links that aren't dropped add up to a
-  whole number of cycles (src/approvals.stet).
-- Timings are only derived from links that give each junction one cycle length, so linked junctions
-  share theirs (src/network.stet).
-- Each group of linked junctions has exactly one master, which is one of the group. The junction that
-  was chosen last is a master, if it's in the plan (src/waves.stet).
-- Choosing different masters never changes the relative timing of two lights in a group, even while
-  there are mismatches (src/waves.stet). Lights in different groups have no relative timing.
-- Each link to drop really disagrees with a way between its junctions, whose links all stay and have
-  no lower priority. With those links dropped, every loop agrees. The lights keep the offset of every
-  link that stays (src/mismatches.stet).
+The numbers are those of the rules in NOTES.md. A proof knows which functions were called, but not
+what their SQL does. So these hold for any links, masters and revision **as they were read from the
+database**, and up to the reply's record, before it's written as JSON.
+
+| Rule | What's proved | Where |
+|-|-|-|
+| 1 | A plan is only approved if the offsets around every loop of links that aren't dropped add up to a whole number of cycles. | src/approvals.stet |
+| 2 | Timings are only derived from links that give each junction one cycle length, and each group is shown with its links' cycle. | src/network.stet, src/groups.stet |
+| 3 | The timings reply shows each of the plan's junctions once. Linked junctions are in one group, and links lead from a group's master to each of its lights. Exactly one of those lights is the master, at 0 s. The junction that was chosen last is a master, if it's in the plan. | src/groups.stet, src/timings.stet |
+| 4 | Whichever masters are chosen, two lights of a group are shown together and as far apart, even while there are mismatches. Lights in different groups have no relative timing. | src/groups.stet |
+| 5 | The mismatches reply lists just the links to drop. Each really disagrees with a way between its junctions, whose links all stay and have no lower priority. With those dropped, every loop agrees, and if every loop agrees already, none is listed. The lights keep the offset of every link that stays. | src/mismatches.stet, src/reviews.stet, src/groups.stet |
+| 6 | Only a draft is approved, and only at the revision that the reviewer named. Such a draft isn't refused if it has a street and its loops agree, unless the database fails or refuses. | src/approvals.stet |
+| 6, 7 | A caller is only let into a town once the library has found their own membership of the path's town, with the duty that the route asks for. | src/access.stet |
+
+The compiler also checks that only the approval route calls the function that approves, that there's
+no way to a town's junctions and plans but through a membership, and that only ten listed functions
+can write them (src/main.stet, package.stet). That relies on the library to add the town to each
+statement, and on the three functions for staff to name only accounts, towns and memberships.
 
 ## What's checked as it runs
-- Each loop that's shown is checked on every call: it's closed, it isn't a whole number of cycles,
-  and none of its links has a lower priority than the one to drop.
-- The database refuses any change to an approved plan, its streets or its links.
+The database checks these at each commit (src/database.stet), so they cover routes that are added
+later, and links that a route failed to load.
+- **Rule 1.** A plan begins as a draft. Whichever statement approves it has to save a time for each
+  light, and those have to meet every saved link that isn't dropped. The times cancel out around a
+  loop, so it then adds up to whole cycles. Plans that the first release approved aren't checked again.
+- **Rule 2.** When a plan is added, changed or approved, no junction may have two cycles in it. Every
+  route that writes streets or links starts a revision, which sets off this check. SQL from outside
+  that doesn't could save a clash in a draft, but that draft couldn't be approved.
+- **Rule 6.** An approval is in the name of one of the town's reviewers, saves the junctions' current
+  names, and changes nothing else of the plan. After it, the plan, its streets, its links and those
+  names can't change, and no street or link can be moved into it.
+
+The server checks these on every call:
+- **Rule 5.** Each loop that's shown is closed, isn't a whole number of cycles, and has no link of a
+  lower priority than the one to drop.
+- **Rule 6.** Whoever writes as an engineer, or approves as a reviewer, has that duty.
 
 ## What's only tested
-Saving and loading plans, what the replies show, who may do what, that towns are kept apart, that a
-plan whose loops agree can be approved, that an approval is of the revision that was reviewed even in
-a race, which of two tied links gives way, and which junction is master if none was chosen. The links
-to drop are also compared with a search of all timings of small networks. test/ and slow/ run plans
-of the largest size, on which no request took a second.
+- Saving, loading and copying plans, the names and other numbers in replies, which of two tied links
+  gives way, and which junction is master if none was chosen. The server is compared with a plain
+  model after generated actions, and the links to drop with a search of all timings of small networks.
+- That each change to a draft starts a new revision, as does a rename, even in a race with an
+  approval. That an approved plan is shown with its saved names, and that the database accepts a
+  sound approval. Its timings are worked out again on each read, and not taken from the saved times.
+- Signing in, and that towns are kept apart. Every route is tried as another town, as each duty and
+  as someone who has left. Another town and the staff get the same replies and refusals whichever of
+  two sets of plans a town has made. Those have equally many rows, since ids give that number away.
+- test/ and slow/ run plans of the largest size, on which no request took a second.

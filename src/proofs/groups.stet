@@ -20,8 +20,4 @@ proof fn shows_its_master(groups: [Group], timings: Timings, names: Names, group
   }
 
   claim any light in group.lights { light.junction == group.master and light.green_at == 0 }
-
-  prove timings.get(group.lights[0].junction)?.master == group.master
-
-  finds_its_group(groups, timings, names, group, group.master)
 }

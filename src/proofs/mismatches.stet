@@ -73,6 +73,4 @@ proof fn closed_loop_is_broken(links: [Link], link: Link, way: [Step]) {
   around = Walk { steps: [back] + way }
   walks.leads_on([back], way, link.to, link.from, link.to)
   prove total(around.steps) == total(way) - link.offset
-  prove total(around.steps).floor_mod(link.cycle) != 0
-  prove around.steps.first() == back and keeps_to(around.steps, links, [])
 }

@@ -101,7 +101,7 @@ database**, and up to the reply's record, before it's written as JSON.
 | 4 | Whichever masters are chosen, two lights of a group are shown together and as far apart, even while there are mismatches. Lights in different groups have no relative timing. | src/groups.stet |
 | 5 | The mismatches reply lists just the links to drop. Each really disagrees with a way between its junctions, whose links all stay and have no lower priority. With those dropped, every loop agrees, and if every loop agrees already, none is listed. The lights keep the offset of every link that stays. | src/mismatches.stet, src/reviews.stet, src/groups.stet |
 | 6 | Only a draft is approved, and only at the revision that the reviewer named. Such a draft isn't refused if it has a street and its loops agree, unless the database fails or refuses. | src/approvals.stet |
-| 6, 7 | A caller is only let into a town once the library has found their own membership of the path's town, with the duty that the route asks for. | src/access.stet |
+| 7 | A caller is only let in once the library has found their own membership of the path's town. That they then act with that membership's town and duty is only tested. | src/access.stet |
 
 The compiler also checks that only the approval route calls the function that approves, that there's
 no way to a town's junctions and plans but through a membership, and that only ten listed functions
@@ -124,7 +124,7 @@ later, and links that a route failed to load.
 The server checks these on every call:
 - **Rule 5.** Each loop that's shown is closed, isn't a whole number of cycles, and has no link of a
   lower priority than the one to drop.
-- **Rule 6.** Whoever writes as an engineer, or approves as a reviewer, has that duty.
+- **Rule 6.** Whoever writes as an engineer, or approves as a reviewer, was let in with that duty.
 
 ## What's only tested
 - Saving, loading and copying plans, the names and other numbers in replies, which of two tied links

@@ -37,6 +37,11 @@ pub type Network { pub readonly links: List<Link>, pub readonly cycles: Map<Junc
     @cycles.get(link.from) == link.cycle and @cycles.get(link.to) == link.cycle
   }
 
+  // The plan has no junctions but those that its links pass.
+  claim every junction, _ in @cycles {
+    any link in @links { link.touches(junction) }
+  }
+
 pub data CycleClash { junction: JunctionId, first: Cycle, second: Cycle }
 
 pub spec fn has_clash(links: [Link]) -> Bool {

@@ -14,8 +14,10 @@ pub fn named(name: Str) -> Text { json.object().put("name", name).finish() }
 
 pub data Person { id: Int, client: TestClient }
 
-pub fn add_member(name: Str) -> Person {
-  body = json.object().put("name", name).put("role", "member").finish()
+pub fn add_member(name: Str) -> Person { add_account(name, "member") }
+
+pub fn add_account(name: Str, role: Str) -> Person {
+  body = json.object().put("name", name).put("role", role).finish()
   id = admin().post("/accounts", body).int_at("id")
   Person { id, client: with_token(name, admin().post("/accounts/{id}/token", "").text_at("token")) }
 }

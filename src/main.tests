@@ -12,8 +12,8 @@ import server/scenarios {
 import server/test_db
 import server/two_worlds
 import ./clients {
-  add_member, add_town, admin, admin_token, first_town, named, refusal, street, town_with_mismatch,
-  town_with_approval, approve,
+  Person, add_account, add_member, add_town, admin, admin_token, first_town, named, refusal, street,
+  town_with_mismatch, town_with_approval, approve,
 }
 import ./model { Change, Corner }
 
@@ -35,6 +35,28 @@ test "only staff hand out tokens, and a new token ends the last one" {
     expect ann.post("/accounts", `{"name":"bo","role":"staff"}`).status() == 403
     expect admin().post("/accounts/2/token", "").status() == 201
     expect ann.post("/accounts/2/token", "").status() == 401
+  })
+}
+
+// Sends a request slowly, and has the admin replace its sender's token before it has all arrived.
+fn revoked_during(person: Person, method: Str, path: Str, body: Str) -> Reply {
+  replies = tasks.map_index(2, i => {
+    if i == 0 {
+      return person.client.with_slow_body(2s).call(method, path, body)
+    }
+
+    wait(1s)
+    admin().post("/accounts/{person.id}/token", "")
+  })
+
+  expect replies[1].status() == 201
+  replies[0]
+}
+
+test "a token that has been replaced can't get itself a new one" {
+  with_server(() => {
+    thief = add_account("stolen", "staff")
+    expect revoked_during(thief, "POST", "/accounts/{thief.id}/token", `{ }`).status() == 401
   })
 }
 

@@ -852,6 +852,46 @@ test "each route keeps towns apart" {
   access_test.run(with_server, set_up_with_staff, read_rows: test_db.rows)
 }
 
+// Each route that writes, as a request that's accepted after `town_with_mismatch`.
+fn writes_by(job: Str) -> List<(Text, Text, Text)> {
+  match job {
+    "staff" => [
+      ("POST", "/accounts", `{"name":"New","role":"staff"}`),
+      ("POST", "/accounts/2/token", ""),
+      ("POST", "/towns", named("New")),
+      ("PUT", "/towns/1/members/2", `{"duty":"reviewer"}`),
+      ("DELETE", "/towns/1/members/2", ""),
+    ]
+    "reviewer" => [("POST", "/towns/1/plans/1/approval", `{"revision":3}`)]
+    else => changes.map(((method, path, body)) => (method, "/towns/1/plans/1{path}", body)) + [
+      ("POST", "/towns/1/junctions", named("New")),
+      ("PUT", "/towns/1/junctions/1", named("Other")),
+      ("DELETE", "/towns/1/plans/1", ""),
+      ("DELETE", "/towns/1/junctions/1", ""),
+      ("POST", "/towns/1/plans", named("New")),
+    ]
+  }
+}
+
+test "no write is saved once its token has been replaced" {
+  set_time_limit(2m)
+  with_server(() => {
+    (town, plan) = town_with_mismatch()
+    _ = town.set_dropped(plan, 2, true)
+    job = each("staff", "engineer", "reviewer")
+    colleague = hire(town, job)
+    for (method, path, body) in writes_by(job) {
+      padded = if body.is_empty() { `{ }` } else { body }  // An empty body can't be slow.
+      expect revoked_during(hire(town, job), method, path, padded).status() == 401
+      expect colleague.client.with_slow_body(2s).call(method, path, padded).status() < 300
+    }
+  })
+}
+
+fn hire(town: clients.Town, job: Str) -> Person {
+  if job == "staff" { add_account(job, job) } else { clients.appoint(town.path, job, job) }
+}
+
 // Steyr's work differs in every name, number and status. It has as many rows either way, since ids
 // count up across towns (NOTES.md).
 test "outsiders and staff can't tell what a town has planned, even by a refusal" {

@@ -25,6 +25,7 @@
 ## Other rules
 - Staff manage towns, accounts and duties. They see a town's plans only if they're given a duty there.
   They're trusted, since they can give themselves one, or issue a token for any account.
+- Once a token has been replaced, nothing more is saved with it, even by a request that had begun.
 - A person has one duty in a town, and may have duties in several towns.
 - A reviewer doesn't drop links. They see the suggestion, and an engineer acts on it.
 - Links are honored in order of priority, so several weak links may give way to one strong one. The

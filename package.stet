@@ -9,5 +9,8 @@ limits src/main.stet
   only src/access may use server/tables
   nobody may use db.unchecked
 
+  // A route for staff takes an `access.Staff`, which holds their token.
+  only src/access may use http.Staff.admit, http.MaybeStaff.admit
+
   // Some of these reach a town's rows without a membership (stet doc TENANTS.other).
   nobody may use other opt-outs

@@ -7,7 +7,7 @@ import keys
 import sql { Row }
 import server/auth
 import server/db { Tx }
-import server/http { SignedIn, Staff }
+import server/http { SignedIn }
 import server/owned
 import server/row
 import server/row_ids
@@ -21,24 +21,56 @@ pub Role is Json
 pub Role is Row
 
 // The first migration adds this account, which is staff.
-const admin_id: Str = "1"
+const admin_id = 1
 
 data TokenOwner is Row { id: Int, role: Role }
 
+// Who signed in, and with which stored token. The admin's setting isn't one.
+pub type Login { account: Int, token_hash: [u8; 32]? }
+
+fn Login.account_id(self) -> Text { "{@account}" }
+
 // The admin's token is a setting. Every other is stored, as its hash.
-pub fn sign_in(request: http.SignInRequest, admin_token: keys.Key) -> auth.SignIn<Text> {
+pub fn sign_in(request: http.SignInRequest, admin_token: keys.Key) -> auth.SignIn<Login> {
   proof = auth.verify_key("ADMIN_TOKEN", request.bearer(), admin_token) catch e {
     return auth.key_unavailable(e)
   }
 
   if proof is not none {
-    return auth.by_proof_lookup(proof, _ => :found(copy admin_id, Int(Role.staff)))
+    admin = Login { account: admin_id, token_hash: none }
+    return auth.by_proof_lookup_with_id(
+      proof,
+      _ => :found(admin, Int(Role.staff)),
+      Login.account_id,
+    )
   }
 
-  auth.by_hash(request.bearer(), hash => {
+  auth.by_hash_with_id(request.bearer(), hash => {
     owner = Accounts.whole().find_by_token<TokenOwner>("token_hash", hash) else return :unknown
-    :found("{owner.id}", Int(owner.role))
-  })
+    :found(Login { account: owner.id, token_hash: hash }, Int(owner.role))
+  }, Login.account_id)
+}
+
+// A caller signs in before their change begins, so their token may have been replaced since. If it
+// hasn't, it now can't be until the change ends. The lock isn't a shared one, since a thief's
+// overlapping requests could hold that for ever.
+fn hold_token(by: SignedIn<Login>, edit tx: Tx) {
+  hash = by.id.token_hash else return
+  own = Accounts.writable(by.owner())
+  if tx.one<Int>("select id from {own} where token_hash = {hash} for no key update") is none {
+    fail error.new(401, "that token has been replaced")
+  }
+}
+
+// One of the maker's staff, in a change.
+pub check Staff { by: http.Staff<Login> }
+
+pub Staff is verbs.Caller<Login> {
+  checks = ["token"]
+  fn admit(take by: http.Staff<Login>, _given: (), edit tx: Tx) -> Staff {
+    hold_token(http.caller_of_staff(by), edit tx)
+    Staff { by }
+  }
 }
 
 // What a member does in one town. An engineer may work for several towns.
@@ -53,18 +85,19 @@ data InTown { town: Int }
 // its changes take turns, and what one has read stays true until it commits.
 pub check Member { town: owned.TenantOf<Town>, duty: Duty }
 
-pub Member is verbs.Caller<Text> {
+pub Member is verbs.Caller<Login> {
   checks = ["member"]
-  fn admit(take by: SignedIn<Text>, given: InTown, edit tx: Tx) -> Member {
+  may_write = false  // A change takes an Engineer or a Reviewer, whose token is held.
+  fn admit(take by: SignedIn<Login>, given: InTown, edit tx: Tx) -> Member {
     admit_member(by, given, edit tx)
   }
 }
 
-fn admit_member(by: SignedIn<Text>, given: InTown, edit tx: Tx) -> Member {
+fn admit_member(by: SignedIn<Login>, given: InTown, edit tx: Tx) -> Member {
   // The caller's own membership of the path's town was found.
   claim if succeeds {
     any tables.Admits.admit_in<Memberships>(_, who, id, _) returned _ {
-      SignedIn<Text>.owner(by) returned who and id == "{given.town}"
+      SignedIn<Login>.owner(by) returned who and id == "{given.town}"
     }
   }
 
@@ -72,29 +105,31 @@ fn admit_member(by: SignedIn<Text>, given: InTown, edit tx: Tx) -> Member {
   Member { town, duty: membership.duty }
 }
 
-fn admit_for(duty: Duty, by: SignedIn<Text>, given: InTown, edit tx: Tx) -> Member {
+fn admit_for(duty: Duty, by: SignedIn<Login>, given: InTown, edit tx: Tx) -> Member {
   claim if succeeds { result.duty == duty }
 
+  // The token comes second, so that replacing it needn't wait for the town's turn.
   member = admit_member(by, given, edit tx)
+  hold_token(by, edit tx)
   if member.duty != duty { fail error.forbidden("only the town's {duty}s may do that") }
   member
 }
 
 pub check Engineer { pub readonly member: Member } where member.duty is :engineer
 
-pub Engineer is verbs.Caller<Text> {
-  checks = ["member", "engineer"]
-  fn admit(take by: SignedIn<Text>, given: InTown, edit tx: Tx) -> Engineer {
+pub Engineer is verbs.Caller<Login> {
+  checks = ["member", "token", "engineer"]
+  fn admit(take by: SignedIn<Login>, given: InTown, edit tx: Tx) -> Engineer {
     Engineer { member: admit_for(:engineer, by, given, edit tx) }
   }
 }
 
-pub check Reviewer { pub readonly member: Member, account: Text } where member.duty is :reviewer
+pub check Reviewer { pub readonly member: Member, account: Int } where member.duty is :reviewer
 
-pub Reviewer is verbs.Caller<Text> {
-  checks = ["member", "reviewer"]
-  fn admit(take by: SignedIn<Text>, given: InTown, edit tx: Tx) -> Reviewer {
-    Reviewer { member: admit_for(:reviewer, by, given, edit tx), account: by.id }
+pub Reviewer is verbs.Caller<Login> {
+  checks = ["member", "token", "reviewer"]
+  fn admit(take by: SignedIn<Login>, given: InTown, edit tx: Tx) -> Reviewer {
+    Reviewer { member: admit_for(:reviewer, by, given, edit tx), account: by.id.account }
   }
 }
 
@@ -132,19 +167,19 @@ Memberships is tables.Admits {
   member_column = "account_id"
 }
 
-pub fn accounts_for_staff(staff: Staff<Text>) -> sql.Writable<Accounts, sql.Everyone> {
-  Accounts.whole().for_staff(staff)
+pub fn accounts_for_staff(staff: Staff) -> sql.Writable<Accounts, sql.Everyone> {
+  Accounts.whole().for_staff(staff.by)
 }
 
-pub fn towns_for_staff(staff: Staff<Text>) -> sql.Writable<Towns, sql.Everyone> {
-  Towns.whole().for_staff(staff)
+pub fn towns_for_staff(staff: Staff) -> sql.Writable<Towns, sql.Everyone> {
+  Towns.whole().for_staff(staff.by)
 }
 
-pub fn memberships_for_staff(staff: Staff<Text>) -> sql.Writable<Memberships, sql.Everyone> {
-  Memberships.whole().for_staff(staff)
+pub fn memberships_for_staff(staff: Staff) -> sql.Writable<Memberships, sql.Everyone> {
+  Memberships.whole().for_staff(staff.by)
 }
 
-pub fn towns_of(user: SignedIn<Text>) -> sql.Rows<Towns> {
+pub fn towns_of(user: SignedIn<Login>) -> sql.Rows<Towns> {
   Towns.readable_in(Memberships.tenants_of(user.owner()))
 }
 
@@ -292,11 +327,10 @@ pub data ApprovedLight is Row { plan_id: Int, junction_id: Int, name: Text, gree
 // The only write to a plan's status. main.stet lets only `approvals.approve` call this, and the
 // database checks `lights` against the plan's links.
 pub fn Reviewer.approve(self, edit tx: Tx, plan: Int, lights: [ApprovedLight]) {
-  account = @account.to_int() else panic("an account's id is a number")
   _ = tx.insert_all(ApprovedLights.writable(@member.town), lights)
   tx.must_change("""
     update {Plans.writable(@member.town)}
-    set status = 'approved', approved_by = {account}, approved_at = now()
+    set status = 'approved', approved_by = {@account}, approved_at = now()
     where id = {plan}
     """)
 }

@@ -4,7 +4,7 @@ import json { Json }
 import server/db { Tx }
 import server/http
 import server/verbs { Verbs }
-import ./access { ApprovedLight, Reviewer }
+import ./access { ApprovedLight, Login, Reviewer }
 import ./junctions
 import ./layout
 import ./mismatches { loops_are_whole }
@@ -12,7 +12,7 @@ import ./network { Link }
 import ./plans { Plan }
 import ./waves { Waves }
 
-pub fn add_routes(edit router: http.Router<Text>) {
+pub fn add_routes(edit router: http.Router<Login>) {
   router.change("POST /towns/:town/plans/:plan/approval", approve)
 }
 

@@ -9,14 +9,14 @@ import server/owned
 import server/row
 import server/row_ids { Id }
 import server/verbs { Verbs }
-import ./access { Engineer, Junctions, Member }
+import ./access { Engineer, Junctions, Login, Member }
 import ./names { Name }
 import ./network { Network }
 import ./plans { Plan }
 
 const max_junctions = 10_000
 
-pub fn add_routes(edit router: http.Router<Text>) {
+pub fn add_routes(edit router: http.Router<Login>) {
   router.query("GET /towns/:town/junctions", list_junctions)
   router.change("POST /towns/:town/junctions", add_junction)
   router.change("PUT /towns/:town/junctions/:junction", rename_junction)

@@ -10,7 +10,7 @@ import server/db { Db, Tx }
 import server/http
 import server/owned
 import server/tables
-import ./access { Role }
+import ./access { Login, Role }
 import ./accounts
 import ./approvals
 import ./database
@@ -51,7 +51,7 @@ claim never uses tables.OfTenant.writable except [
   access.Reviewer.approve,
 ]
 
-fn add_routes(edit router: http.Router<Text>) {
+fn add_routes(edit router: http.Router<Login>) {
   accounts.add_routes(edit router)
   towns.add_routes(edit router)
   junctions.add_routes(edit router)

@@ -9,13 +9,13 @@ import server/owned
 import server/row
 import server/row_ids { Id }
 import server/verbs { Verbs }
-import ./access { Engineer, Member, Plans }
+import ./access { Engineer, Login, Member, Plans }
 import ./layout
 import ./names { Name }
 
 const max_plans = 10_000
 
-pub fn add_routes(edit router: http.Router<Text>) {
+pub fn add_routes(edit router: http.Router<Login>) {
   router.query("GET /towns/:town/plans", list_plans)
   router.change("POST /towns/:town/plans", add_plan)
   router.query("GET /towns/:town/plans/:plan", find)

@@ -4,7 +4,7 @@ import json { Json }
 import server/db { Tx }
 import server/http
 import server/verbs { Verbs }
-import ./access { Member }
+import ./access { Login, Member }
 import ./junctions
 import ./layout
 import ./loops { Tracer }
@@ -14,7 +14,7 @@ import ./plans { Plan }
 import ./walks { Step }
 import ./waves { Waves }
 
-pub fn add_routes(edit router: http.Router<Text>) {
+pub fn add_routes(edit router: http.Router<Login>) {
   router.query("GET /towns/:town/plans/:plan/mismatches", list_mismatches)
   router.query("GET /towns/:town/plans/:plan/mismatches/:link", show_loop)
 }

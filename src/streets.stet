@@ -6,14 +6,14 @@ import server/http { Created }
 import server/row
 import server/row_ids { Id }
 import server/verbs { Verbs }
-import ./access { Draft, Engineer, Member, Streets }
+import ./access { Draft, Engineer, Login, Member, Streets }
 import ./junctions
 import ./layout { NewLink, Street }
 import ./names { Name }
 import ./network { Cycle, JunctionId, Link, Offset, Priority }
 import ./plans
 
-pub fn add_routes(edit router: http.Router<Text>) {
+pub fn add_routes(edit router: http.Router<Login>) {
   router.query("GET /towns/:town/plans/:plan/streets", list_streets)
   router.change("POST /towns/:town/plans/:plan/streets", add_street)
   router.change("PUT /towns/:town/plans/:plan/streets/:street", replace_street)

@@ -4,7 +4,7 @@ import json { Json }
 import server/db { Tx }
 import server/http
 import server/verbs { Verbs }
-import ./access { Engineer, Member }
+import ./access { Engineer, Login, Member }
 import ./groups { Group, groups_of }
 import ./junctions
 import ./layout
@@ -12,7 +12,7 @@ import ./network { JunctionId }
 import ./plans { Status }
 import ./waves { Waves }
 
-pub fn add_routes(edit router: http.Router<Text>) {
+pub fn add_routes(edit router: http.Router<Login>) {
   router.query("GET /towns/:town/plans/:plan/timings", show_timings)
   router.change("POST /towns/:town/plans/:plan/masters", choose_master)
 }

@@ -3,14 +3,14 @@ import error
 import json { Json }
 import sql { Row }
 import server/db { Page, Tx }
-import server/http { Created, SignedIn, Staff }
+import server/http { Created, SignedIn }
 import server/owned
 import server/row
 import server/verbs { Verbs }
-import ./access { Duty, Member }
+import ./access { Duty, Login, Member, Staff }
 import ./names { Name }
 
-pub fn add_routes(edit router: http.Router<Text>) {
+pub fn add_routes(edit router: http.Router<Login>) {
   router.read("GET /towns", list_towns)
   router.change("POST /towns", add_town)
   router.query("GET /towns/:town/members", list_members)
@@ -20,14 +20,14 @@ pub fn add_routes(edit router: http.Router<Text>) {
 
 data TownView is Json, Row { id: Int, name: Text }
 
-fn list_towns(user: SignedIn<Text>, paging: owned.Wanted<100>) -> Page<TownView> {
+fn list_towns(user: SignedIn<Login>, paging: owned.Wanted<100>) -> Page<TownView> {
   db.page<TownView>(access.towns_of(user), "id", paging.page())
 }
 
 data NewTown is Json { name: Name }
 data Added is Json, Row { id: Int }
 
-fn add_town(staff: Staff<Text>, edit tx: Tx, new: NewTown) -> Created<Added> {
+fn add_town(staff: Staff, edit tx: Tx, new: NewTown) -> Created<Added> {
   Created(
     row.required(
       tx.execute_one<Added>(
@@ -45,7 +45,7 @@ fn list_members(member: Member, edit tx: Tx, paging: owned.Wanted<100>) -> Page<
 
 data NewDuty is Json { duty: Duty }
 
-fn set_duty(staff: Staff<Text>, edit tx: Tx, town: Int, account: Int, new: NewDuty) {
+fn set_duty(staff: Staff, edit tx: Tx, town: Int, account: Int, new: NewDuty) {
   _ = error.found(tx.one<Int>("select id from {access.towns_for_staff(staff)} where id = {town}"))
   _ = error.found(
     tx.one<Int>("select id from {access.accounts_for_staff(staff)} where id = {account}")
@@ -57,7 +57,7 @@ fn set_duty(staff: Staff<Text>, edit tx: Tx, town: Int, account: Int, new: NewDu
     """)
 }
 
-fn remove_member(staff: Staff<Text>, edit tx: Tx, town: Int, account: Int) {
+fn remove_member(staff: Staff, edit tx: Tx, town: Int, account: Int) {
   tx.must_change("""
     delete from {access.memberships_for_staff(staff)} where town_id = {town} and account_id = {account}
     """)

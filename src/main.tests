@@ -270,6 +270,21 @@ test "joined groups keep the master that was chosen last, and get their own back
   })
 }
 
+test "choosing one group's master doesn't cost another group its own" {
+  with_server(() => {
+    (town, plan) = first_town()
+    north = street("North", 90, 1, [(2, 10, 0)])
+    town.add_street(plan, north)
+    town.add_street(plan, street("South", 90, 3, [(4, 10, 0)]))
+    _ = town.choose_master(plan, 2)
+
+    _ = town.engineer.delete("{plan}/streets/1")
+    if each(false, true) { _ = town.choose_master(plan, 3) }
+    town.add_street(plan, north)
+    expect town.timings(plan) == ["90: C*0 D10", "90: A80 B*0"]
+  })
+}
+
 // ## Mismatches
 
 test "a reviewer sees a mismatch, its loop and the link to drop" {

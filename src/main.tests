@@ -1,6 +1,7 @@
 // These tests run the real server beside an empty database, on a simulated network and clock.
 import json
 import keys { FakeKeys }
+import random
 import sql
 import tasks
 import server/access_test { Customer }
@@ -538,6 +539,27 @@ test "the server agrees with a plain model after every action" (
       trial.act(action)
     }
   })
+}
+
+// The plan's one street keeps moving, and its far end is then made the master.
+test "the server agrees with the model on masters whose junctions come and go" (seed: u64) {
+  set_time_limit(5m)
+  with_server(() => {
+    (town, path) = first_town()
+    var trial = Trial { town, path }
+    trial.act(:change(:add(short_street(1, 2))))
+    var rng = random.new(seed)
+    for _ in 0..30 {
+      (from, to) = (1 + rng.below(4), 1 + rng.below(4))
+      trial.act(:change(:replace(0, short_street(from, to))))
+      trial.act(:change(:choose(to)))
+    }
+  })
+}
+
+fn short_street(from: Corner, to: Corner) -> model.Street {
+  leg = model.Leg { to, offset: 1, priority: 0, is_dropped: false }
+  model.Street { cycle: 4, start: from, legs: [leg] }
 }
 
 type Trial {

@@ -70,7 +70,6 @@ pub fn Plan.apply(edit self, change: Change) -> Bool {
     }
     :choose(junction) => {
       if not @junctions().has(junction) { return false }
-      next.chosen.retain(earlier => @junctions().has(earlier))
       next.chosen.push(junction)
     }
   }

@@ -38,7 +38,8 @@
 - A junction whose links are all dropped stays in the plan, as a group of one.
 - A two-way wave is entered as two streets, whose opposite links form loops.
 - When two groups are joined, the master that was chosen last stays. When a group parts, each part
-  gets the last of its own junctions that was chosen, or else its first.
+  gets the last of its own junctions that was chosen, or else its first. A choice counts again if its
+  junction leaves the plan and comes back.
 - Every change to a draft starts a new revision. That includes a choice of master, and a new name
   for a junction that it passes, but not giving a junction the name that it has.
 - A plan with no streets can't be approved, and an approved plan can't be deleted. A town may have

@@ -52,8 +52,10 @@ fn choose_master(engineer: Engineer, edit tx: Tx, plan: Int, new: NewMaster) {
     )
   }
 
+  // A junction that has left the plan may come back, but not one that the town has deleted.
   var chosen = layout.chosen_masters(draft.member, edit tx, plan)
-  chosen.retain(junction => junction != new.junction and network.cycles.has(junction))
+  in_town = junctions.names_of(draft.member, edit tx, chosen)
+  chosen.retain(junction => junction != new.junction and in_town.has(junction))
   chosen.push(new.junction)
   draft.set_chosen_masters(edit tx, chosen)
 }

@@ -1,5 +1,6 @@
 #!/usr/bin/env python3
 """Takes plans of the largest allowed size through the built server, and checks what it answers."""
+import contextlib
 import http.client
 import json
 import os
@@ -48,12 +49,12 @@ def long_name(number):
 
 
 class Town:
-    def __init__(self):
+    def __init__(self, size=MAX_JUNCTIONS):
         self.path = f"/towns/{call(ADMIN, 'POST', '/towns', {'name': 'Wien'})['id']}"
         self.engineer, self.reviewer = self.appoint("engineer"), self.appoint("reviewer")
         self.junctions = [
             self.send("POST", f"{self.path}/junctions", {"name": long_name(n)})["id"]
-            for n in range(MAX_JUNCTIONS)
+            for n in range(size)
         ]
 
     def appoint(self, duty):
@@ -149,22 +150,28 @@ def try_ring(town):
     assert town.send("GET", f"{plan}/timings") == approved
 
 
-def run(*trials):
+@contextlib.contextmanager
+def serving():
     random.seed(1)
     environment = {**os.environ, "ADMIN_TOKEN": ADMIN}
     with open("server.log", "w") as log:
         server = subprocess.Popen([os.environ["PROGRAM"]], env=environment, stderr=log)
     try:
         wait_until_up()
-        town = Town()
-        assert town.refusal("POST", f"{town.path}/junctions", {"name": "one more"}) == "over_quota"
-        for trial in trials:
-            trial(town)
+        yield
     finally:
         server.terminate()
         server.wait()
         for route, seconds in slowest.items():
             print(f"{seconds * 1000:6.0f} ms  {route}")
+
+
+def run(*trials):
+    with serving():
+        town = Town()
+        assert town.refusal("POST", f"{town.path}/junctions", {"name": "one more"}) == "over_quota"
+        for trial in trials:
+            trial(town)
 
 
 if __name__ == "__main__":

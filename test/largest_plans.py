@@ -164,6 +164,7 @@ def serving():
         server.wait()
         for route, seconds in slowest.items():
             print(f"{seconds * 1000:6.0f} ms  {route}")
+        slowest.clear()
 
 
 def run(*trials):

@@ -7,8 +7,9 @@ import os
 import subprocess
 import time
 
-from largest_plans import CYCLE, MAX_LINKS, Town, serving
+from largest_plans import CYCLE, MAX_LINKS, Town, check_review, serving, street
 
+RING = 1000  # About as many links as fit in one request.
 TABLES = ["junction", "plan", "street", "link", "approved_light"]
 
 
@@ -50,23 +51,55 @@ def rows_read():
 
 
 def work(town, plan):
-    town.send("PUT", f"{town.path}/junctions/{town.junctions[5]}", {"name": "renamed"})
-    town.send("PUT", f"{plan}/cycle", {"cycle": 80})
+    """Calls each route that reads or writes a plan's streets, links or junctions."""
+    ring = street(0, town.junctions[:RING] + town.junctions[:1])
+    added = f"{plan}/streets/{town.send('POST', f'{plan}/streets', ring)['id']}"
+    town.send("PUT", added, ring)
+    weakest = check_review(town, plan)[0]
+    town.send("PATCH", f"{plan}/links/{weakest}", {"is_dropped": True})
+    town.send("POST", f"{plan}/masters", {"junction": town.junctions[7]})
+    copy = town.add_plan(name="copy", copy_of=id_of(plan))
+    town.send("PUT", f"{copy}/cycle", {"cycle": 80})
+
+    junctions = f"{town.path}/junctions"
+    town.send("PUT", f"{junctions}/{town.junctions[5]}", {"name": "renamed"})
+    town.send("DELETE", f"{junctions}/{town.send('POST', junctions, {'name': 'spare'})['id']}")
+
+    town.send("DELETE", added)
     town.approve(plan, 200)
+    assert check_review(town, plan) == []
+    town.send("DELETE", copy)
+
+
+def one_small_town():
+    town_with_short_streets(20)
+
+
+def one_large_town():
+    town, source = town_with_short_streets(MAX_LINKS)
+    for _ in range(3):
+        town.add_plan(name="copy", copy_of=id_of(source))
+
+
+def many_small_towns():
+    for _ in range(30):
+        town_with_short_streets(20)
 
 
 with serving():
     psql("".join(f"alter table {table} set (autovacuum_enabled = false);" for table in TABLES))
-    older, source = town_with_short_streets(MAX_LINKS)
-    for _ in range(3):
-        older.add_plan(name="copy", copy_of=id_of(source))
 
-psql(f"analyze {', '.join(TABLES)}")
-before = rows_read()
-with serving():
-    work(*town_with_short_streets(MAX_LINKS))
+costs = {}
+for add_others in [one_small_town, one_large_town, many_small_towns]:
+    with serving():
+        add_others()
+    psql(f"analyze {', '.join(TABLES)}")
 
-# One statement that pairs each street with each link would read at least 2,500 rows a link.
-per_link = (rows_read() - before) // MAX_LINKS
-print(f"{per_link} rows were read for each link")
-assert per_link < 500
+    before = rows_read()
+    with serving():
+        work(*town_with_short_streets(MAX_LINKS - RING))
+    costs[add_others.__name__] = (rows_read() - before) // MAX_LINKS
+
+# One statement that pairs each street with each link would read at least 1,600 rows a link.
+print(f"Rows read for each link: {costs}")
+assert max(costs.values()) < 500

@@ -265,14 +265,17 @@ pub fn Engineer.add_junction(self, edit tx: Tx, name: Str) -> Int {
   )
 }
 
-// This starts a new revision of each draft that passes the junction.
+// This starts a new revision of each draft that passes the junction. It finds them with no join,
+// for the reason given at `layout.links_of`.
 pub fn Engineer.rename_junction(self, edit tx: Tx, id: Int, name: Str) {
   tx.must_change("update {Junctions.writable(@member.town)} set name = {name} where id = {id}")
   tx.execute("""
     update {Plans.writable(@member.town)} set revision = revision + 1, renames = renames + 1
-    where status = 'draft' and id in (
-      select street.plan_id from {@member.streets()} join {@member.links()} on street.id = link.street_id
-      where link.from_id = {id} or link.to_id = {id})
+    where status = 'draft' and id = any(array(
+      select distinct (select plan_id from {@member.streets()} where street.id = passing.street_id)
+      from (
+        select street_id from {@member.links()} where from_id = {id}
+        union select street_id from {@member.links()} where to_id = {id}) passing))
     """)
 }
 

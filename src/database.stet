@@ -254,5 +254,70 @@ pub Migrations is db.Schema {
     // The rules above on changed streets and links only look at the plan that they were in.
     db_rules.on_update("street_stays_in_its_plan", "street", "new.plan_id = old.plan_id"),
     db_rules.on_update("link_stays_on_its_street", "link", "new.street_id = old.street_id"),
+
+    // Postgres takes any index that begins with the town to be enough, if it hasn't counted that
+    // town's rows yet. So links keep only one of those.
+    db.step(
+      "index_link_from",
+      "create index concurrently if not exists link_from on link (from_id)",
+    ),
+    db.step("index_link_to", "create index concurrently if not exists link_to on link (to_id)"),
+    db.step("drop_link_by_from", "drop index concurrently if exists link_by_from").ignorable(),
+    db.step("drop_link_by_to", "drop index concurrently if exists link_by_to").ignorable(),
+
+    // These three say the same as the rules that they replace, but look up each street's links as
+    // `layout.links_of` does.
+    db_rules.on_insert(
+      "new_plan_shares_cycles",
+      "plan",
+      """
+        not exists (
+          select 1
+          from street
+            cross join lateral (
+              select from_id, to_id from link
+              where link.town_id = street.town_id and link.street_id = street.id offset 0) link
+            cross join unnest(array[link.from_id, link.to_id]) as ends (id)
+          where street.town_id = new.town_id and street.plan_id = new.id
+          group by ends.id having min(street.cycle) <> max(street.cycle))
+        """,
+    ).ignorable(),
+    db_rules.on_update(
+      "changed_plan_shares_cycles",
+      "plan",
+      """
+        (new.status = 'draft' and new.renames > old.renames) or not exists (
+          select 1
+          from street
+            cross join lateral (
+              select from_id, to_id from link
+              where link.town_id = street.town_id and link.street_id = street.id offset 0) link
+            cross join unnest(array[link.from_id, link.to_id]) as ends (id)
+          where street.town_id = new.town_id and street.plan_id = new.id
+          group by ends.id having min(street.cycle) <> max(street.cycle))
+        """,
+    ).ignorable(),
+    db_rules.on_update(
+      "approved_times_meet_every_link",
+      "plan",
+      """
+        new.status = 'draft' or not exists (
+          select 1
+          from street
+            cross join lateral (
+              select from_id, to_id, offset_seconds, is_dropped from link
+              where link.town_id = street.town_id and link.street_id = street.id offset 0) link
+          where street.town_id = new.town_id and street.plan_id = new.id and (
+            (select green_at from approved_light
+              where town_id = new.town_id and plan_id = new.id and junction_id = link.to_id)
+            - (select green_at from approved_light
+              where town_id = new.town_id and plan_id = new.id and junction_id = link.from_id)
+            - link.offset_seconds
+          ) % (case when link.is_dropped then 1 else street.cycle end) is distinct from 0)
+        """,
+    ).ignorable(),
+    db_rules.drop("new_plan_has_no_cycle_clash").ignorable(),
+    db_rules.drop("changed_plan_has_no_cycle_clash").ignorable(),
+    db_rules.drop("approved_lights_meet_every_link").ignorable(),
   ]
 }

@@ -18,10 +18,14 @@ pub fn streets_of(member: Member, edit tx: Tx, plan: Int) -> List<Street> {
 }
 
 // In the order that the streets were added, and then along each.
+//
+// `offset 0` has Postgres look up each street's links. It expects a town that it hasn't counted yet
+// to have one row, so in a plain join it may pair every street with every link.
 pub fn links_of(member: Member, edit tx: Tx, plan: Int) -> List<Link> {
   tx.all<Link>("""
     select link.id, street_id, from_id, to_id, offset_seconds, priority, cycle, is_dropped
-    from {member.links()} join {member.streets()} on street.id = street_id
+    from {member.streets()}
+      cross join lateral (select * from {member.links()} where street_id = street.id offset 0) link
     where street.plan_id = {plan}
     order by street_id, position
     """)

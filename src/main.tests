@@ -736,7 +736,7 @@ test "the database refuses a draft that gives a junction two cycles" {
 
     // Each end of Far in turn meets each end of Ring.
     (junction, is_dropped) = (each(1, 2), each(false, true))
-    breaks("changed_plan_has_no_cycle_clash", [
+    breaks("changed_plan_shares_cycles", [
       "update plan set revision = revision + 1",
       "update link set is_dropped = {is_dropped} where id = 2",
       if each(false, true) {
@@ -746,7 +746,7 @@ test "the database refuses a draft that gives a junction two cycles" {
       },
     ])
 
-    breaks("new_plan_has_no_cycle_clash", [
+    breaks("new_plan_shares_cycles", [
       "insert into plan (id, town_id, name) values (9, 1, 'New')",
       "insert into street values (8, 1, 9, 'Ring', 90), (9, 1, 9, 'Cross', 60)",
       "insert into link values (8, 1, 8, 0, 1, 2, 5, 0, false), (9, 1, 9, 0, 2, 3, 5, 0, false)",
@@ -772,7 +772,7 @@ fn approval_with(greens: [Int], account: Int = 3) -> List<sql.Statement> {
 test "the database refuses to approve a plan unless its lights meet every saved link" {
   with_server(() => {
     (town, plan) = town_with_mismatch()
-    rule = "approved_lights_meet_every_link"
+    rule = "approved_times_meet_every_link"
 
     // Each of these misses just one of the four links.
     for greens in [[0, 15, 70, 40], [0, 20, 70, 40], [0, 20, 75, 45], [0, 20, 70, 45]] {

@@ -110,6 +110,14 @@ test "engineers keep the town's list of junctions" {
   })
 }
 
+test "a stray space doesn't make a second junction, which would hide a loop" {
+  with_server(() => {
+    town = add_town("Steyr")
+    _ = town.add_junctions(["Tabor"])
+    expect town.engineer.post("{town.path}/junctions", named("Tabor ")).status() == 409
+  })
+}
+
 // ## Plans
 
 test "engineers add and delete drafts" {

@@ -118,6 +118,48 @@ test "a stray space doesn't make a second junction, which would hide a loop" {
   })
 }
 
+// One of the ways that "Am Brückl" may arrive, when it's typed or pasted.
+type Spelling = [Variant; 5]
+type Variant = Int where 0 <= it <= 3
+
+fn am_brueckl(spelling: Spelling) -> Text {
+  edges = ["", " ", "\u{feff}", "\r\n"]
+  gap = [" ", "  ", "\u{a0}", "\t"][spelling[1]]
+  umlaut = ["ü", "u\u{308}"][spelling[2] % 2]
+  hidden = ["", "\u{ad}", "\u{200b}", "\u{1}"][spelling[3]]
+  "{edges[spelling[0]]}Am{gap}Br{umlaut}{hidden}ckl{edges[spelling[4]]}"
+}
+
+test "no route saves a junction or a street under a name that looks like another's" (
+  first: Spelling,
+  others: [Spelling; 6],
+) {
+  with_server(() => {
+    (town, plan) = first_town()
+    taken = am_brueckl(first)
+    expect town.rename(1, taken).text_at("name") == taken
+    town.add_street(plan, street(taken, 90, 1, [(2, 10, 0)]))
+
+    // A difference that can be seen is enough.
+    _ = town.add_junctions(["Am Bruckl", "AmBrückl"])
+    town.add_street(plan, street("Am Bruckl", 90, 3, [(4, 10, 0)]))
+
+    for spelling in others {
+      name = am_brueckl(spelling)
+      body = street(name, 90, 1, [(2, 10, 0)])
+      expect town.engineer.post("{town.path}/junctions", named(name)).status() == 409
+      expect town.rename(2, name).status() == 409
+      expect town.engineer.post("{plan}/streets", body).status() == 409
+      expect town.engineer.put("{plan}/streets/2", body).status() == 409
+
+      // Its owner may spell it another way, and another plan may use it.
+      expect town.rename(1, name).status() == 200
+      expect town.engineer.put("{plan}/streets/1", body).status() == 200
+      town.add_street(town.add_plan("Night"), body)
+    }
+  })
+}
+
 // ## Plans
 
 test "engineers add and delete drafts" {

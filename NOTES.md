@@ -46,6 +46,8 @@
   several approved plans, and they aren't compared with each other.
 - Junctions' names are unique in a town, and streets' names in a plan. A junction's new name shows
   in drafts and in later copies, while an approved plan keeps the name that it was approved with.
+- Two such names are the same if they only differ in spacing, in invisible characters or in how an
+  accent was typed. Capitals count. Names are shown as typed, and look-alikes from before this rule stay.
 - A junction that a street passes can't be deleted.
 - A cycle is 1 to 3,600 s, an offset -3,600 to 3,600 s, and a priority 0 (the default) to 1,000,000.
 - A name has 1 to 100 characters, and a request up to 64 KiB. A town can have 10,000 junctions and

@@ -13,9 +13,9 @@ development database:
     stet run
 
 `stet release` builds it for production, where it reads `DATABASE_URL`, `ADMIN_TOKEN`, `HOST`, `PORT`
-and `HOSTS` (the names that it answers to). Any number of copies can share a database. Stop any
-copies of the first release before you upgrade from it. They can't approve a plan afterward, and
-their renames don't start a new revision.
+and `HOSTS` (the names that it answers to). Any number of copies can share a database. It has to be
+in UTF-8. Stop any copies of an earlier release before you upgrade, since that rewrites two tables,
+and they don't keep all of today's rules.
 
 ## An example
 In a shell that has the same `ADMIN_TOKEN`, and on an empty database:

@@ -319,5 +319,36 @@ pub Migrations is db.Schema {
     db_rules.drop("new_plan_has_no_cycle_clash").ignorable(),
     db_rules.drop("changed_plan_has_no_cycle_clash").ignorable(),
     db_rules.drop("approved_lights_meet_every_link").ignorable(),
+
+    // Names have the same key if they only differ in characters that aren't shown, in spacing, or
+    // in how an accent was typed. The indexes aren't unique, since older rows may share a key.
+    db.step(
+      "create_name_key",
+      """
+        create function name_key(name text) returns text language sql immutable as $$
+          select normalize(btrim(regexp_replace(
+            regexp_replace(
+              name,
+              '[\\x01-\\x08\\x0e-\\x1f\\x7f-\\x9f\\xad\\u034f\\u061c\\u180e\\u200b-\\u200f'
+                || '\\u202a-\\u202e\\u2060-\\u206f\\ufe00-\\ufe0f\\ufeff]',
+              '', 'g'),
+            '[\\t-\\r \\xa0\\u1680\\u2000-\\u200a\\u2028\\u2029\\u202f\\u205f\\u3000]+', ' ', 'g')))
+        $$
+        """,
+    ).ignorable(),
+    db.step(
+      "add_junction_name_key",
+      """
+        alter table junction add name_key text not null generated always as (name_key(name)) stored;
+        create index junction_by_name_key on junction (name_key, town_id)
+        """,
+    ).ignorable(),
+    db.step(
+      "add_street_name_key",
+      """
+        alter table street add name_key text not null generated always as (name_key(name)) stored;
+        create index street_by_name_key on street (name_key, plan_id)
+        """,
+    ).ignorable(),
   ]
 }

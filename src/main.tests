@@ -523,6 +523,15 @@ test "a plan that the first release approved keeps its names from the upgrade on
   )
 }
 
+test "names that looked alike before the upgrade stay, and get no third" {
+  twins: Sql = "update junction set name = 'A ' where id = 2"
+  test_db.run(main, database.Migrations.steps[..17], inserts: [first_release_rows, twins], () => {
+    town = clients.Town { path: "/towns/1", engineer: admin(), reviewer: admin() }
+    expect town.rename(2, "A ").status() == 200 and town.rename(1, "Z").status() == 200
+    expect town.rename(3, "A").status() == 409
+  })
+}
+
 test "when an approval races a change that breaks a loop, only one of them happens" {
   with_server(() => {
     (town, plan) = town_with_mismatch()

@@ -124,6 +124,7 @@ fn drop_or_restore(engineer: Engineer, edit tx: Tx, plan: Int, link: Int, change
 }
 
 fn lay_links(draft: Draft, edit tx: Tx, street: Street, new: NewStreet) -> StreetView {
+  require_own_name(draft, edit tx, street)
   require_known(draft.member, edit tx, [new.start] + new.links.map(leg => leg.to))
 
   var links = List<NewLink>(), from = new.start
@@ -148,6 +149,15 @@ fn lay_links(draft: Draft, edit tx: Tx, street: Street, new: NewStreet) -> Stree
   _ = tx.insert_all(draft.links(), links)
   network = layout.checked_network(draft, edit tx)
   view(street, network.links.filter(link => link.street_id == street.id.value))
+}
+
+// Fails if the name that was just saved looks like another of the plan's streets.
+fn require_own_name(draft: Draft, edit tx: Tx, street: Street) {
+  key = row.required(tx.one<Text>("select name_key from {draft.streets()} where id = {street.id}"))
+  alike = draft.streets().where("name_key = {key}")
+  if tx.one<Int>("select id from {alike} where id <> {street.id} limit 1") is some(other) {
+    fail error.conflict("street {other} already has that name")
+  }
 }
 
 fn require_known(member: Member, edit tx: Tx, ids: [JunctionId]) {

@@ -97,9 +97,9 @@ database**, and up to the reply's record, before it's written as JSON.
 |-|-|-|
 | 1 | A plan is only approved if the offsets around every loop of links that aren't dropped add up to a whole number of cycles. | src/approvals.stet |
 | 2 | Timings are only derived from links that give each junction one cycle length, and each group is shown with its links' cycle. | src/network.stet, src/groups.stet |
-| 3 | The timings reply shows each of the plan's junctions once. Linked junctions are in one group, and links lead from a group's master to each of its lights. Exactly one of those lights is the master, at 0 s. The junction that was chosen last is a master, if it's in the plan. | src/groups.stet, src/timings.stet |
+| 3 | The timings reply shows each of the plan's junctions once. Linked junctions are in one group, and links lead from a group's master to each of its lights. Exactly one of those lights is the master, at 0 s. If any of a group's junctions were chosen, its master is the last of those. | src/groups.stet, src/timings.stet |
 | 4 | Whichever masters are chosen, two lights of a group are shown together and as far apart, even while there are mismatches. Lights in different groups have no relative timing. | src/groups.stet |
-| 5 | The mismatches reply lists just the links to drop. Each really disagrees with a way between its junctions, whose links all stay and have no lower priority. With those dropped, every loop agrees, and if every loop agrees already, none is listed. The lights keep the offset of every link that stays. | src/mismatches.stet, src/reviews.stet, src/groups.stet |
+| 5 | The mismatches reply lists just the links to drop. Each really disagrees with a way between its junctions, whose links all stay and have no lower priority, and its `off_by` and `actual_offset` are that way's. With those dropped, every loop agrees, and if every loop agrees already, none is listed. The lights keep the offset of every link that stays. | src/mismatches.stet, src/reviews.stet, src/groups.stet |
 | 6 | Only a draft is approved, and only at the revision that the reviewer named. Such a draft isn't refused if it has a street and its loops agree, unless the database fails or refuses. | src/approvals.stet |
 | 7 | A caller is only let in once the library has found their own membership of the path's town. That they then act with that membership's town and duty is only tested. | src/access.stet |
 

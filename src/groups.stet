@@ -6,7 +6,7 @@ import ./forest { lag }
 import ./mismatches { links_to_drop }
 import ./network { Cycle, JunctionId, Link }
 import ./walks { joins }
-import ./waves { Timings, Waves, masters_change_nothing }
+import ./waves { Timings, Waves, is_chosen_since, masters_change_nothing }
 
 pub data Light is Json { junction: JunctionId, name: Text, green_at: Int }
 pub data Group is Json { master: JunctionId, cycle: Cycle, lights: List<Light> }
@@ -68,6 +68,13 @@ pub fn groups_of(waves: Waves, chosen: [JunctionId], names: Names) -> List<Group
   // The latest choice takes effect.
   claim every group in result {
     if chosen.last() is some(latest) and group.has(latest) { group.master == latest }
+  }
+
+  // A choice only gives way to a later one in its own group.
+  claim every group in result {
+    every at, choice in chosen {
+      if group.has(choice) { is_chosen_since(chosen, at, group.master) }
+    }
   }
 
   gather(waves.timings(chosen), names)

@@ -5,6 +5,7 @@ import server/db { Tx }
 import server/http
 import server/verbs { Verbs }
 import ./access { Login, Member }
+import ./forest { lag }
 import ./junctions
 import ./layout
 import ./loops { Tracer }
@@ -72,6 +73,14 @@ spec fn Mismatch.is_about(self, link: Link) -> Bool {
     and @off_by != 0
 }
 
+// Its numbers are those of the link's loop, whose other links add up to `other_way`.
+spec fn Mismatch.measures(self, link: Link, other_way: Int) -> Bool {
+  @cycle == link.cycle
+    and @actual_offset == other_way.floor_mod(link.cycle)
+    and (link.offset - @actual_offset - @off_by).floor_mod(link.cycle) == 0
+    and -link.cycle < 2 * @off_by <= link.cycle
+}
+
 // A loop can have thousands of links, so each has a route of its own.
 fn list_mismatches(member: Member, edit tx: Tx, plan: Int) -> Review {
   // The reply has just the links to drop, of the links that were read for this plan.
@@ -79,6 +88,9 @@ fn list_mismatches(member: Member, edit tx: Tx, plan: Int) -> Review {
     any mismatches.links_to_drop(waves) returned to_drop {
       result.mismatches.size == to_drop.size
         and every at, link in to_drop { result.mismatches[at].is_about(link) }
+        and every at, link in to_drop {
+          result.mismatches[at].measures(link, lag(waves.forest.places, link.from, link.to))
+        }
         and any layout.network_of(_, _, id) returned network {
           id == plan and identical(network, waves.network)
         }

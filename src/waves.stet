@@ -61,6 +61,11 @@ pub fn Waves.timings(self, chosen: [JunctionId]) -> Timings {
     timing.master == latest
   }
 
+  // A choice only gives way to a later one.
+  claim every at, choice in chosen {
+    if result.get(choice) is some(timing) { is_chosen_since(chosen, at, timing.master) }
+  }
+
   masters = @masters(chosen)
   var timings = Timings()
   for junction, cycle in @network.cycles {
@@ -79,6 +84,10 @@ pub fn Waves.timings(self, chosen: [JunctionId]) -> Timings {
   }
 
   timings
+}
+
+pub spec fn is_chosen_since(chosen: [JunctionId], at: Int, junction: JunctionId) -> Bool {
+  any later, choice in chosen { later >= at and choice == junction }
 }
 
 // Every junction has a timing, from its group's one master.
@@ -106,6 +115,12 @@ fn Waves.masters(self, chosen: [JunctionId]) -> Map<JunctionId, JunctionId> {
     result.get(place.root) == latest
   }
 
+  claim every at, choice in chosen {
+    if @forest.places.get(choice) is some(place) {
+      result.get(place.root) is some(master) and is_chosen_since(chosen, at, master)
+    }
+  }
+
   var masters = Map<JunctionId, JunctionId>()
   for junction, place in @forest.places {
     if not masters.has(place.root) { masters[place.root] = junction }
@@ -114,6 +129,12 @@ fn Waves.masters(self, chosen: [JunctionId]) -> Map<JunctionId, JunctionId> {
   for at, junction in chosen {
     invariant if at > 0 and @forest.places.get(chosen[at - 1]) is some(place) {
       masters.get(place.root) == chosen[at - 1]
+    }
+
+    invariant every done in 0..at {
+      if @forest.places.get(chosen[done]) is some(place) {
+        masters.get(place.root) is some(master) and is_chosen_since(chosen, done, master)
+      }
     }
 
     // A junction may have left the plan since it was chosen.

@@ -477,6 +477,27 @@ test "an approved plan keeps the names that were reviewed, and its copy has the 
   })
 }
 
+test "an approved plan shows the times that were saved and checked" {
+  with_server(() => {
+    (town, plan) = town_with_mismatch()
+    town.add_street(plan, street("Far", 60, 6, [(5, -10, 0)]))
+    _ = town.set_dropped(plan, 2, true)
+    _ = town.choose_master(plan, each(1..=6))
+    expect approve(town.reviewer, plan, 5).status() == 200
+
+    reply = json.parse(town.reviewer.get("{plan}/timings").body)
+    var shown = List<Text>()
+    for group in reply.at("groups").items() {
+      for light in group.at("lights").items() {
+        shown.push("{light.at("name").text()}{light.at("green_at").int()}")
+      }
+    }
+
+    saved = test_db.rows("select name || green_at from approved_light order by name")
+    expect shown.sorted() == saved.map(row => copy (row[0] else "no time"))
+  })
+}
+
 test "when an approval races a rename, the reviewer never approves a name that they didn't see" {
   with_server(() => {
     (town, plan) = first_town()
@@ -507,18 +528,31 @@ const first_release_rows: Sql = """
     (1, 1, 1, 0, 1, 2, 10, 0, false), (2, 1, 1, 1, 2, 3, 10, 0, true), (3, 1, 2, 0, 4, 2, 5, 0, false);
   """
 
+const first_release_approval: Sql =
+  "update plan set status = 'approved', approved_by = 1, approved_at = now() where id = 1"
+
 test "a plan that the first release approved keeps its names from the upgrade on" {
-  approval: Sql =
-    "update plan set status = 'approved', approved_by = 1, approved_at = now() where id = 1"
   test_db.run(
     main,
     database.Migrations.steps[..17],
-    inserts: [first_release_rows, approval],
+    inserts: [first_release_rows, first_release_approval],
     () => {
       town = clients.Town { path: "/towns/1", engineer: admin(), reviewer: admin() }
       expect town.rename(2, "Z").status() == 200
       expect town.timings("/towns/1/plans/1") == ["90: A*0 B10", "90: C*0"]
       expect town.timings("/towns/1/plans/2") == ["60: D*0 Z5"]
+    },
+  )
+}
+
+test "if the first release's approval hides a mismatch, the upgrade at least shows it" {
+  way_back: Sql = "insert into link values (4, 1, 1, 2, 2, 1, 10, 0, false)"
+  test_db.run(
+    main,
+    database.Migrations.steps[..17],
+    inserts: [first_release_rows, way_back, first_release_approval],
+    () => {
+      expect admin().get("/towns/1/plans/1/mismatches").int_at("mismatches.0.off_by") == 20
     },
   )
 }

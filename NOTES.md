@@ -11,6 +11,17 @@
   that isn't what was reviewed. So a misspelled name stays in it until a copy is approved.
 - **Is it private how much a town enters?** We took it that it isn't. Ids count up across all towns,
   so gaps tell a town how many junctions, plans, streets and links the others have added in all.
+- **Will any other program write to the database?** We took it that none will. SQL that changes a
+  draft's streets or links without starting a revision can be approved unseen, and if it gives a
+  junction two cycles, that draft's timings and review get 500 until the cycle is set again. The
+  database could refuse such SQL, at the cost of another check on each street and link that's written.
+- **Should a town's share of the server be limited?** Only its rows are. A burst of 400 large copies
+  slowed another town's requests to 1 to 3 s, and a town's quota of plans could fill about 20 GB. A
+  limit on each account's open requests, or on a town's links, would also refuse some honest scripts.
+- **How is a member of staff shut out?** By replacing their token. But no route lists or closes
+  accounts, so one that they added, or issued a token for, has to be found in the database.
+- **May people approve their own work?** They can, if staff make them a reviewer after they've been
+  the engineer. To refuse that, a plan would have to record who changed it.
 
 ## What must always hold
 1. In an approved plan, the offsets around every loop add up to a whole number of cycles.
@@ -26,6 +37,8 @@
 - Staff manage towns, accounts and duties. They see a town's plans only if they're given a duty there.
   They're trusted, since they can give themselves one, or issue a token for any account.
 - Once a token has been replaced, nothing more is saved with it, even by a request that had begun.
+- `ADMIN_TOKEN` signs in as account 1, and only changing that setting ends it. A token that's issued
+  for account 1 works beside it, and outlasts such a change.
 - A person has one duty in a town, and may have duties in several towns.
 - A reviewer doesn't drop links. They see the suggestion, and an engineer acts on it.
 - Links are honored in order of priority, so several weak links may give way to one strong one. The

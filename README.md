@@ -100,7 +100,7 @@ database**, and up to the reply's record, before it's written as JSON.
 | 3 | The timings reply shows each of the plan's junctions once. Linked junctions are in one group, and links lead from a group's master to each of its lights. Exactly one of those lights is the master, at 0 s. If any of a group's junctions were chosen, its master is the last of those. | src/groups.stet, src/timings.stet |
 | 4 | Whichever masters are chosen, two lights of a group are shown together and as far apart, even while there are mismatches. Lights in different groups have no relative timing. | src/groups.stet |
 | 5 | The mismatches reply lists just the links to drop. Each really disagrees with a way between its junctions, whose links all stay and have no lower priority, and its `off_by` and `actual_offset` are that way's. With those dropped, every loop agrees, and if every loop agrees already, none is listed. The lights keep the offset of every link that stays. | src/mismatches.stet, src/reviews.stet, src/groups.stet |
-| 6 | Only a draft is approved, and only at the revision that the reviewer named. Such a draft isn't refused if it has a street and its loops agree, unless the database fails or refuses. | src/approvals.stet |
+| 6 | Only a draft is approved, and only at the revision that the reviewer named. Such a draft isn't refused if it has a street and its loops agree, unless loading it or saving the approval fails. | src/approvals.stet |
 | 7 | A caller is only let in once the library has found their own membership of the path's town. That they then act with that membership's town and duty is only tested. | src/access.stet |
 
 The compiler also checks that only the approval route calls the function that approves, that there's
@@ -119,7 +119,8 @@ later, and links that a route failed to load.
   that doesn't could save a clash in a draft, but that draft couldn't be approved.
 - **Rule 6.** An approval is in the name of one of the town's reviewers, saves the junctions' current
   names, and changes nothing else of the plan. After it, the plan, its streets, its links and those
-  names can't change, and no street or link can be moved into it.
+  names can't change, and no street or link can be moved into it. The database doesn't check that a
+  change to a draft started a revision.
 
 The server checks these on every call:
 - **Rule 5.** Each loop that's shown is closed, isn't a whole number of cycles, and has no link of a
@@ -133,7 +134,10 @@ The server checks these on every call:
 - That each change to a draft starts a new revision, as does a rename, even in a race with an
   approval. That an approved plan is shown with its saved names, and that the database accepts a
   sound approval. Its timings are worked out again on each read, and not taken from the saved times.
-- Signing in, and that towns are kept apart. Every route is tried as another town, as each duty and
-  as someone who has left. Another town and the staff get the same replies and refusals whichever of
-  two sets of plans a town has made. Those have equally many rows, since ids give that number away.
-- test/ and slow/ run plans of the largest size, on which no request took a second.
+- That no two junctions of a town, or streets of a plan, get names that look the same.
+- Signing in, that a replaced token saves nothing more, and that towns are kept apart. Every route is
+  tried as another town, as each duty and as someone who has left. Another town and the staff get the
+  same replies and refusals whichever of two sets of plans a town has made. Those have equally many
+  rows, since ids give that number away.
+- test/ and slow/ run plans of the largest size, on which no request took a second. test/new_town.py
+  also counts the rows that Postgres reads for a town that it hasn't analyzed yet.

@@ -127,10 +127,6 @@ fn Waves.masters(self, chosen: [JunctionId]) -> Map<JunctionId, JunctionId> {
   }
 
   for at, junction in chosen {
-    invariant if at > 0 and @forest.places.get(chosen[at - 1]) is some(place) {
-      masters.get(place.root) == chosen[at - 1]
-    }
-
     invariant every done in 0..at {
       if @forest.places.get(chosen[done]) is some(place) {
         masters.get(place.root) is some(master) and is_chosen_since(chosen, done, master)

@@ -1,27 +1,7 @@
 # Notes
 
 ## Open questions about the spec
-- **Is the cycle length the plan's or a street's?** We took it to be a street's, so that one plan can
-  have districts on different cycles. Streets that meet have to agree on it.
-- **Who picks a master?** An engineer may. Until then a group's master is the junction that was
-  entered first, so a group never has none, or two.
-- **Can an approved plan change?** We took it that it can't. Engineers copy it and change the copy.
-- **Are whole seconds fine enough?** We took it that they are, and allow no tolerance in a loop.
-- **Should an approved plan show a junction's later name?** We took it that it shouldn't, since
-  that isn't what was reviewed. So a misspelled name stays in it until a copy is approved.
-- **Is it private how much a town enters?** We took it that it isn't. Ids count up across all towns,
-  so gaps tell a town how many junctions, plans, streets and links the others have added in all.
-- **Will any other program write to the database?** We took it that none will. SQL that changes a
-  draft's streets or links without starting a revision can be approved unseen, and if it gives a
-  junction two cycles, that draft's timings and review get 500 until the cycle is set again. The
-  database could refuse such SQL, at the cost of another check on each street and link that's written.
-- **Should a town's share of the server be limited?** Only its rows are. A burst of 400 large copies
-  slowed another town's requests to 1 to 3 s, and a town's quota of plans could fill about 20 GB. A
-  limit on each account's open requests, or on a town's links, would also refuse some honest scripts.
-- **How is a member of staff shut out?** By replacing their token. But no route lists or closes
-  accounts, so one that they added, or issued a token for, has to be found in the database.
-- **May people approve their own work?** They can, if staff make them a reviewer after they've been
-  the engineer. To refuse that, a plan would have to record who changed it.
+None.
 
 ## What must always hold
 1. In an approved plan, the offsets around every loop add up to a whole number of cycles.
@@ -40,6 +20,11 @@
 - `ADMIN_TOKEN` signs in as account 1, and only changing that setting ends it. A token that's issued
   for account 1 works beside it, and outlasts such a change.
 - A person has one duty in a town, and may have duties in several towns.
+- A former engineer whom staff make a reviewer may approve any of the town's plans, even their own.
+- A cycle length is a street's, so one plan can have districts on different cycles.
+- Times are whole seconds, and loops have to agree exactly.
+- An engineer may choose a group's master. Until then it's the junction that was entered first.
+- An approved plan never changes. Engineers copy it and change the copy.
 - A reviewer doesn't drop links. They see the suggestion, and an engineer acts on it.
 - Links are honored in order of priority, so several weak links may give way to one strong one. The
   list of links to drop isn't always the shortest possible.
@@ -65,3 +50,6 @@
 - A cycle is 1 to 3,600 s, an offset -3,600 to 3,600 s, and a priority 0 (the default) to 1,000,000.
 - A name has 1 to 100 characters, and a request up to 64 KiB. A town can have 10,000 junctions and
   10,000 plans, and a plan 5,000 links.
+- A town's share of the server has no further limit.
+- Ids count up across all towns, so gaps may tell a town how much the others have entered in all.
+- No other program writes to the database.

@@ -14,7 +14,7 @@ import server/test_db
 import server/two_worlds
 import ./clients {
   Person, add_account, add_member, add_town, admin, admin_token, first_town, named, refusal, street,
-  town_with_mismatch, town_with_approval, approve,
+  town_with_mismatch, town_with_approval, approve, with_token,
 }
 import ./model { Change, Corner }
 
@@ -58,6 +58,38 @@ test "a token that has been replaced can't get itself a new one" {
   with_server(() => {
     thief = add_account("stolen", "staff")
     expect revoked_during(thief, "POST", "/accounts/{thief.id}/token", `{ }`).status() == 401
+  })
+}
+
+test "no token is issued for account 1" {
+  with_server(() => {
+    for caller in [add_account("leaver", "staff").client, admin()] {
+      reply = caller.post("/accounts/1/token", "")
+      expect reply.status() == 409 and reply.text_at("code") == "admin_account"
+    }
+  })
+}
+
+// Runs the server on a database from before accounts could be listed or closed. Account 1 has the
+// token "old-1", and account 2, a member, has "old-2".
+fn with_old_tokens(scene: fn()) {
+  rows: Sql = """
+    update account set token_hash = sha256('old-1');
+    insert into account (name, role, token_hash) values ('Eva', 'member', sha256('old-2'))
+    """
+  test_db.run(main, database.Migrations.steps[..44], inserts: [rows], scene)
+}
+
+test "a token that account 1 had before the upgrade is refused, and ADMIN_TOKEN can be changed" {
+  with_old_tokens(() => {
+    expect admin().get("/towns").status() == 200
+    Keys.put("ADMIN_TOKEN", "the admin's next token".bytes)
+    start([])
+
+    expect with_token("next", "the admin's next token").get("/towns").status() == 200
+    expect with_token("Eva", "old-2").get("/towns").status() == 200
+    expect admin().get("/towns").status() == 401
+    expect with_token("leaver", "old-1").get("/towns").status() == 401
   })
 }
 

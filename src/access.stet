@@ -27,6 +27,8 @@ data TokenOwner is Row { id: Int, role: Role }
 
 // Who signed in, and with which stored token. The admin's setting isn't one.
 pub type Login { account: Int, token_hash: [u8; 32]? }
+  // No stored token signs in as account 1, and the setting signs in as no other.
+  claim (@account == admin_id) == (@token_hash is none)
 
 fn Login.account_id(self) -> Text { "{@account}" }
 

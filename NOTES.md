@@ -17,8 +17,8 @@ None.
 - Staff manage towns, accounts and duties. They see a town's plans only if they're given a duty there.
   They're trusted, since they can give themselves one, or issue a token for any account.
 - Once a token has been replaced, nothing more is saved with it, even by a request that had begun.
-- `ADMIN_TOKEN` signs in as account 1, and only changing that setting ends it. A token that's issued
-  for account 1 works beside it, and outlasts such a change.
+- Only `ADMIN_TOKEN` signs in as account 1, so changing that setting ends all use of the account. It
+  can't be issued a token, and one that an earlier release issued no longer works.
 - A person has one duty in a town, and may have duties in several towns.
 - A former engineer whom staff make a reviewer may approve any of the town's plans, even their own.
 - A cycle length is a street's, so one plan can have districts on different cycles.

@@ -85,8 +85,8 @@ Under `/towns/:town/plans/:plan`:
 | Reviewer | `POST /approval` | The `revision` that was reviewed |
 
 A refusal has an `error`. A 409 may have the `code` `cycle_clash`, `loop_mismatch`, `plan_changed`,
-`plan_approved`, `plan_empty`, `junction_in_use` or `over_quota`, and a 400 `self_link`,
-`unknown_junction` or `unknown_street`.
+`plan_approved`, `plan_empty`, `junction_in_use`, `over_quota` or `admin_account`, and a 400
+`self_link`, `unknown_junction` or `unknown_street`.
 
 ## What's proved
 The numbers are those of the rules in NOTES.md. A proof knows which functions were called, but not

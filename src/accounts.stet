@@ -1,4 +1,5 @@
 // Staff add accounts, and hand out their tokens.
+import error
 import json { Json }
 import sql { Row }
 import server/auth
@@ -28,9 +29,16 @@ fn add_account(staff: Staff, edit tx: Tx, new: NewAccount) -> Created<Added> {
 
 // The account's last token stops working. `must_change` fails with 404 if no row matches.
 fn replace_token(staff: Staff, edit tx: Tx, id: Int) -> http.Response {
+  refuse_admin(id)
   token = auth.new_token()
   tx.must_change(
     "update {access.accounts_for_staff(staff)} set token_hash = {token.hash} where id = {id}"
   )
   http.json_with_token(201, "token", token)
+}
+
+fn refuse_admin(id: Int) {
+  if id == access.admin_id {
+    fail error.conflict("only the setting ADMIN_TOKEN controls that account", code: "admin_account")
+  }
 }

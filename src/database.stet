@@ -350,5 +350,14 @@ pub Migrations is db.Schema {
         create index street_by_name_key on street (name_key, plan_id)
         """,
     ).ignorable(),
+
+    // Only ADMIN_TOKEN signs in as account 1.
+    db.step(
+      "end_admin_token",
+      """
+        update account set token_hash = null where id = 1;
+        alter table account add constraint admin_has_no_token check (id <> 1 or token_hash is null)
+        """,
+    ),
   ]
 }

@@ -831,6 +831,9 @@ fn breaks(rule: Str, statements: [sql.Statement]) {
   expect outcome_of(statements) == "it broke the rule {rule}"
 }
 
+// The failure of a check constraint doesn't name it.
+fn breaks_check(statement: sql.Statement) { expect outcome_of([statement]) == "a value is invalid" }
+
 test "the database itself refuses to change an approved plan" {
   with_server(() => {
     (town, plan) = town_with_approval()
@@ -851,6 +854,10 @@ test "the database itself refuses to change an approved plan" {
 
     expect town.timings(plan) == ["90: A*0 B20 D40 C70"]
   })
+}
+
+test "the database refuses a token for account 1" {
+  with_server(() => breaks_check("update account set token_hash = 'new' where id = 1"))
 }
 
 test "the database refuses a draft that gives a junction two cycles" {

@@ -16,10 +16,10 @@ pub data Person { id: Int, client: TestClient }
 
 pub fn add_member(name: Str) -> Person { add_account(name, "member") }
 
-pub fn add_account(name: Str, role: Str) -> Person {
+pub fn add_account(name: Str, role: Str, staff: TestClient = admin()) -> Person {
   body = json.object().put("name", name).put("role", role).finish()
-  id = admin().post("/accounts", body).int_at("id")
-  Person { id, client: with_token(name, admin().post("/accounts/{id}/token", "").text_at("token")) }
+  id = staff.post("/accounts", body).int_at("id")
+  Person { id, client: with_token(name, staff.post("/accounts/{id}/token", "").text_at("token")) }
 }
 
 pub fn appoint(town_path: Str, name: Str, duty: Str) -> Person {

@@ -93,6 +93,54 @@ test "a token that account 1 had before the upgrade is refused, and ADMIN_TOKEN 
   })
 }
 
+// Account 2 is staff. It has added staff account 3, and Steyr's engineer 4 and reviewer 5.
+data Office { leaver: TestClient, second: TestClient, town: clients.Town }
+
+fn office() -> Office {
+  _ = admin().post("/towns", named("Steyr"))
+  leaver = add_account("Leaver", "staff").client
+  second = add_account("Second", "staff", leaver).client
+  engineer = add_account("Eva", "member", leaver).client
+  reviewer = add_account("Rudi", "member", leaver).client
+  expect leaver.put("/towns/1/members/4", `{"duty":"engineer"}`).status() == 204
+  expect leaver.put("/towns/1/members/5", `{"duty":"reviewer"}`).status() == 204
+  Office { leaver, second, town: clients.Town { path: "/towns/1", engineer, reviewer } }
+}
+
+// One field of each of a list's items, as in "null 1 2".
+fn column(list: Reply, field: Str) -> Text {
+  List.filled_by(list.int_at("items.size"), at => list.json_at("items.{at}.{field}")).join(" ")
+}
+
+test "staff find every account, and who issued its token" {
+  with_server(() => {
+    Office { leaver, town, .. } = office()
+    list = admin().get("/accounts")
+    expect list.status() == 200 and column(list, "id") == "1 2 3 4 5"
+    expect column(list, "has_token") == "false true true true true"
+    expect column(list, "token_issued_by") == "null 1 2 2 2"
+    expect list.json_at("items.2.duties") == "[]"
+    expect list.json_at("items.3")
+      == `{"id":4,"name":"Eva","role":"member","has_token":true,`
+        + `"token_issued_by":2,"duties":[{"town":1,"duty":"engineer"}]}`
+
+    first = leaver.get("/accounts?limit=3")
+    expect column(first, "id") == "1 2 3"
+    expect column(leaver.get("/accounts?limit=3&after={first.text_at("next")}"), "id") == "4 5"
+
+    expect town.engineer.get("/accounts").status() == 403
+    expect anonymous().get("/accounts").status() == 401
+  })
+}
+
+test "a token from before the upgrade is listed with no issuer" {
+  with_old_tokens(() => {
+    list = admin().get("/accounts")
+    expect column(list, "has_token") == "false true"
+    expect column(list, "token_issued_by") == "null null"
+  })
+}
+
 test "only staff add towns" {
   with_server(() => {
     expect add_member("ann").client.post("/towns", `{"name":"Steyr"}`).status() == 403

@@ -12,6 +12,7 @@ import server/scenarios {
 }
 import server/test_db
 import server/two_worlds
+import ./account_model
 import ./clients {
   Person, add_account, add_member, add_town, admin, admin_token, first_town, named, refusal, street,
   town_with_mismatch, town_with_approval, approve, with_token,
@@ -858,6 +859,50 @@ fn Trial.compare_mismatches(self) {
     actual_offset = review.int_at("mismatches.{number}.actual_offset")
     expect (total - off_by) % weakest.cycle == 0
     expect (total - weakest.leg.offset + actual_offset) % weakest.cycle == 0
+  }
+}
+
+// Requests are mostly sent with a token that works, and sometimes with any that was ever issued.
+test "the list shows every way to sign in, whatever staff have done" (seed: u64) {
+  set_time_limit(5m)
+  with_server(() => {
+    for name in ["Steyr", "Wels"] { _ = admin().post("/towns", named(name)) }
+    var registry = account_model.Registry {}, rng = random.new(seed)
+    var holders: List<TestClient> = [admin()]
+    for _ in 0..40 {
+      var token = rng.below(holders.size)
+      while not registry.tokens[token].works and rng.below(8) > 0 {
+        token = rng.below(holders.size)
+      }
+
+      request = registry.draw(edit rng)
+      reply = send_as(holders[token], request)
+      outcome = if reply.status() == 409 { refusal(reply) } else { "{reply.status()}" }
+      expect outcome == registry.apply(token, request)
+      if request is :issue(id) and reply.status() == 201 {
+        holders.push(with_token("account {id}", reply.text_at("token")))
+      }
+
+      list = admin().get("/accounts")
+      expect list.json_at("items") == json.encode(registry.accounts)
+      for at, issued in registry.tokens {
+        expect holders[at].get("/towns").status() == if issued.works { 200 } else { 401 }
+        if at > 0 and issued.works {
+          expect list.json_at("items.{issued.account - 1}.has_token") == "true"
+        }
+      }
+    }
+  })
+}
+
+fn send_as(client: TestClient, request: account_model.Request) -> Reply {
+  match request {
+    :add(name, role) =>
+      client.post("/accounts", json.object().put("name", name).put("role", role).finish())
+    :issue(id) => client.post("/accounts/{id}/token", "")
+    :appoint(id, seat) =>
+      client.put("/towns/{seat.town}/members/{id}", json.object().put("duty", seat.duty).finish())
+    :dismiss(id, town) => client.delete("/towns/{town}/members/{id}")
   }
 }
 

@@ -12,6 +12,8 @@ None.
    loop, and dropping those links leaves no mismatch.
 6. Only my town's reviewers approve its plans, and an approved plan is exactly what they reviewed.
 7. Nobody outside my town sees or changes its junctions and plans.
+8. Every way to sign in is either `ADMIN_TOKEN` or the token of an account that's listed with
+   `has_token` true.
 
 ## Other rules
 - Staff manage towns, accounts and duties. They see a town's plans only if they're given a duty there.
@@ -19,6 +21,10 @@ None.
 - Once a token has been replaced, nothing more is saved with it, even by a request that had begun.
 - Only `ADMIN_TOKEN` signs in as account 1, so changing that setting ends all use of the account. It
   can't be issued a token, and one that an earlier release issued no longer works.
+- Only staff list accounts. The list is by id, and an account's duties by town id. It shows no token or
+  hash, and nothing of a town's junctions or plans.
+- `token_issued_by` is the account that issued the current token. It's null if there's no token, or
+  if that was issued before issuers were recorded.
 - A person has one duty in a town, and may have duties in several towns.
 - A former engineer whom staff make a reviewer may approve any of the town's plans, even their own.
 - A cycle length is a street's, so one plan can have districts on different cycles.

@@ -50,12 +50,13 @@ api $RUDI GET $PLAN/timings                     # Green at 0, 20 and 45 s.
 
 ## Routes
 Times are whole seconds. A link asks that `to` turn green `offset` seconds after the junction before
-it. A higher `priority` matters more. A write may carry an `idempotency-key` header. Lists of towns,
-members, junctions and plans take `limit` and `after`, and return `items` and `next`.
+it. A higher `priority` matters more. A write may carry an `idempotency-key` header. Lists of accounts,
+towns, members, junctions and plans take `limit` and `after`, and return `items` and `next`.
 
 | Who | Route | Body, or what it shows |
 |-|-|-|
 | Staff | `POST /towns` | `name` |
+| Staff | `GET /accounts` | Each one's `id`, `name`, `role`, `has_token`, `token_issued_by`, and `duties` of `town` and `duty` |
 | Staff | `POST /accounts` | `name`, `role` (`member` or `staff`) |
 | Staff | `POST /accounts/:id/token` | A new token, which ends the last one |
 | Staff | `PUT`, `DELETE /towns/:town/members/:account` | `duty` (`engineer` or `reviewer`) |

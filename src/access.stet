@@ -68,11 +68,24 @@ fn hold_token(by: SignedIn<Login>, edit tx: Tx) {
 // One of the maker's staff, in a change.
 pub check Staff { by: http.Staff<Login> }
 
+pub fn Staff.account(self) -> Int { @by.id.account }
+
 pub Staff is verbs.Caller<Login> {
   checks = ["token"]
   fn admit(take by: http.Staff<Login>, _given: (), edit tx: Tx) -> Staff {
     hold_token(http.caller_of_staff(by), edit tx)
     Staff { by }
+  }
+}
+
+// One of the staff, in a query, which can't take a lock.
+pub check StaffReader { staff: Staff }
+
+pub StaffReader is verbs.Caller<Login> {
+  checks = []
+  may_write = false
+  fn admit(take by: http.Staff<Login>, _given: (), edit _tx: Tx) -> StaffReader {
+    StaffReader { staff: Staff { by } }
   }
 }
 
@@ -180,6 +193,12 @@ pub fn towns_for_staff(staff: Staff) -> sql.Writable<Towns, sql.Everyone> {
 
 pub fn memberships_for_staff(staff: Staff) -> sql.Writable<Memberships, sql.Everyone> {
   Memberships.whole().for_staff(staff.by)
+}
+
+pub fn StaffReader.accounts(self) -> sql.Rows<Accounts> { accounts_for_staff(@staff).read_only() }
+
+pub fn StaffReader.memberships(self) -> sql.Rows<Memberships> {
+  memberships_for_staff(@staff).read_only()
 }
 
 pub fn towns_of(user: SignedIn<Login>) -> sql.Rows<Towns> {

@@ -1,20 +1,55 @@
-// Staff add accounts, and hand out their tokens.
+// Staff add and list accounts, and hand out their tokens.
 import error
+import format
 import json { Json }
 import sql { Row }
 import server/auth
-import server/db { Tx }
+import server/db { Page, Tx }
 import server/http { Created }
+import server/owned
 import server/row
 import server/verbs { Verbs }
-import ./access { Login, Role, Staff }
+import ./access { Duty, Login, Role, Staff, StaffReader }
 import ./names { Name }
 
 pub fn add_routes(edit router: http.Router<Login>) {
+  router.query("GET /accounts", list_accounts)
   router.change("POST /accounts", add_account)
 
   // A token is never stored, so a retry can't be sent the same one. It gets a new one.
   router.change("POST /accounts/:id/token", replace_token, key: :ignored)
+}
+
+data Account is Row { id: Int, name: Text, role: Role, has_token: Bool, token_issued_by: Int? }
+Account is Json { writes_null = true }
+
+data Membership is Row { account_id: Int, town_id: Int, duty: Duty }
+
+data TownDuty is Json { town: Int, duty: Duty }
+data AccountView is Json { account: format.Flat<Account>, duties: List<TownDuty> }
+
+fn list_accounts(staff: StaffReader, edit tx: Tx, paging: owned.Wanted<100>) -> Page<AccountView> {
+  accounts: sql.Rows<Account> = """
+    select id, name, role, token_hash is not null as has_token, token_issued_by
+    from {staff.accounts()}
+    """
+  page = tx.page<Account>(accounts, "id", paging.page())
+
+  ids = page.items.map(account => account.id)
+  var duties = Map.of(ids, id => (id, List<TownDuty>()))
+  for held in tx.all<Membership>("""
+    select account_id, town_id, duty from {staff.memberships()}
+    where account_id = any({ids}) order by account_id, town_id
+    """) {
+    duties[held.account_id].push(TownDuty { town: held.town_id, duty: held.duty })
+  }
+
+  items = page.items.map(account => AccountView {
+    account: format.Flat(account),
+    duties: duties[account.id],
+  })
+
+  Page { items, next: page.next }
 }
 
 data NewAccount is Json { name: Name, role: Role }
@@ -31,9 +66,10 @@ fn add_account(staff: Staff, edit tx: Tx, new: NewAccount) -> Created<Added> {
 fn replace_token(staff: Staff, edit tx: Tx, id: Int) -> http.Response {
   refuse_admin(id)
   token = auth.new_token()
-  tx.must_change(
-    "update {access.accounts_for_staff(staff)} set token_hash = {token.hash} where id = {id}"
-  )
+  tx.must_change("""
+    update {access.accounts_for_staff(staff)}
+    set token_hash = {token.hash}, token_issued_by = {staff.account()} where id = {id}
+    """)
   http.json_with_token(201, "token", token)
 }
 

@@ -359,5 +359,15 @@ pub Migrations is db.Schema {
         alter table account add constraint admin_has_no_token check (id <> 1 or token_hash is null)
         """,
     ),
+
+    // Tokens from before this have no issuer. An older build would give a new token the last one's.
+    db.step(
+      "add_token_issued_by",
+      """
+        alter table account
+          add token_issued_by bigint,
+          add check (token_issued_by is null or token_hash is not null)
+        """,
+    ).block_rollback(),
   ]
 }

@@ -1096,6 +1096,9 @@ fn set_up_with_staff(name: Str) -> Customer {
     expect engineer.get("{list}?limit=1&after={next}").int_at("items.size") == 1
   }
 
+  next_account = admin().get("/accounts?limit=1").text_at("next")
+  expect admin().get("/accounts?limit=1&after={next_account}").int_at("items.size") == 1
+
   Customer {
     ..customer,
     staff: [admin()],

@@ -1,0 +1,67 @@
+#!/usr/bin/env python3
+"""Has staff race each other on the built server, where Postgres's own locks set the order."""
+import http.client
+import json
+import os
+import subprocess
+import time
+from concurrent.futures import ThreadPoolExecutor
+
+from largest_plans import ADMIN, call, serving
+
+ROUNDS = 20
+ENGINEER = {"duty": "engineer"}
+
+
+def psql(statements):
+    command = ["psql", os.environ["DATABASE_URL"], "-XAtq", "-c", statements]
+    return subprocess.run(command, check=True, stdout=subprocess.PIPE, text=True).stdout
+
+
+def send(token, method, path, body=None):
+    """Returns the status and the reply. Unlike `call`, it has a connection of its own."""
+    connection = http.client.HTTPConnection("127.0.0.1", int(os.environ["PORT"]), timeout=60)
+    headers = {"authorization": f"Bearer {token}", "content-type": "application/json"}
+    connection.request(method, path, None if body is None else json.dumps(body), headers)
+    reply = connection.getresponse()
+    text = reply.read()
+    connection.close()
+    return reply.status, json.loads(text) if text else None
+
+
+def at_once(*requests):
+    with ThreadPoolExecutor(len(requests)) as pool:
+        return list(pool.map(lambda request: send(*request)[0], requests))
+
+
+class Staff:
+    """A member of staff who is also an engineer of town 1."""
+
+    def __init__(self):
+        self.id = call(ADMIN, "POST", "/accounts", {"name": "staff", "role": "staff"})["id"]
+        self.path, self.seat = f"/accounts/{self.id}", f"/towns/1/members/{self.id}"
+        self.token = call(ADMIN, "POST", f"{self.path}/token")["token"]
+        call(ADMIN, "PUT", self.seat, ENGINEER)
+
+    def new_plan(self):
+        return self.token, "POST", "/towns/1/plans", {"name": "plan"}
+
+
+def change_each_other():
+    ann, bo = Staff(), Staff()
+    duties = [(by.token, "PUT", whose.seat, ENGINEER) for by in (ann, bo) for whose in (ann, bo)]
+    assert at_once(ann.new_plan(), bo.new_plan(), *duties) == [201] * 2 + [204] * 4
+
+    ended = at_once((ann.token, "POST", f"{bo.path}/token"), (bo.token, "POST", f"{ann.path}/token"))
+    assert sorted(ended) == [201, 401], ended
+
+
+with serving():
+    call(ADMIN, "POST", "/towns", {"name": "Steyr"})
+    for _ in range(ROUNDS):
+        change_each_other()
+
+# A deadlock is retried, but for a second it holds up whoever wants to end one of those tokens.
+time.sleep(1)  # A session reports its counts as it ends.
+deadlocks = int(psql("select deadlocks from pg_stat_database where datname = current_database()"))
+assert deadlocks == 0, f"{deadlocks} deadlocks"

@@ -18,6 +18,7 @@ None.
 ## Other rules
 - Staff manage towns, accounts and duties. They see a town's plans only if they're given a duty there.
   They're trusted, since they can give themselves one, or issue a token for any account.
+- Changes by staff take turns, so one that waits for an engineer's write holds up the others.
 - Once a token has been replaced, nothing more is saved with it, even by a request that had begun.
 - Only `ADMIN_TOKEN` signs in as account 1, so changing that setting ends all use of the account. It
   can't be issued a token, and one that an earlier release issued no longer works.

@@ -54,18 +54,28 @@ pub fn sign_in(request: http.SignInRequest, admin_token: keys.Key) -> auth.SignI
   }, Login.account_id)
 }
 
-// A caller signs in before their change begins, so their token may have been replaced since. If it
-// hasn't, it now can't be until the change ends. The lock isn't a shared one, since a thief's
-// overlapping requests could hold that for ever.
+// A caller signs in before their transaction begins, so their token may have ended since.
+fn check_token(by: SignedIn<Login>, edit tx: Tx) {
+  hash = by.id.token_hash else return
+  own = Accounts.readable(by.owner())
+  if tx.one<Int>("select id from {own} where token_hash = {hash}") is none { fail token_ended() }
+}
+
+// Like `check_token`, but the token then can't end until the change does. The lock isn't a shared
+// one, since a thief's overlapping requests could hold that for ever.
 fn hold_token(by: SignedIn<Login>, edit tx: Tx) {
   hash = by.id.token_hash else return
   own = Accounts.writable(by.owner())
   if tx.one<Int>("select id from {own} where token_hash = {hash} for no key update") is none {
-    fail error.new(401, "that token has been replaced")
+    fail token_ended()
   }
 }
 
-// One of the maker's staff, in a change.
+fn token_ended() -> error.Error { error.new(401, "that token has been replaced") }
+
+// One of the maker's staff, in a change. Those take turns, by locking account 1, and nothing else
+// writes accounts or memberships. So what one reads of them stays true until it commits, including
+// its own token. If each held its own account instead, two could wait for each other's.
 pub check Staff { by: http.Staff<Login> }
 
 pub fn Staff.account(self) -> Int { @by.id.account }
@@ -73,8 +83,12 @@ pub fn Staff.account(self) -> Int { @by.id.account }
 pub Staff is verbs.Caller<Login> {
   checks = ["token"]
   fn admit(take by: http.Staff<Login>, _given: (), edit tx: Tx) -> Staff {
-    hold_token(http.caller_of_staff(by), edit tx)
-    Staff { by }
+    staff = Staff { by }
+    _ = tx.one<Int>(
+      "select id from {accounts_for_staff(staff)} where id = {admin_id} for no key update"
+    )
+    check_token(http.caller_of_staff(staff.by), edit tx)
+    staff
   }
 }
 

@@ -142,6 +142,72 @@ test "a token from before the upgrade is listed with no issuer" {
   })
 }
 
+test "only staff close an account, and account 1 can't be closed" {
+  with_server(() => {
+    Office { leaver, town, .. } = office()
+    expect town.engineer.delete("/accounts/5").status() == 403
+    expect anonymous().delete("/accounts/5").status() == 401
+    for caller in [admin(), leaver] {
+      expect refusal(caller.delete("/accounts/1")) == "409 admin_account"
+    }
+
+    expect admin().delete("/accounts/99").status() == 404
+    expect column(admin().get("/accounts"), "is_closed") == "false false false false false"
+  })
+}
+
+test "a closed account gets no token or duty, and the tokens that it issued still work" {
+  with_server(() => {
+    Office { leaver, second, town } = office()
+    for _ in 0..2 { expect admin().delete("/accounts/2").status() == 204 }
+    expect leaver.get("/towns").status() == 401
+    for other in [second, town.engineer, town.reviewer] {
+      expect other.get("/towns").status() == 200
+    }
+
+    list = admin().get("/accounts")
+    expect column(list, "is_closed") == "false true false false false"
+    expect column(list, "has_token") == "false false true true true"
+    expect column(list, "token_issued_by") == "null null 2 2 2"
+
+    expect refusal(admin().post("/accounts/2/token", "")) == "409 account_closed"
+    expect refusal(admin().put("/towns/1/members/2", `{"duty":"engineer"}`)) == "409 account_closed"
+    expect admin().get("/accounts").body == list.body
+  })
+}
+
+test "closing an account takes its duties, and changes no plan" {
+  with_server(() => {
+    town = office().town
+    _ = town.add_junctions(["A", "B"])
+    (approved, draft) = (town.add_plan("Morning"), town.add_plan("Night"))
+    for plan in [approved, draft] { town.add_street(plan, street("Ring", 90, 1, [(2, 20, 0)])) }
+    expect approve(town.reviewer, approved, 1).int_at("approved_by") == 5
+    paths = [approved, draft].flat_map(plan => [plan, "{plan}/streets", "{plan}/timings"])
+    before = paths.map(path => town.engineer.get(path).body)
+
+    expect admin().delete("/accounts/5").status() == 204
+    expect paths.map(path => town.engineer.get(path).body) == before
+    expect column(town.engineer.get("/towns/1/members"), "account_id") == "4"
+    expect admin().get("/accounts").json_at("items.4.duties") == "[]"
+
+    expect admin().delete("/accounts/4").status() == 204
+    successor = hire(town, "engineer").client
+    expect paths.map(path => successor.get(path).body) == before
+  })
+}
+
+test "staff may close their own account, and it stays closed after a restart" {
+  with_server(() => {
+    second = office().second
+    expect second.delete("/accounts/3").status() == 204
+    expect second.get("/towns").status() == 401
+    kill()
+    start([])
+    expect second.get("/towns").status() == 401
+  })
+}
+
 test "only staff add towns" {
   with_server(() => {
     expect add_member("ann").client.post("/towns", `{"name":"Steyr"}`).status() == 403

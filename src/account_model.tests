@@ -10,6 +10,7 @@ pub data Account {
   id: Int,
   name: Text,
   role: Text,
+  is_closed: Bool = false,
   has_token: Bool = false,
   token_issued_by: Int? = none,
   duties: List<Seat> = [],
@@ -22,6 +23,7 @@ pub type Request =
   | issue(account: Int)
   | appoint(account: Int, seat: Seat)
   | dismiss(account: Int, town: Int)
+  | close(account: Int)
 
 pub data Token { account: Int, works: Bool = true }
 
@@ -34,11 +36,12 @@ pub data Registry {
 // There are towns 1 and 2. The request may name an account that hasn't been added.
 pub fn Registry.draw(self, edit rng: random.Rng) -> Request {
   (account, town) = (1 + rng.below(@accounts.size + 1), 1 + rng.below(2))
-  match rng.below(8) {
-    0 => :add("Person {@accounts.size + 1}", ["member", "staff", "staff"][rng.below(3)])
-    1..=3 => :issue(account)
-    4..=6 => :appoint(account, Seat { town, duty: ["engineer", "reviewer"][rng.below(2)] })
-    else => :dismiss(account, town)
+  match rng.below(10) {
+    0..=1 => :add("Person {@accounts.size + 1}", ["member", "staff", "staff"][rng.below(3)])
+    2..=4 => :issue(account)
+    5..=7 => :appoint(account, Seat { town, duty: ["engineer", "reviewer"][rng.below(2)] })
+    8 => :dismiss(account, town)
+    else => :close(account)
   }
 }
 
@@ -56,6 +59,7 @@ pub fn Registry.apply(edit self, token: Int, request: Request) -> Text {
     :issue(id) => {
       edit account = @accounts.get(id - 1) else return "404"
       if id == 1 { return "409 admin_account" }
+      if account.is_closed { return "409 account_closed" }
       account.has_token = true
       account.token_issued_by = caller
       @end_tokens(id)
@@ -64,6 +68,7 @@ pub fn Registry.apply(edit self, token: Int, request: Request) -> Text {
     }
     :appoint(id, seat) => {
       edit account = @accounts.get(id - 1) else return "404"
+      if account.is_closed { return "409 account_closed" }
       account.duties.retain(held => held.town != seat.town)
       account.duties.push(seat)
       account.duties.sort_by(held => held.town)
@@ -73,6 +78,13 @@ pub fn Registry.apply(edit self, token: Int, request: Request) -> Text {
       edit account = @accounts.get(id - 1) else return "404"
       if not account.duties.any(held => held.town == town) { return "404" }
       account.duties.retain(held => held.town != town)
+      "204"
+    }
+    :close(id) => {
+      edit account = @accounts.get(id - 1) else return "404"
+      if id == 1 { return "409 admin_account" }
+      account = Account { id, name: account.name, role: account.role, is_closed: true }
+      @end_tokens(id)
       "204"
     }
   }

@@ -40,18 +40,29 @@ test "only staff hand out tokens, and a new token ends the last one" {
   })
 }
 
-// Sends a request slowly, and has the admin replace its sender's token before it has all arrived.
-fn revoked_during(person: Person, method: Str, path: Str, body: Str) -> Reply {
+type Ending = replaced | closed
+
+// Sends a request slowly, and has the admin end its sender's token before it has all arrived.
+fn revoked_during(
+  person: Person,
+  method: Str,
+  path: Str,
+  body: Str,
+  ending: Ending = :replaced,
+) -> Reply {
   replies = tasks.map_index(2, i => {
     if i == 0 {
       return person.client.with_slow_body(2s).call(method, path, body)
     }
 
     wait(1s)
-    admin().post("/accounts/{person.id}/token", "")
+    match ending {
+      :replaced => admin().post("/accounts/{person.id}/token", "")
+      :closed => admin().delete("/accounts/{person.id}")
+    }
   })
 
-  expect replies[1].status() == 201
+  expect replies[1].status() == if ending is :replaced { 201 } else { 204 }
   replies[0]
 }
 
@@ -122,7 +133,7 @@ test "staff find every account, and who issued its token" {
     expect column(list, "token_issued_by") == "null 1 2 2 2"
     expect list.json_at("items.2.duties") == "[]"
     expect list.json_at("items.3")
-      == `{"id":4,"name":"Eva","role":"member","has_token":true,`
+      == `{"id":4,"name":"Eva","role":"member","is_closed":false,"has_token":true,`
         + `"token_issued_by":2,"duties":[{"town":1,"duty":"engineer"}]}`
 
     first = leaver.get("/accounts?limit=3")
@@ -205,6 +216,31 @@ test "staff may close their own account, and it stays closed after a restart" {
     kill()
     start([])
     expect second.get("/towns").status() == 401
+  })
+}
+
+test "an account that's closed while it's given a token and a duty ends with neither" {
+  set_time_limit(5m)
+  with_server(() => {
+    Office { leaver, second, .. } = office()
+    (giver, first) = (each(leaver, second), each(0..3))
+    replies = simulate(only: [], () => tasks.map_index(3, i => match (i + first) % 3 {
+      0 => admin().delete("/accounts/2")
+      1 => giver.put("/towns/1/members/2", `{"duty":"reviewer"}`)
+      else => giver.post("/accounts/2/token", "")
+    }))
+
+    expect leaver.get("/towns").status() == 401
+    for reply in replies {
+      expect reply.status() is 201 | 204 | 401 or refusal(reply) == "409 account_closed"
+      if reply.status() == 201 {
+        expect with_token("renewed", reply.text_at("token")).get("/towns").status() == 401
+      }
+    }
+
+    expect admin().get("/accounts").json_at("items.1")
+      == `{"id":2,"name":"Leaver","role":"staff","is_closed":true,"has_token":false,`
+        + `"token_issued_by":null,"duties":[]}`
   })
 }
 
@@ -969,6 +1005,7 @@ fn send_as(client: TestClient, request: account_model.Request) -> Reply {
     :appoint(id, seat) =>
       client.put("/towns/{seat.town}/members/{id}", json.object().put("duty", seat.duty).finish())
     :dismiss(id, town) => client.delete("/towns/{town}/members/{id}")
+    :close(id) => client.delete("/accounts/{id}")
   }
 }
 
@@ -1192,6 +1229,7 @@ fn writes_by(job: Str) -> List<(Text, Text, Text)> {
       ("POST", "/towns", named("New")),
       ("PUT", "/towns/1/members/2", `{"duty":"reviewer"}`),
       ("DELETE", "/towns/1/members/2", ""),
+      ("DELETE", "/accounts/2", ""),
     ]
     "reviewer" => [("POST", "/towns/1/plans/1/approval", `{"revision":3}`)]
     else => changes.map(((method, path, body)) => (method, "/towns/1/plans/1{path}", body)) + [
@@ -1204,17 +1242,26 @@ fn writes_by(job: Str) -> List<(Text, Text, Text)> {
   }
 }
 
-test "no write is saved once its token has been replaced" {
+test "no write is saved once its token has been replaced, or its account closed" {
   set_time_limit(2m)
   with_server(() => {
     (town, plan) = town_with_mismatch()
     _ = town.set_dropped(plan, 2, true)
-    job = each("staff", "engineer", "reviewer")
+    (job, ending) = (each("staff", "engineer", "reviewer"), each(Ending.all))
     colleague = hire(town, job)
     for (method, path, body) in writes_by(job) {
       padded = if body.is_empty() { `{ }` } else { body }  // An empty body can't be slow.
-      expect revoked_during(hire(town, job), method, path, padded).status() == 401
+      expect revoked_during(hire(town, job), method, path, padded, ending).status() == 401
       expect colleague.client.with_slow_body(2s).call(method, path, padded).status() < 300
+    }
+  })
+}
+
+test "a read that had begun shows nothing once its account is closed" {
+  with_server(() => {
+    (town, plan) = town_with_mismatch()
+    for (job, path) in [("staff", "/accounts"), ("reviewer", "{plan}/timings")] {
+      expect revoked_during(hire(town, job), "GET", path, `{ }`, :closed).status() == 401
     }
   })
 }
@@ -1273,6 +1320,7 @@ test "no request panics or gets a 500" (seed: SearchSeed) {
   staff_only = [
     "POST /accounts",
     "POST /accounts/:id/token",
+    "DELETE /accounts/:id",
     "POST /towns",
     "PUT /towns/:town/members/:account",
     "DELETE /towns/:town/members/:account",

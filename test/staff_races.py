@@ -3,6 +3,7 @@
 import http.client
 import json
 import os
+import random
 import subprocess
 import time
 from concurrent.futures import ThreadPoolExecutor
@@ -56,10 +57,59 @@ def change_each_other():
     assert sorted(ended) == [201, 401], ended
 
 
+def listed(account):
+    page = call(ADMIN, "GET", "/accounts")
+    while page["items"][-1]["id"] < account:
+        page = call(ADMIN, "GET", f"/accounts?after={page['next']}")
+    return next(each for each in page["items"] if each["id"] == account)
+
+
+def close_each_other():
+    ann, bo = Staff(), Staff()
+    ended = at_once((ann.token, "DELETE", bo.path), (bo.token, "DELETE", ann.path))
+    assert sorted(ended) == [204, 401], ended
+    assert [listed(each.id)["is_closed"] for each in (ann, bo)] == [s == 401 for s in ended]
+
+
+def close_one_who_resists():
+    """The leaver keeps writing, and they and a second account keep renewing their token and duty."""
+    leaver, second = Staff(), Staff()
+    tokens, is_over = [leaver.token], False
+
+    def repeat(by, method, path, body=None):
+        while not is_over:
+            status, reply = send(by.token, method, path, body)
+            assert status in (201, 204, 401) or reply.get("code") == "account_closed", reply
+            if status == 201 and "token" in reply:
+                leaver.token = reply["token"]
+                tokens.append(reply["token"])
+
+    with ThreadPoolExecutor(6) as pool:
+        loops = [pool.submit(repeat, leaver, *leaver.new_plan()[1:]) for _ in range(2)]
+        for by in (leaver, second):
+            loops.append(pool.submit(repeat, by, "POST", f"{leaver.path}/token"))
+            loops.append(pool.submit(repeat, by, "PUT", leaver.seat, ENGINEER))
+        try:
+            time.sleep(random.uniform(0, 0.05))
+            assert send(ADMIN, "DELETE", leaver.path)[0] == 204
+            plans = psql("select count(*) from plan")
+        finally:
+            is_over = True
+
+    for each in loops:
+        each.result()
+    assert psql("select count(*) from plan") == plans
+    assert {send(token, "GET", "/towns")[0] for token in tokens} == {401}
+    account = listed(leaver.id)
+    assert account["is_closed"] and not account["has_token"] and account["duties"] == [], account
+
+
 with serving():
     call(ADMIN, "POST", "/towns", {"name": "Steyr"})
     for _ in range(ROUNDS):
         change_each_other()
+        close_each_other()
+        close_one_who_resists()
 
 # A deadlock is retried, but for a second it holds up whoever wants to end one of those tokens.
 time.sleep(1)  # A session reports its counts as it ends.

@@ -14,12 +14,18 @@ None.
 7. Nobody outside my town sees or changes its junctions and plans.
 8. Every way to sign in is either `ADMIN_TOKEN` or the token of an account that's listed with
    `has_token` true.
+9. Once an account is closed, nobody can sign in as it or save anything as it, ever again.
+10. Closing an account changes no plan.
 
 ## Other rules
 - Staff manage towns, accounts and duties. They see a town's plans only if they're given a duty there.
   They're trusted, since they can give themselves one, or issue a token for any account.
 - Changes by staff take turns, so one that waits for an engineer's write holds up the others.
-- Once a token has been replaced, nothing more is saved with it, even by a request that had begun.
+- Once a token has been replaced or its account closed, it gets 401, and nothing more is saved with
+  it, even by a request that had begun.
+- Staff may close any account but account 1, including their own, and closing one again does nothing.
+- A closed account has no token and no duties, and can't be given either. It stays in the list, and
+  as `approved_by`. Accounts that it added and tokens that it issued keep working.
 - Only `ADMIN_TOKEN` signs in as account 1, so changing that setting ends all use of the account. It
   can't be issued a token, and one that an earlier release issued no longer works.
 - Only staff list accounts. The list is by id, and an account's duties by town id. It shows no token or

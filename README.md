@@ -56,9 +56,10 @@ towns, members, junctions and plans take `limit` and `after`, and return `items`
 | Who | Route | Body, or what it shows |
 |-|-|-|
 | Staff | `POST /towns` | `name` |
-| Staff | `GET /accounts` | Each one's `id`, `name`, `role`, `has_token`, `token_issued_by`, and `duties` of `town` and `duty` |
+| Staff | `GET /accounts` | Each one's `id`, `name`, `role`, `is_closed`, `has_token`, `token_issued_by`, and `duties` of `town` and `duty` |
 | Staff | `POST /accounts` | `name`, `role` (`member` or `staff`) |
 | Staff | `POST /accounts/:id/token` | A new token, which ends the last one |
+| Staff | `DELETE /accounts/:id` | Closes it for good |
 | Staff | `PUT`, `DELETE /towns/:town/members/:account` | `duty` (`engineer` or `reviewer`) |
 | Signed in | `GET /towns` | The caller's towns |
 | Anyone | `GET /healthz` | |
@@ -86,8 +87,8 @@ Under `/towns/:town/plans/:plan`:
 | Reviewer | `POST /approval` | The `revision` that was reviewed |
 
 A refusal has an `error`. A 409 may have the `code` `cycle_clash`, `loop_mismatch`, `plan_changed`,
-`plan_approved`, `plan_empty`, `junction_in_use`, `over_quota` or `admin_account`, and a 400
-`self_link`, `unknown_junction` or `unknown_street`.
+`plan_approved`, `plan_empty`, `junction_in_use`, `over_quota`, `admin_account` or `account_closed`,
+and a 400 `self_link`, `unknown_junction` or `unknown_street`.
 
 ## What's proved
 The numbers are those of the rules in NOTES.md. A proof knows which functions were called, but not

@@ -71,7 +71,9 @@ fn hold_token(by: SignedIn<Login>, edit tx: Tx) {
   }
 }
 
-fn token_ended() -> error.Error { error.new(401, "that token has been replaced") }
+fn token_ended() -> error.Error {
+  error.new(401, "that token has been replaced, or its account closed")
+}
 
 // One of the maker's staff, in a change. Those take turns, by locking account 1, and nothing else
 // writes accounts or memberships. So what one reads of them stays true until it commits, including
@@ -96,9 +98,10 @@ pub Staff is verbs.Caller<Login> {
 pub check StaffReader { staff: Staff }
 
 pub StaffReader is verbs.Caller<Login> {
-  checks = []
+  checks = ["token"]
   may_write = false
-  fn admit(take by: http.Staff<Login>, _given: (), edit _tx: Tx) -> StaffReader {
+  fn admit(take by: http.Staff<Login>, _given: (), edit tx: Tx) -> StaffReader {
+    check_token(http.caller_of_staff(by), edit tx)
     StaffReader { staff: Staff { by } }
   }
 }
@@ -131,7 +134,12 @@ fn admit_member(by: SignedIn<Login>, given: InTown, edit tx: Tx) -> Member {
     }
   }
 
-  (town, membership) = Memberships.admit_in(edit tx, by.owner(), "{given.town}")
+  (town, membership) = Memberships.admit_in(edit tx, by.owner(), "{given.town}") catch e {
+    // If the membership went with their account, they get 401 and not 404.
+    if e.status == 404 { check_token(by, edit tx) }
+    fail e
+  }
+
   Member { town, duty: membership.duty }
 }
 

@@ -369,5 +369,26 @@ pub Migrations is db.Schema {
           add check (token_issued_by is null or token_hash is not null)
         """,
     ).block_rollback(),
+
+    // An account is closed for good, and then has no token and no duties.
+    db.step(
+      "add_account_is_closed",
+      """
+        alter table account
+          add is_closed boolean not null default false,
+          add constraint closed_account_has_no_token check (not is_closed or token_hash is null),
+          add constraint admin_is_open check (id <> 1 or not is_closed)
+        """,
+    ),
+    db_rules.on_update(
+      "closed_account_stays_closed",
+      "account",
+      "new.is_closed or not old.is_closed",
+    ),
+    db_rules.always(
+      "closed_account_has_no_duty",
+      "account",
+      "not is_closed or not exists (select 1 from membership where account_id = account.id)",
+    ),
   ]
 }

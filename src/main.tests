@@ -1056,6 +1056,22 @@ test "the database refuses a token for account 1" {
   with_server(() => breaks_check("update account set token_hash = 'new' where id = 1"))
 }
 
+test "the database keeps a closed account closed, with no token and no duty" {
+  with_server(() => {
+    _ = office()
+    expect admin().delete("/accounts/2").status() == 204
+    breaks("closed_account_stays_closed", ["update account set is_closed = false"])
+    breaks("closed_account_has_no_duty", ["insert into membership values (1, 2, 'reviewer')"])
+    breaks("closed_account_has_no_duty", [
+      "update account set is_closed = true, token_hash = null, token_issued_by = null where id = 4",
+    ])
+
+    breaks_check("update account set token_hash = 'new' where id = 2")
+    breaks_check("update account set token_issued_by = 1 where id = 2")
+    breaks_check("update account set is_closed = true where id = 1")
+  })
+}
+
 test "the database refuses a draft that gives a junction two cycles" {
   with_server(() => {
     (town, plan) = first_town()

@@ -8,6 +8,7 @@ import server/owned
 import server/row
 import server/verbs { Verbs }
 import ./access { Duty, Login, Member, Staff }
+import ./accounts
 import ./names { Name }
 
 pub fn add_routes(edit router: http.Router<Login>) {
@@ -47,9 +48,7 @@ data NewDuty is Json { duty: Duty }
 
 fn set_duty(staff: Staff, edit tx: Tx, town: Int, account: Int, new: NewDuty) {
   _ = error.found(tx.one<Int>("select id from {access.towns_for_staff(staff)} where id = {town}"))
-  _ = error.found(
-    tx.one<Int>("select id from {access.accounts_for_staff(staff)} where id = {account}")
-  )
+  accounts.require_open(staff, edit tx, account)
   tx.execute("""
     insert into {access.memberships_for_staff(staff)} (town_id, account_id, duty)
     values ({town}, {account}, {new.duty})

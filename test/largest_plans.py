@@ -30,6 +30,11 @@ def call(token, method, path, body=None, status=(200, 201, 204)):
     return json.loads(text) if text else None
 
 
+def psql(statements):
+    command = ["psql", os.environ["DATABASE_URL"], "-XAtq", "-c", statements]
+    return subprocess.run(command, check=True, stdout=subprocess.PIPE, text=True).stdout
+
+
 def wait_until_up():
     for _ in range(600):
         try:

@@ -3,19 +3,12 @@
 
 Postgres then expects one row wherever the town is named, so any join looks cheap to it.
 """
-import os
-import subprocess
 import time
 
-from largest_plans import CYCLE, MAX_LINKS, Town, check_review, serving, street
+from largest_plans import CYCLE, MAX_LINKS, Town, check_review, psql, serving, street
 
 RING = 1000  # About as many links as fit in one request.
 TABLES = ["junction", "plan", "street", "link", "approved_light"]
-
-
-def psql(statements):
-    command = ["psql", os.environ["DATABASE_URL"], "-XAtq", "-c", statements]
-    return subprocess.run(command, check=True, stdout=subprocess.PIPE, text=True).stdout
 
 
 def id_of(path):

@@ -4,19 +4,13 @@ import http.client
 import json
 import os
 import random
-import subprocess
 import time
 from concurrent.futures import ThreadPoolExecutor
 
-from largest_plans import ADMIN, call, serving
+from largest_plans import ADMIN, call, psql, serving
 
 ROUNDS = 20
 ENGINEER = {"duty": "engineer"}
-
-
-def psql(statements):
-    command = ["psql", os.environ["DATABASE_URL"], "-XAtq", "-c", statements]
-    return subprocess.run(command, check=True, stdout=subprocess.PIPE, text=True).stdout
 
 
 def send(token, method, path, body=None):

@@ -1,7 +1,10 @@
 # Notes
 
 ## Open questions about the spec
-None.
+- **Is the current token's issuer enough to tell which tokens to replace?** We took it that it is, and
+  keep no history. But whoever holds a staff token can renew it, and it then shows its own account as
+  the issuer. A token that a leaver issued through a colleague's account shows the colleague.
+  README.md's steps allow for the first, but only replacing every token rules out the second.
 
 ## What must always hold
 1. In an approved plan, the offsets around every loop add up to a whole number of cycles.

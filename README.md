@@ -14,8 +14,8 @@ development database:
 
 `stet release` builds it for production, where it reads `DATABASE_URL`, `ADMIN_TOKEN`, `HOST`, `PORT`
 and `HOSTS` (the names that it answers to). Any number of copies can share a database. It has to be
-in UTF-8. Stop any copies of an earlier release before you upgrade, since that rewrites two tables,
-and they don't keep all of today's rules.
+in UTF-8. Stop any copies of an earlier release before you upgrade, since that may rewrite two
+tables, and they don't keep all of today's rules. They won't start again afterward.
 
 ## An example
 In a shell that has the same `ADMIN_TOKEN`, and on an empty database:
@@ -47,6 +47,27 @@ api $EVA PATCH $PLAN/links/3 '{"is_dropped":true}'
 api $RUDI POST $PLAN/approval '{"revision":3}'
 api $RUDI GET $PLAN/timings                     # Green at 0, 20 and 45 s.
 ```
+
+## Shutting someone out
+Take these steps with `ADMIN_TOKEN`. Until you're done, the person may still act as other staff.
+
+1. If they may know `ADMIN_TOKEN`, change it, and restart every copy of the server.
+2. Close their account, by `DELETE /accounts/:id`.
+3. Read every page of `GET /accounts`. Close each account that you can't match to a person who
+   should have it, beginning with staff.
+4. Replace each token that they may have kept, by `POST /accounts/:id/token`, beginning with staff.
+   Those are the tokens whose `token_issued_by` is:
+   - their account, or any other that you've closed or given a new token in these steps
+   - the token's own account, since whoever holds a staff token can renew it
+   - null, since the issuer isn't known, or 1 from before step 1 if they may have had that account
+
+   The list only shows each token's last issuer, and they may once have borrowed a colleague's
+   account. If you suspect that, replace every token.
+5. Check each account's `duties`, and remove wrong ones by `DELETE /towns/:town/members/:account`.
+6. Read the list again, and repeat from step 3 until it shows no change but your own.
+
+Their drafts and approvals stay. A town's members can tell which plans a closed account approved by
+`approved_by`.
 
 ## Routes
 Times are whole seconds. A link asks that `to` turn green `offset` seconds after the junction before
@@ -104,11 +125,13 @@ database**, and up to the reply's record, before it's written as JSON.
 | 5 | The mismatches reply lists just the links to drop. Each really disagrees with a way between its junctions, whose links all stay and have no lower priority, and its `off_by` and `actual_offset` are that way's. With those dropped, every loop agrees, and if every loop agrees already, none is listed. The lights keep the offset of every link that stays. | src/mismatches.stet, src/reviews.stet, src/groups.stet |
 | 6 | Only a draft is approved, and only at the revision that the reviewer named. Such a draft isn't refused if it has a street and its loops agree, unless loading it or saving the approval fails. | src/approvals.stet |
 | 7 | A caller is only let in once the library has found their own membership of the path's town. That they then act with that membership's town and duty is only tested. | src/access.stet |
+| 8 | A caller who's signed in with a stored token is never account 1, and any other caller is. That those others have sent `ADMIN_TOKEN` is only tested. | src/access.stet |
 
 The compiler also checks that only the approval route calls the function that approves, that there's
 no way to a town's junctions and plans but through a membership, and that only ten listed functions
-can write them (src/main.stet, package.stet). That relies on the library to add the town to each
-statement, and on the three functions for staff to name only accounts, towns and memberships.
+can write them (src/main.stet, package.stet). Each of those needs a duty, so closing an account can't
+call one (rule 10). That relies on the library to add the town to each statement, and on the three
+functions for staff to name only accounts, towns and memberships.
 
 ## What's checked as it runs
 The database checks these at each commit (src/database.stet), so they cover routes that are added
@@ -123,6 +146,8 @@ later, and links that a route failed to load.
   names, and changes nothing else of the plan. After it, the plan, its streets, its links and those
   names can't change, and no street or link can be moved into it. The database doesn't check that a
   change to a draft started a revision.
+- **Rules 8 and 9.** Account 1 has no stored token, and isn't closed. A closed account stays closed,
+  and has no token and no duty.
 
 The server checks these on every call:
 - **Rule 5.** Each loop that's shown is closed, isn't a whole number of cycles, and has no link of a
@@ -137,9 +162,14 @@ The server checks these on every call:
   approval. That an approved plan is shown with its saved names, and that the database accepts a
   sound approval. Its timings are worked out again on each read, and not taken from the saved times.
 - That no two junctions of a town, or streets of a plan, get names that look the same.
-- Signing in, that a replaced token saves nothing more, and that towns are kept apart. Every route is
-  tried as another town, as each duty and as someone who has left. Another town and the staff get the
-  same replies and refusals whichever of two sets of plans a town has made. Those have equally many
-  rows, since ids give that number away.
+- Signing in, and that the list of accounts shows every token that works (rule 8). It's compared with
+  a plain model after generated requests, and every token that was ever issued is tried.
+- That a token saves nothing more once it's replaced or its account is closed (rule 9), on each route
+  that writes, and that plans read the same after a closing (rule 10). test/staff_races.py races
+  closings against renewals, duties and writes on the built server, and fails on any deadlock.
+- That towns are kept apart. Every route is tried as another town, as each duty and as someone who has
+  left. Another town and the staff get the same replies and refusals whichever of two sets of plans a
+  town has made. Those have equally many rows, since ids give that number away.
 - test/ and slow/ run plans of the largest size, on which no request took a second. test/new_town.py
-  also counts the rows that Postgres reads for a town that it hasn't analyzed yet.
+  also counts the rows that Postgres reads for a town that it hasn't analyzed yet, and
+  test/most_duties.py lists 100 accounts that each have 2,100 duties.

@@ -1,10 +1,9 @@
 # Notes
 
 ## Open questions about the spec
-- **Is the current token's issuer enough to tell which tokens to replace?** We took it that it is, and
-  keep no history. But whoever holds a staff token can renew it, and it then shows its own account as
-  the issuer. A token that a leaver issued through a colleague's account shows the colleague.
-  README.md's steps allow for the first, but only replacing every token rules out the second.
+- **What should `needs` be if that tolerance would allow an offset beyond ±3,600 s?** We show it
+  anyway, though the link can't be given it. The engineer first has to enter the link with an offset
+  that's some whole cycles nearer to 0.
 
 ## What must always hold
 1. In an approved plan, the offsets around every loop add up to a whole number of cycles.
@@ -19,6 +18,10 @@
    `has_token` true.
 9. Once an account is closed, nobody can sign in as it or save anything as it, ever again.
 10. Closing an account changes no plan.
+11. No link's offset is ever further from its wanted offset than its tolerance, however often a plan
+    is fitted or copied.
+12. Right after a fit is saved, the links that we're told to drop are exactly its misfits.
+13. If the wanted offsets already agree around every loop, the fit shifts nothing and has no misfit.
 
 ## Other rules
 - Staff manage towns, accounts and duties. They see a town's plans only if they're given a duty there.
@@ -34,11 +37,30 @@
 - Only staff list accounts. The list is by id, and an account's duties by town id. It shows no token or
   hash, and nothing of a town's junctions or plans.
 - `token_issued_by` is the account that issued the current token. It's null if there's no token, or
-  if that was issued before issuers were recorded.
+  if that was issued before issuers were recorded. We keep no history of earlier issuers.
 - A person has one duty in a town, and may have duties in several towns.
 - A former engineer whom staff make a reviewer may approve any of the town's plans, even their own.
 - A cycle length is a street's, so one plan can have districts on different cycles.
-- Times are whole seconds, and loops have to agree exactly.
+- Times are whole seconds, and loops have to agree exactly. Timings, mismatches and approval go by
+  `offset` alone, whatever a link's tolerance is.
+- A link's `tolerance` is 0 and its `wanted_offset` is its `offset`, unless it's entered with others.
+  That includes links from before there were tolerances. Copies keep both.
+- A tolerance can't be negative, or allow an offset beyond ±3,600 s, even on a dropped link. An offset
+  that a new tolerance doesn't allow goes back to the wanted offset.
+- A fit always starts from the wanted offsets, and ignores dropped links.
+  1. It takes the links in order of priority. If kept links don't yet join a link's junctions, it's
+     kept, and its *aim* is its wanted offset.
+  2. Otherwise the kept links, each within its tolerance of its aim, allow a range of times from its
+     `from` to its `to`, not reduced to one cycle. Its aim is its wanted offset plus or minus the whole
+     cycles that bring it nearest the middle of that range, the later on a tie. It's kept if its aim
+     is within its tolerance of the range. Otherwise it's a *misfit*, and isn't shifted.
+  3. In the same order, each kept link is shifted from its aim as little as the earlier shifts and the
+     later kept links' tolerances allow. Its new offset is its wanted offset plus that shift.
+- Saving a fit starts one revision, even if no offset changes. It drops nothing, and links keep their
+  ids. A misfit goes back to its wanted offset, and a dropped link keeps the offset that it has.
+- A fit that can't be saved gets `plan_approved` before `plan_changed`, and that before `too_large`.
+- Only a plan of up to 1,000 links, dropped or not, is fitted, and a search tries up to 61 cycle
+  lengths. Each answers within 10 s.
 - An engineer may choose a group's master. Until then it's the junction that was entered first.
 - An approved plan never changes. Engineers copy it and change the copy.
 - A reviewer doesn't drop links. They see the suggestion, and an engineer acts on it.

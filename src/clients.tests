@@ -72,6 +72,43 @@ pub fn street(name: Str, cycle: Int, start: Int, legs: [(Int, Int, Int)]) -> Tex
     .finish()
 }
 
+// Adds a street whose links have one priority. Each leg is (to, offset, tolerance).
+pub fn Town.add_wave(
+  self,
+  plan: Str,
+  cycle: Int,
+  priority: Int,
+  start: Int,
+  legs: [(Int, Int, Int)],
+) {
+  name = "Street {@engineer.get(plan).int_at("revision")}"
+  links = legs.map(((to, offset, tolerance)) => TolerantLeg { to, offset, tolerance, priority })
+  @add_street(plan, json.encode(TolerantStreet { name, cycle, start, links }))
+}
+
+data TolerantLeg is json.Json { to: Int, offset: Int, tolerance: Int, priority: Int }
+data TolerantStreet is json.Json { name: Text, cycle: Int, start: Int, links: List<TolerantLeg> }
+
+// Each link's offset, wanted offset and tolerance, as in "23 of 25±2".
+pub fn Town.offsets(self, plan: Str) -> List<Text> {
+  reply = json.parse(@reviewer.get("{plan}/streets").body)
+  var shown = List<Text>()
+  for each in reply.at("streets").items() {
+    for link in each.at("links").items() {
+      wish = "{link.at("wanted_offset").int()}±{link.at("tolerance").int()}"
+      shown.push("{link.at("offset").int()} of {wish}")
+    }
+  }
+
+  shown
+}
+
+// Returns the copy's path.
+pub fn Town.add_copy(self, plan: Str) -> Text {
+  body = json.object().put("name", "Copy").put("copy_of", @engineer.get(plan).int_at("id")).finish()
+  "{@path}/plans/{@engineer.post("{@path}/plans", body).int_at("id")}"
+}
+
 // A town whose junctions A to F have the ids 1 to 6, and the path of its empty plan.
 pub fn first_town() -> (Town, Text) {
   town = add_town("Steyr")
@@ -105,6 +142,14 @@ pub fn Town.timings(self, plan: Str) -> List<Text> {
   }
 
   groups
+}
+
+// Each link to drop and how far its loop is off, as in "3 by -5".
+pub fn Town.mismatches(self, plan: Str) -> List<Text> {
+  reply = @reviewer.get("{plan}/mismatches")
+  List.filled_by(reply.int_at("mismatches.size"), at => {
+    "{reply.int_at("mismatches.{at}.drop.link")} by {reply.int_at("mismatches.{at}.off_by")}"
+  })
 }
 
 // Two streets from A to D around a block. They disagree by 5 s, and link 2 is the weakest.

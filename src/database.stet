@@ -390,5 +390,24 @@ pub Migrations is db.Schema {
       "account",
       "not is_closed or not exists (select 1 from membership where account_id = account.id)",
     ),
+
+    // A link's wanted offset is `offset_seconds - shift`. Stored that way, it needs no update of
+    // the links that there are, which an approved plan would refuse. An older build's copies would
+    // lose both columns.
+    db.step(
+      "add_link_tolerance",
+      """
+        alter table link
+          add shift integer not null default 0,
+          add tolerance integer not null default 0,
+          add constraint shift_is_tolerated check (abs(shift) <= tolerance),
+          add constraint tolerance_is_in_range check (abs(offset_seconds - shift) + tolerance <= 3600)
+        """,
+    ).block_rollback(),
+    db_rules.on_update(
+      "link_keeps_its_wanted_offset",
+      "link",
+      "new.offset_seconds - new.shift = old.offset_seconds - old.shift",
+    ),
   ]
 }

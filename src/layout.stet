@@ -4,7 +4,7 @@ import sql { Row }
 import server/db { Tx }
 import server/row_ids { Id }
 import ./access { Draft, Member, Streets }
-import ./network { Cycle, JunctionId, Link, Network, Offset, Priority }
+import ./network { Cycle, JunctionId, Link, Network, Offset, Priority, Tolerance }
 
 // Vienna has about 1,300 sets of lights.
 const max_links = 5000
@@ -23,7 +23,8 @@ pub fn streets_of(member: Member, edit tx: Tx, plan: Int) -> List<Street> {
 // to have one row, so in a plain join it may pair every street with every link.
 pub fn links_of(member: Member, edit tx: Tx, plan: Int) -> List<Link> {
   tx.all<Link>("""
-    select link.id, street_id, from_id, to_id, offset_seconds, priority, cycle, is_dropped
+    select link.id, street_id, from_id, to_id, offset_seconds, offset_seconds - shift as wanted_offset,
+      tolerance, priority, cycle, is_dropped
     from {member.streets()}
       cross join lateral (select * from {member.links()} where street_id = street.id offset 0) link
     where street.plan_id = {plan}
@@ -47,6 +48,8 @@ pub data NewLink is Row {
   from_id: JunctionId,
   to_id: JunctionId,
   offset_seconds: Offset,
+  shift: Int,  // how far that is from the wanted offset
+  tolerance: Tolerance,
   priority: Priority,
   is_dropped: Bool,
 }
@@ -85,7 +88,7 @@ pub fn copy_into(draft: Draft, edit tx: Tx, source: Int) {
     Map.of(streets_of(draft.member, edit tx, draft.id), street => (street.name, street.id.value))
   new_ids = Map.of(originals, street => (street.id.value, copies[street.name]))
   var links = tx.all<NewLink>("""
-    select street_id, position, from_id, to_id, offset_seconds, priority, is_dropped
+    select street_id, position, from_id, to_id, offset_seconds, shift, tolerance, priority, is_dropped
     from {draft.member.links()} where street_id = any({new_ids.keys()})
     order by street_id, position
     """)

@@ -369,7 +369,8 @@ test "a street is a chain of links, and keeps its junctions from being deleted" 
     expect town.reviewer.post("{plan}/streets", body).status() == 403
     added = town.engineer.post("{plan}/streets", body)
     expect added.json_at("links.1")
-      == `{"id":2,"from":2,"to":3,"offset":-15,"priority":1,"is_dropped":false}`
+      == `{"id":2,"from":2,"to":3,"offset":-15,"wanted_offset":-15,"tolerance":0,"priority":1,`
+        + `"is_dropped":false}`
 
     listed = town.reviewer.get("{plan}/streets")
     expect listed.json_at("streets.0") == added.body and listed.int_at("revision") == 1
@@ -793,6 +794,91 @@ test "a copy of an approved plan is a draft with the same timings, and changes a
   })
 }
 
+// ## Tolerances
+
+// A street of one link from A to B, which has these fields too.
+fn street_with(fields: Str) -> Text {
+  `{"name":"Ring","cycle":90,"start":1,"links":[{"to":2,` + fields + `}]}`
+}
+
+test "a link shows its wanted offset and its tolerance, and so does its copy" {
+  with_server(() => {
+    (town, plan) = first_town()
+    town.add_street(plan, street_with(`"offset":23,"wanted_offset":20,"tolerance":3`))
+    town.add_wave(plan, 90, 0, 2, [(3, 3598, 2), (4, -3598, 2), (5, 0, 3600)])
+    offsets: List<Text> = ["23 of 20±3", "3598 of 3598±2", "-3598 of -3598±2", "0 of 0±3600"]
+    expect town.offsets(plan) == offsets and town.offsets(town.add_copy(plan)) == offsets
+    expect town.timings(plan) == ["90: A*0 B23 C21 D23 E23"]
+  })
+}
+
+test "a tolerance has to allow the link's offset, and none that's out of range" {
+  with_server(() => {
+    (town, plan) = first_town()
+    town.add_wave(plan, 90, 0, 1, [(2, 20, 2)])
+    for fields in [
+      `"offset":24,"wanted_offset":20,"tolerance":3`,
+      `"offset":16,"wanted_offset":20,"tolerance":3,"is_dropped":true`,
+      `"offset":21,"wanted_offset":20`,
+      `"offset":20,"tolerance":-1`,
+      `"offset":3599,"tolerance":2`,
+      `"offset":-3599,"tolerance":2`,
+      `"offset":3598,"wanted_offset":3599,"tolerance":2`,
+      `"offset":3600,"wanted_offset":3601,"tolerance":1`,
+      `"offset":20,"tolerance":9223372036854775807`,
+      `"offset":20,"wanted_offset":-9223372036854775808`,
+    ] {
+      body = street_with(fields)
+      expect refusal(town.engineer.post("{plan}/streets", body)) == "400 bad_tolerance"
+      expect refusal(town.engineer.put("{plan}/streets/1", body)) == "400 bad_tolerance"
+    }
+
+    expect town.offsets(plan) == ["20 of 20±2"] and town.engineer.get(plan).int_at("revision") == 1
+  })
+}
+
+// Runs the server on a database from before links had tolerances. Plan 1 is approved, and plan 2
+// is a draft with two mismatches.
+fn with_old_plans(scene: fn(clients.Town)) {
+  rows: Sql = """
+    insert into town values (1, 'Steyr');
+    insert into account (name, role, token_hash) values ('Rudi', 'member', sha256('old-2'));
+    insert into membership values (1, 1, 'engineer'), (1, 2, 'reviewer');
+    insert into junction values (1, 1, 'A'), (2, 1, 'B'), (3, 1, 'C');
+    insert into plan (id, town_id, name, revision) values (1, 1, 'Morning', 1), (2, 1, 'Night', 4);
+    insert into street values (1, 1, 1, 'Ring', 90), (2, 1, 2, 'Ring', 60);
+    insert into link values
+      (1, 1, 1, 0, 1, 2, 3600, 0, false), (2, 1, 1, 1, 2, 1, -5, 0, true),
+      (3, 1, 2, 0, 1, 2, 20, 5, false), (4, 1, 2, 1, 2, 3, 25, 5, false),
+      (5, 1, 2, 2, 3, 1, 10, 1, false), (6, 1, 2, 3, 1, 2, -10, 1, false)
+    """
+  approval: Sql = """
+    insert into approved_light values (1, 1, 1, 'A', 0), (1, 1, 2, 'B', 0);
+    update plan set status = 'approved', approved_by = 2, approved_at = now() where id = 1
+    """
+  test_db.run(main, database.Migrations.steps[..49], inserts: [rows, approval], () => {
+    scene(clients.Town {
+      path: "/towns/1",
+      engineer: admin(),
+      reviewer: with_token("Rudi", "old-2"),
+    })
+  })
+}
+
+test "links from before the upgrade have no tolerance, and their plans read as they did" {
+  with_old_plans(town => {
+    (approved, draft) = ("/towns/1/plans/1", "/towns/1/plans/2")
+    expect town.offsets(approved) == ["3600 of 3600±0", "-5 of -5±0"]
+    expect town.timings(approved) == ["90: A*0 B0"]
+    expect town.reviewer.get("{approved}/mismatches").body == `{"revision":1,"mismatches":[]}`
+
+    expect town.offsets(draft) == ["20 of 20±0", "25 of 25±0", "10 of 10±0", "-10 of -10±0"]
+    expect town.timings(draft) == ["60: A*0 B20 C45"]
+    expect town.mismatches(draft) == ["5 by -5", "6 by 30"]
+    expect town.reviewer.get(draft).int_at("revision") == 4
+  })
+}
+
 // ## Against a plain model
 
 type Action = change(Change) | rename(Corner) | mend | approve | start_copy
@@ -834,7 +920,7 @@ test "the server agrees with the model on masters whose junctions come and go" (
 }
 
 fn short_street(from: Corner, to: Corner) -> model.Street {
-  leg = model.Leg { to, offset: 1, priority: 0, is_dropped: false }
+  leg = model.Leg { to, offset: 1, wanted_offset: 1, tolerance: 0, priority: 0, is_dropped: false }
   model.Street { cycle: 4, start: from, legs: [leg] }
 }
 
@@ -873,9 +959,7 @@ fn Trial.act(edit self, action: Action) {
       if may { @plan.is_approved = true }
     }
     :start_copy => {
-      source = @town.engineer.get(@path).int_at("id")
-      body = json.object().put("name", "Copy").put("copy_of", source).finish()
-      @path = "{@town.path}/plans/{@town.engineer.post("{@town.path}/plans", body).int_at("id")}"
+      @path = @town.add_copy(@path)
       @plan = model.Plan { streets: @plan.streets, chosen: @plan.chosen, names: @names }
     }
   }
@@ -1049,6 +1133,22 @@ test "the database itself refuses to change an approved plan" {
     breaks("link_stays_on_its_street", ["update link set street_id = 1, position = 2 where id = 5"])
 
     expect town.timings(plan) == ["90: A*0 B20 D40 C70"]
+  })
+}
+
+test "the database keeps each offset within its tolerance of a wanted offset that never moves" {
+  with_server(() => {
+    (town, plan) = first_town()
+    town.add_wave(plan, 90, 0, 1, [(2, 20, 2)])
+    breaks_check("update link set offset_seconds = 23, shift = 3")
+    breaks_check("update link set offset_seconds = 17, shift = -3")
+    breaks_check("update link set tolerance = -1")
+    breaks_check("update link set tolerance = 3581")
+    breaks("link_keeps_its_wanted_offset", ["update link set offset_seconds = 21"])
+
+    expect outcome_of(["update link set offset_seconds = 18, shift = -2"]) == "it was saved"
+    breaks_check("update link set tolerance = 1")
+    expect town.offsets(plan) == ["18 of 20±2"]
   })
 }
 

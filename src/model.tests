@@ -5,11 +5,21 @@ import json { Json }
 // Few values, so that streets often meet, tie and clash.
 pub type Corner = Int where 1 <= it <= 4
 type Seconds = Int where -3 <= it <= 3
+type Shifted = Int where -4 <= it <= 4
+type Give = Int where 0 <= it <= 1
 type Rank = Int where 0 <= it <= 2
 type ShortCycle = Int where 3 <= it <= 4
 type Pick = Int where 0 <= it <= 5  // It counts round the streets or the links that there are.
 
-pub data Leg is Json { to: Corner, offset: Seconds, priority: Rank, is_dropped: Bool }
+pub data Leg is Json {
+  to: Corner,
+  offset: Shifted,
+  wanted_offset: Seconds,
+  tolerance: Give,
+  priority: Rank,
+  is_dropped: Bool,
+} where (offset - wanted_offset).abs() <= tolerance
+
 type Legs = List<Leg> where 1 <= it.size <= 3
 pub data Street { cycle: ShortCycle, start: Corner, legs: Legs }
 

@@ -5,21 +5,33 @@ import sql
 // The ranges are far wider than any street needs.
 pub type Cycle = Int where 1 <= it <= 3600
 pub type Offset = Int where -3600 <= it <= 3600
+pub type Tolerance = Int where 0 <= it <= 3600
 pub type Priority = Int where 0 <= it <= 1_000_000  // The higher, the more it matters.
 
 pub type JunctionId = Int
 
 // The wish that `to` turns green `offset` seconds after `from`. A dropped link asks for nothing,
-// but its junctions stay in the plan.
+// but its junctions stay in the plan. Only a fit goes by `wanted_offset` and `tolerance`.
 pub data Link {
   id: Int,
   street_id: Int,
   from: JunctionId,
   to: JunctionId,
   offset: Offset,
+  wanted_offset: Offset,
+  tolerance: Tolerance,
   priority: Priority,
   cycle: Cycle,
   is_dropped: Bool = false,
+} where is_tolerated(offset, wanted_offset, tolerance)
+
+// The tolerance allows this offset, and none that's out of range. The numbers may be any at all.
+pub fn is_tolerated(offset: Offset, wanted: Int, tolerance: Int) -> Bool {
+  claim result == (-3600 <= wanted - tolerance <= offset <= wanted + tolerance <= 3600)
+
+  0 <= tolerance <= 3600
+    and tolerance - 3600 <= wanted <= 3600 - tolerance
+    and (offset - wanted).abs() <= tolerance
 }
 
 pub Link is sql.Row {

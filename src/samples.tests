@@ -5,7 +5,17 @@ import ./network { Cycle, JunctionId, Link, Offset, Priority }
 pub fn links_of(cycle: Cycle, rows: [(JunctionId, JunctionId, Offset, Priority)]) -> List<Link> {
   var links = List<Link>()
   for at, (from, to, offset, priority) in rows {
-    links.push(Link { id: at + 1, street_id: 1, from, to, offset, priority, cycle })
+    links.push(Link {
+      id: at + 1,
+      street_id: 1,
+      from,
+      to,
+      offset,
+      wanted_offset: offset,
+      tolerance: 0,
+      priority,
+      cycle,
+    })
   }
 
   links

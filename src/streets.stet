@@ -10,7 +10,7 @@ import ./access { Draft, Engineer, Login, Member, Streets }
 import ./junctions
 import ./layout { NewLink, Street }
 import ./names { Name }
-import ./network { Cycle, JunctionId, Link, Offset, Priority }
+import ./network { Cycle, JunctionId, Link, Offset, Priority, Tolerance, is_tolerated }
 import ./plans
 
 pub fn add_routes(edit router: http.Router<Login>) {
@@ -29,6 +29,8 @@ data LinkView is Json {
   from: JunctionId,
   to: JunctionId,
   offset: Offset,
+  wanted_offset: Offset,
+  tolerance: Tolerance,
   priority: Priority,
   is_dropped: Bool,
 }
@@ -39,8 +41,8 @@ fn view(street: Street, links: [Link]) -> StreetView {
     name: street.name,
     cycle: street.cycle,
     links: links.map(link => {
-      Link { id, from, to, offset, priority, is_dropped, .. } = link
-      LinkView { id, from, to, offset, priority, is_dropped }
+      Link { id, from, to, offset, wanted_offset, tolerance, priority, is_dropped, .. } = link
+      LinkView { id, from, to, offset, wanted_offset, tolerance, priority, is_dropped }
     }),
   }
 }
@@ -54,10 +56,13 @@ fn list_streets(member: Member, edit tx: Tx, plan: Int) -> StreetList {
   StreetList { revision, streets: streets.map(street => view(street, links[street.id.value])) }
 }
 
-// The next junction along the street, and how long after the one before it turns green.
+// The next junction along the street, and how long after the one before it turns green. The
+// wanted offset and the tolerance have no ranges here, so that any bad one gets `bad_tolerance`.
 data Leg is Json {
   to: JunctionId,
   offset: Offset,
+  wanted_offset: Int? = none,
+  tolerance: Int = 0,
   priority: Priority = 0,
   is_dropped: Bool = false,
 }
@@ -133,12 +138,16 @@ fn lay_links(draft: Draft, edit tx: Tx, street: Street, new: NewStreet) -> Stree
       fail error.bad_request("junction {from} can't follow itself", code: "self_link")
     }
 
+    wanted = leg.wanted_offset else leg.offset
+    require_tolerated(leg.offset, wanted, leg.tolerance)
     links.push(NewLink {
       street_id: street.id.value,
       position,
       from_id: from,
       to_id: leg.to,
       offset_seconds: leg.offset,
+      shift: leg.offset - wanted,
+      tolerance: leg.tolerance,
       priority: leg.priority,
       is_dropped: leg.is_dropped,
     })
@@ -149,6 +158,15 @@ fn lay_links(draft: Draft, edit tx: Tx, street: Street, new: NewStreet) -> Stree
   _ = tx.insert_all(draft.links(), links)
   network = layout.checked_network(draft, edit tx)
   view(street, network.links.filter(link => link.street_id == street.id.value))
+}
+
+fn require_tolerated(offset: Offset, wanted: Int, tolerance: Int) {
+  if not is_tolerated(offset, wanted, tolerance) {
+    fail error.bad_request(
+      "{wanted} s, give or take {tolerance} s, has to include {offset} s and stay within 3600 s of 0",
+      code: "bad_tolerance",
+    )
+  }
 }
 
 // Fails if the name that was just saved looks like another of the plan's streets.

@@ -164,6 +164,10 @@ pub fn Town.set_dropped(self, plan: Str, link: Int, is_dropped: Bool) -> Reply {
   @engineer.patch("{plan}/links/{link}", json.object().put("is_dropped", is_dropped).finish())
 }
 
+pub fn Town.set_tolerance(self, plan: Str, link: Int, tolerance: Int) -> Reply {
+  @engineer.patch("{plan}/links/{link}", json.object().put("tolerance", tolerance).finish())
+}
+
 pub fn approve(client: TestClient, plan: Str, revision: Int) -> Reply {
   client.post("{plan}/approval", json.object().put("revision", revision).finish())
 }

@@ -599,6 +599,7 @@ const changes: List<(Text, Text, Text)> = [
   ("PUT", "/cycle", `{"cycle":80}`),
   ("POST", "/masters", `{"junction":2}`),
   ("PATCH", "/links/2", `{"is_dropped":false}`),
+  ("PATCH", "/links/2", `{"tolerance":5}`),
   ("PUT", "/streets/1", `{"name":"New way","cycle":80,"start":1,"links":[{"to":2,"offset":1}]}`),
   ("DELETE", "/streets/1", ""),
 ]
@@ -837,6 +838,42 @@ test "a tolerance has to allow the link's offset, and none that's out of range" 
   })
 }
 
+test "an offset that a new tolerance doesn't allow goes back to the wanted one" {
+  with_server(() => {
+    (town, plan) = first_town()
+    offset = each(18, 22)
+    town.add_street(plan, street_with(`"wanted_offset":20,"tolerance":3,` + "\"offset\":{offset}"))
+    expect town.set_tolerance(plan, 1, 2).status() == 204
+    expect town.set_dropped(plan, 1, false).status() == 204
+    expect town.offsets(plan) == ["{offset} of 20±2"]
+
+    expect town.engineer.patch("{plan}/links/1", `{"tolerance":1,"is_dropped":true}`).status()
+      == 204
+    expect town.offsets(plan) == ["20 of 20±1"] and town.timings(plan) == ["90: A*0", "90: B*0"]
+    expect town.engineer.get(plan).int_at("revision") == 4
+  })
+}
+
+test "a change to a link that's refused changes nothing" {
+  with_server(() => {
+    (town, plan) = first_town()
+    town.add_street(plan, street_with(`"offset":3596,"wanted_offset":3598,"tolerance":2`))
+    before = town.engineer.get("{plan}/streets").body
+    for tolerance in [-1, 3, Int.min_value(), Int.max_value()] {
+      body = json.object().put("is_dropped", true).put("tolerance", tolerance).finish()
+      expect refusal(town.engineer.patch("{plan}/links/1", body)) == "400 bad_tolerance"
+    }
+
+    for body in [`{}`, `{"is_dropped":null}`, `{"tolerance":null,"is_dropped":true}`] {
+      expect town.engineer.patch("{plan}/links/1", body).status() == 400
+    }
+
+    expect town.set_tolerance(town.add_plan("Night"), 1, 0).status() == 404
+    expect town.reviewer.patch("{plan}/links/1", `{"tolerance":0}`).status() == 403
+    expect town.engineer.get("{plan}/streets").body == before
+  })
+}
+
 // Runs the server on a database from before links had tolerances. Plan 1 is approved, and plan 2
 // is a draft with two mismatches.
 fn with_old_plans(scene: fn(clients.Town)) {
@@ -981,6 +1018,8 @@ fn Trial.send(self, change: Change) -> Reply {
       was_dropped = one_of(@plan.wishes().map(wish => Int(wish.leg.is_dropped)), pick) == 1
       @town.set_dropped(@path, one_of(@link_ids, pick), not was_dropped)
     }
+    :set_tolerance(pick, tolerance) =>
+      @town.set_tolerance(@path, one_of(@link_ids, pick), tolerance)
     :choose(junction) => @town.choose_master(@path, junction)
   }
 }
@@ -1288,6 +1327,7 @@ fn set_up_town(name: Str) -> Customer {
   link = town.engineer.put("{draft}/streets/{id}", body).int_at("links.1.id")
   _ = town.choose_master(draft, b)
   _ = town.set_dropped(draft, link, false)
+  _ = town.set_tolerance(draft, link, 5)
   _ = town.reviewer.get("{draft}/mismatches/{link}")
 
   Customer {
@@ -1423,6 +1463,12 @@ test "outsiders and staff can't tell what a town has planned, even by a refusal"
     _ = wels.engineer.post("{wels.path}/plans", `{"name":"Copy","copy_of":1}`)
     _ = wels.set_dropped("{wels.path}/plans/1", 1, true)
     _ = approve(wels.reviewer, "{wels.path}/plans/1", 1)
+
+    // A change to a link has no required field, so the test can't make one up. This one would be
+    // saved in just one of the two worlds.
+    for outsider in [wels.engineer, wels.reviewer, admin()] {
+      _ = outsider.patch("{plan}/links/2", `{"tolerance":5,"is_dropped":true}`)
+    }
   })
 }
 

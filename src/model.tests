@@ -31,6 +31,7 @@ pub type Change =
   | remove(Pick)
   | set_cycle(ShortCycle)
   | toggle(Pick)
+  | set_tolerance(Pick, Give)
   | choose(Corner)
 
 pub data Plan {
@@ -78,6 +79,13 @@ pub fn Plan.apply(edit self, change: Change) -> Bool {
       if @streets.is_empty() { return false }
       next.toggle(pick % @wishes().size)
     }
+    :set_tolerance(pick, tolerance) => {
+      if @streets.is_empty() { return false }
+      next.change_leg(pick % @wishes().size, leg => {
+        is_allowed = (leg.offset - leg.wanted_offset).abs() <= tolerance
+        Leg { ..leg, tolerance, offset: if is_allowed { leg.offset } else { leg.wanted_offset } }
+      })
+    }
     :choose(junction) => {
       if not @junctions().has(junction) { return false }
       next.chosen.push(junction)
@@ -90,11 +98,15 @@ pub fn Plan.apply(edit self, change: Change) -> Bool {
 }
 
 pub fn Plan.toggle(edit self, position: Int) {
+  @change_leg(position, leg => Leg { ..leg, is_dropped: not leg.is_dropped })
+}
+
+fn Plan.change_leg(edit self, position: Int, changed: fn(Leg) -> Leg) {
   var at = position
   for edit street in @streets {
     if 0 <= at < street.legs.size {
       var legs = copy street.legs
-      legs[at].is_dropped = not legs[at].is_dropped
+      legs[at] = changed(legs[at])
       street.legs = legs
     }
 

@@ -19,7 +19,7 @@ pub fn add_routes(edit router: http.Router<Login>) {
   router.change("PUT /towns/:town/plans/:plan/streets/:street", replace_street)
   router.change("DELETE /towns/:town/plans/:plan/streets/:street", remove_street)
   router.change("PUT /towns/:town/plans/:plan/cycle", set_cycle)
-  router.change("PATCH /towns/:town/plans/:plan/links/:link", drop_or_restore)
+  router.change("PATCH /towns/:town/plans/:plan/links/:link", change_link)
 }
 
 data StreetView is Json { id: Id<Streets>, name: Text, cycle: Cycle, links: List<LinkView> }
@@ -121,11 +121,31 @@ fn set_cycle(engineer: Engineer, edit tx: Tx, plan: Int, new: NewCycle) {
   _ = layout.checked_network(draft, edit tx)
 }
 
-data LinkChange is Json { is_dropped: Bool }
+data LinkChange { tolerance: Int? = none, is_dropped: Bool? = none }
+  where tolerance is not none or is_dropped is not none, "needs a tolerance, is_dropped or both"
 
-fn drop_or_restore(engineer: Engineer, edit tx: Tx, plan: Int, link: Int, change: LinkChange) {
+LinkChange is Json { null_is_none = false }
+
+fn change_link(engineer: Engineer, edit tx: Tx, plan: Int, link: Int, change: LinkChange) {
   draft = engineer.open_draft(edit tx, plan)
-  tx.must_change("update {draft.links()} set is_dropped = {change.is_dropped} where id = {link}")
+  if change.tolerance is some(tolerance) { set_tolerance(draft, edit tx, link, tolerance) }
+  if change.is_dropped is some(is_dropped) {
+    tx.must_change("update {draft.links()} set is_dropped = {is_dropped} where id = {link}")
+  }
+}
+
+// An offset that the new tolerance doesn't allow goes back to the one that's wanted.
+fn set_tolerance(draft: Draft, edit tx: Tx, link: Int, tolerance: Int) {
+  links = draft.links()
+  wanted =
+    error.found(tx.one<Offset>("select offset_seconds - shift from {links} where id = {link}"))
+  require_tolerated(wanted, wanted, tolerance)
+  tx.execute("""
+    update {links} set offset_seconds = {wanted}, shift = 0
+    where id = {link} and abs(shift) > {tolerance}
+    """)
+
+  tx.must_change("update {links} set tolerance = {tolerance} where id = {link}")
 }
 
 fn lay_links(draft: Draft, edit tx: Tx, street: Street, new: NewStreet) -> StreetView {

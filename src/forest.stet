@@ -42,8 +42,7 @@ pub fn Forest.of(network: Network) -> Forest {
   claim every link in result.followed { network.links.has(link) and not link.is_dropped }
   claim every link in network.links { link.is_dropped or result.spans(link) }
 
-  // The sort is stable, so of two links that tie, the older is followed.
-  ranked = network.links.filter(link => not link.is_dropped).sorted_by(link => -link.priority)
+  ranked = network.ranked()
   var forest = Forest.unlinked(network)
   for at, link in ranked {
     invariant every done in forest.followed { ranked[..at].has(done) }

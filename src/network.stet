@@ -54,6 +54,12 @@ pub type Network { pub readonly links: List<Link>, pub readonly cycles: Map<Junc
     any link in @links { link.touches(junction) }
   }
 
+// The links that aren't dropped, in the order that they're honored. The sort is stable, so of two
+// that tie, the older comes first.
+pub fn Network.ranked(self) -> List<Link> {
+  @links.filter(link => not link.is_dropped).sorted_by(link => -link.priority)
+}
+
 pub data CycleClash { junction: JunctionId, first: Cycle, second: Cycle }
 
 pub spec fn has_clash(links: [Link]) -> Bool {

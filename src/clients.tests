@@ -103,6 +103,14 @@ pub fn Town.offsets(self, plan: Str) -> List<Text> {
   shown
 }
 
+// Each of a fit's offsets, as in "23" or, for a misfit, "14 needs 10".
+pub fn fitted(fit: Reply) -> List<Text> {
+  List.filled_by(fit.int_at("links.size"), at => {
+    (offset, needs) = (fit.json_at("links.{at}.offset"), fit.json_at("links.{at}.needs"))
+    if needs == "null" { offset } else { "{offset} needs {needs}" }
+  })
+}
+
 // Returns the copy's path.
 pub fn Town.add_copy(self, plan: Str) -> Text {
   body = json.object().put("name", "Copy").put("copy_of", @engineer.get(plan).int_at("id")).finish()

@@ -14,6 +14,7 @@ import ./access { Login, Role }
 import ./accounts
 import ./approvals
 import ./database
+import ./fitting
 import ./junctions
 import ./plans
 import ./reviews
@@ -64,6 +65,7 @@ fn add_routes(edit router: http.Router<Login>) {
     timings.add_routes(edit group)
     reviews.add_routes(edit group)
     approvals.add_routes(edit group)
+    fitting.add_routes(edit group)
   })
 
   router.health("/healthz", () => true)

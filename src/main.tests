@@ -14,8 +14,8 @@ import server/test_db
 import server/two_worlds
 import ./account_model
 import ./clients {
-  Person, add_account, add_member, add_town, admin, admin_token, first_town, named, refusal, street,
-  town_with_mismatch, town_with_approval, approve, with_token,
+  Person, add_account, add_member, add_town, admin, admin_token, first_town, fitted, named, refusal,
+  street, town_with_mismatch, town_with_approval, approve, with_token,
 }
 import ./model { Change, Corner }
 
@@ -916,6 +916,82 @@ test "links from before the upgrade have no tolerance, and their plans read as t
   })
 }
 
+// ## Fits
+
+// Links 1 and 2 lead from A to C in 20±2 and 25±2 s, and the weaker link 3 asks for 40 s.
+fn town_with_triangle(tolerance: Int) -> (clients.Town, Text) {
+  (town, plan) = first_town()
+  town.add_wave(plan, 90, 5, 1, [(2, 20, 2), (3, 25, 2)])
+  town.add_wave(plan, 90, 1, 1, [(3, 40, tolerance)])
+  (town, plan)
+}
+
+// A wave in each direction between A and B, on a cycle of 80 s.
+fn town_with_two_ways() -> (clients.Town, Text) {
+  (town, plan) = first_town()
+  town.add_wave(plan, 80, 1, 1, [(2, 38, 3)])
+  town.add_wave(plan, 80, 0, 2, [(1, 38, 5)])
+  (town, plan)
+}
+
+test "a reviewer sees a fit, which changes nothing" {
+  with_server(() => {
+    (town, plan) = town_with_triangle(3)
+    expect town.reviewer.get("{plan}/fit").body
+      == `{"revision":2,"misfits":0,"total_shift":5,"links":[`
+        + `{"link":1,"offset":20,"shift":0,"needs":null},`
+        + `{"link":2,"offset":23,"shift":-2,"needs":null},`
+        + `{"link":3,"offset":43,"shift":3,"needs":null}]}`
+
+    expect town.timings(plan) == ["90: A*0 B20 C45"]
+    expect refusal(approve(town.reviewer, plan, 2)) == "409 loop_mismatch"
+    expect town.reviewer.get("{town.add_plan("Night")}/fit").body
+      == `{"revision":0,"misfits":0,"total_shift":0,"links":[]}`
+    expect town.reviewer.get("{town.path}/plans/9/fit").status() == 404
+  })
+}
+
+test "a fit can be tried at another cycle" {
+  with_server(() => {
+    (town, plan) = town_with_two_ways()
+    expect fitted(town.engineer.get("{plan}/fit")) == ["38", "42"]
+    expect fitted(town.engineer.get("{plan}/fit?cycle=90")) == ["38", "38 needs 11"]
+    expect cycles(town, plan) == [80, 80]
+    for cycle in ["0", "3601", "ninety"] {
+      expect town.engineer.get("{plan}/fit?cycle={cycle}").status() == 400
+    }
+  })
+}
+
+test "of two aims that tie, a fit takes the later" {
+  with_server(() => {
+    (town, plan) = first_town()
+    town.add_wave(plan, 80, 0, 1, [(2, 20, 10)])
+    town.add_wave(plan, 80, 0, 2, [(1, 20, 30)])
+    fit = town.reviewer.get("{plan}/fit")
+    expect fitted(fit) == ["10", "-10"] and fit.int_at("total_shift") == 40
+  })
+}
+
+test "the misfits of a draft from before the upgrade are its mismatches" {
+  with_old_plans(town => {
+    fit = town.reviewer.get("/towns/1/plans/2/fit")
+    expect fitted(fit) == ["20", "25", "10 needs 5", "-10 needs 30"]
+    expect fit.int_at("misfits") == 2 and fit.int_at("total_shift") == 0
+  })
+}
+
+test "a plan of 1,000 links is fitted, but not one that has a dropped link too" {
+  with_server(() => {
+    (town, plan) = first_town()
+    town.add_wave(plan, 90, 0, 1, List.filled_by(1000, at => (2 - at % 2, 45, 1)))
+    expect town.reviewer.get("{plan}/fit").int_at("links.size") == 1000
+
+    town.add_street(plan, street_with(`"offset":45,"is_dropped":true`))
+    expect refusal(town.reviewer.get("{plan}/fit")) == "409 too_large"
+  })
+}
+
 // ## Against a plain model
 
 type Action = change(Change) | rename(Corner) | mend | approve | start_copy
@@ -1004,6 +1080,7 @@ fn Trial.act(edit self, action: Action) {
   @compare_streets()
   expect @town.timings(@path) == @plan.timings()
   @compare_mismatches()
+  @compare_fit(@town.reviewer.get("{@path}/fit"), none)
 }
 
 fn Trial.send(self, change: Change) -> Reply {
@@ -1084,6 +1161,19 @@ fn Trial.compare_mismatches(self) {
     actual_offset = review.int_at("mismatches.{number}.actual_offset")
     expect (total - off_by) % weakest.cycle == 0
     expect (total - weakest.leg.offset + actual_offset) % weakest.cycle == 0
+  }
+}
+
+fn Trial.compare_fit(self, reply: Reply, cycle: Int?) {
+  (wishes, fit) = (@plan.wishes(), @plan.fit(cycle))
+  expect reply.int_at("revision") == @plan.revision and reply.int_at("links.size") == fit.size
+  expect reply.int_at("misfits") == fit.count(((_, outcome)) => outcome.needs is not none)
+  expect reply.int_at("total_shift") == fit.sum(((_, outcome)) => outcome.shift.abs())
+  for number, (at, outcome) in fit {
+    expect reply.int_at("links.{number}.link") == @link_ids[at]
+    expect reply.int_at("links.{number}.offset") == wishes[at].leg.wanted_offset + outcome.shift
+    expect reply.int_at("links.{number}.shift") == outcome.shift
+    expect reply.json_at("links.{number}.needs").to_int() == outcome.needs
   }
 }
 

@@ -1,6 +1,7 @@
 // A plain model of one town's work on a plan, written from NOTES.md. It uses none of the server's
 // code, and main.tests takes the same actions in both.
 import json { Json }
+import ./fit_model
 
 // Few values, so that streets often meet, tie and clash.
 pub type Corner = Int where 1 <= it <= 4
@@ -159,6 +160,27 @@ pub fn Plan.sort_out(self) -> (List<Wish>, List<Int>) {
   }
 
   (kept, refused.sorted())
+}
+
+// The position of each wish that isn't dropped, and what a fit does with it.
+pub fn Plan.fit(self, cycle: Int?) -> List<(Int, fit_model.Outcome)> {
+  var positions = List<Int>(), live = List<fit_model.Wish>()
+  for at, wish in @wishes() {
+    Leg { to, wanted_offset, tolerance, priority, is_dropped, .. } = wish.leg
+    if is_dropped { continue }
+    positions.push(at)
+    live.push(fit_model.Wish {
+      from: wish.from,
+      to,
+      wanted: wanted_offset,
+      tolerance,
+      priority,
+      cycle: cycle else wish.cycle,
+    })
+  }
+
+  outcomes = fit_model.fit(live)
+  List.filled_by(live.size, at => (positions[at], outcomes[at]))
 }
 
 // In the form of `clients.Town.timings`.

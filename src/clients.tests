@@ -180,6 +180,12 @@ pub fn approve(client: TestClient, plan: Str, revision: Int) -> Reply {
   client.post("{plan}/approval", json.object().put("revision", revision).finish())
 }
 
+pub fn save_fit(client: TestClient, plan: Str, revision: Int, cycle: Int? = none) -> Reply {
+  client.post("{plan}/fit", json.encode(FitToSave { revision, cycle }))
+}
+
+data FitToSave is json.Json { revision: Int, cycle: Int? }
+
 // The same plan, once its weakest link has been dropped and a reviewer has approved it.
 pub fn town_with_approval() -> (Town, Text) {
   (town, plan) = town_with_mismatch()

@@ -1,19 +1,23 @@
-// Members try how a plan's offsets could be fitted within their tolerances.
+// Members try how a plan's offsets could be fitted within their tolerances, and engineers save
+// that.
 import error
 import json { Json }
 import server/db { Tx }
 import server/http
 import server/verbs { Verbs }
-import ./access { Login, Member }
+import ./access { Draft, Engineer, Login, Member }
 import ./fit { Fit }
 import ./layout
+import ./mismatches
 import ./network { Cycle, Network, Offset }
 import ./plans
+import ./waves { Waves }
 
 const max_links = 1000
 
 pub fn add_routes(edit router: http.Router<Login>) {
   router.query("GET /towns/:town/plans/:plan/fit", show_fit)
+  router.change("POST /towns/:town/plans/:plan/fit", save_fit)
 }
 
 data FitView is Json { revision: Int, misfits: Int, total_shift: Int, links: List<FittedView> }
@@ -48,4 +52,39 @@ data AtCycle is http.Query { cycle: Cycle? = none }
 fn show_fit(member: Member, edit tx: Tx, plan: Int, at: AtCycle) -> FitView {
   revision = plans.find(member, edit tx, plan).revision
   view(revision, Fit.of(network_to_fit(member, edit tx, plan), at.cycle))
+}
+
+data FitToSave is Json { revision: Int, cycle: Cycle? = none }
+
+fn save_fit(engineer: Engineer, edit tx: Tx, plan: Int, seen: FitToSave) -> FitView {
+  revision = plans.find(engineer.member, edit tx, plan).revision
+  draft = engineer.open_draft(edit tx, plan)
+  if revision != seen.revision {
+    fail error.conflict("the plan is now at revision {revision}", code: "plan_changed")
+  }
+
+  fit = Fit.of(network_to_fit(draft.member, edit tx, plan), seen.cycle)
+  save_offsets(draft, edit tx, fit)
+  if seen.cycle is some(cycle) { tx.execute("update {draft.streets()} set cycle = {cycle}") }
+
+  // The panic rolls the change back.
+  to_drop = mismatches.links_to_drop(Waves.of(layout.checked_network(draft, edit tx)))
+  if to_drop.map(link => link.id) != fit.misfits().map(link => link.id) {
+    panic("the links to drop from a fitted plan are its misfits")
+  }
+
+  view(plans.find(draft.member, edit tx, plan).revision, fit)
+}
+
+fn save_offsets(draft: Draft, edit tx: Tx, fit: Fit) {
+  moved = fit.links.filter(each => each.offset() != each.link.offset)
+  ids = moved.map(each => each.link.id)
+  offsets = moved.map(each => each.offset())
+  shifts = moved.map(each => each.shift)
+  tx.execute("""
+    update {draft.links()}
+    set offset_seconds = ({offsets}::bigint[])[array_position({ids}::bigint[], id)],
+      shift = ({shifts}::bigint[])[array_position({ids}::bigint[], id)]
+    where id = any({ids})
+    """)
 }

@@ -15,7 +15,7 @@ import server/two_worlds
 import ./account_model
 import ./clients {
   Person, add_account, add_member, add_town, admin, admin_token, first_town, fitted, named, refusal,
-  street, town_with_mismatch, town_with_approval, approve, with_token,
+  save_fit, street, town_with_mismatch, town_with_approval, approve, with_token,
 }
 import ./model { Change, Corner }
 
@@ -973,6 +973,121 @@ test "of two aims that tie, a fit takes the later" {
   })
 }
 
+test "a fit that's saved can be approved, and then survives copying and fitting again" {
+  with_server(() => {
+    (town, plan) = town_with_triangle(3)
+    shown = town.reviewer.get("{plan}/fit").body
+    saved = save_fit(town.engineer, plan, 2)
+    expect saved.status() == 200 and saved.body == shown.replace(`"revision":2`, `"revision":3`)
+
+    offsets: List<Text> = ["20 of 20±2", "23 of 25±2", "43 of 40±3"]
+    expect town.offsets(plan) == offsets and town.timings(plan) == ["90: A*0 B20 C43"]
+    expect refusal(approve(town.reviewer, plan, 2)) == "409 plan_changed"
+    expect approve(town.reviewer, plan, 3).status() == 200
+
+    // This has the links' ids too.
+    expect town.reviewer.get("{plan}/fit").body == saved.body
+    expect refusal(save_fit(town.engineer, plan, each(2, 3))) == "409 plan_approved"
+    expect refusal(town.set_tolerance(plan, 1, 5)) == "409 plan_approved"
+
+    summer = town.add_copy(plan)
+    expect town.offsets(summer) == offsets
+    expect save_fit(town.engineer, summer, 0).int_at("revision") == 1
+    expect town.offsets(summer) == offsets
+
+    as_shown = `{"name":"Ring","cycle":90,"start":1,"links":[`
+      + `{"to":2,"offset":20,"wanted_offset":20,"tolerance":2,"priority":5},`
+      + `{"to":3,"offset":23,"wanted_offset":25,"tolerance":2,"priority":5}]}`
+    expect town.engineer.put("{summer}/streets/3", as_shown).status() == 200
+    expect town.offsets(summer) == offsets
+  })
+}
+
+test "a misfit fits once it has the tolerance that it needs, until another link's is narrowed" {
+  with_server(() => {
+    (town, plan) = town_with_triangle(0)
+    fit = town.engineer.get("{plan}/fit")
+    expect fitted(fit) == ["20", "25", "40 needs 1"]
+    expect fit.int_at("misfits") == 1 and fit.int_at("total_shift") == 0
+
+    expect town.set_tolerance(plan, 3, 1).status() == 204
+    expect fitted(save_fit(town.engineer, plan, 3)) == ["18", "23", "41"]
+
+    expect town.set_tolerance(plan, 1, 1).status() == 204
+    expect town.offsets(plan) == ["20 of 20±1", "23 of 25±2", "41 of 40±1"]
+    expect town.engineer.get(plan).int_at("revision") == 5 and town.mismatches(plan) == ["3 by -2"]
+
+    // It's a misfit again, so it goes back to its wanted offset.
+    expect fitted(save_fit(town.engineer, plan, 5)) == ["20", "25", "40 needs 2"]
+    expect town.offsets(plan) == ["20 of 20±1", "25 of 25±2", "40 of 40±1"]
+  })
+}
+
+test "a fit is saved with its cycle, for every street, as one revision" {
+  with_server(() => {
+    (town, plan) = town_with_two_ways()
+    town.add_wave(plan, 60, 0, 5, [(6, 10, 1)])
+    expect save_fit(town.engineer, plan, 3).status() == 200 and cycles(town, plan) == [80, 80, 60]
+
+    expect fitted(save_fit(town.engineer, plan, 4, 84)) == ["41", "43", "10"]
+    expect cycles(town, plan) == [84, 84, 84] and town.engineer.get(plan).int_at("revision") == 5
+    expect town.offsets(plan) == ["41 of 38±3", "43 of 38±5", "10 of 10±1"]
+  })
+}
+
+test "a fit drops nothing, and leaves a dropped link as it is" {
+  with_server(() => {
+    (town, plan) = first_town()
+    for (offset, tolerance, priority) in [(20, 5, 9), (26, 2, 5), (14, 2, 1)] {
+      town.add_wave(plan, 90, priority, 1, [(2, offset, tolerance)])
+    }
+
+    expect fitted(save_fit(town.engineer, plan, 3)) == ["24", "24", "14 needs 10"]
+    expect town.mismatches(plan) == ["3 by -10"]
+
+    _ = town.set_dropped(plan, 2, true)
+    fit = save_fit(town.engineer, plan, 5)
+    expect fitted(fit) == ["16", "16"] and fit.int_at("links.1.link") == 3
+    expect town.offsets(plan) == ["16 of 20±5", "24 of 26±2", "16 of 14±2"]
+  })
+}
+
+test "a fit that's refused changes nothing" {
+  with_server(() => {
+    (town, plan) = town_with_triangle(3)
+    outsider = add_town("Wels").engineer
+    before = town.engineer.get("{plan}/streets").body
+    expect save_fit(town.reviewer, plan, 2, 80).status() == 403
+    expect save_fit(outsider, plan, 2, 80).status() == 404
+    expect outsider.get("{plan}/fit").status() == 404
+    for revision in [1, 3] {
+      expect refusal(save_fit(town.engineer, plan, revision, 80)) == "409 plan_changed"
+    }
+
+    expect save_fit(town.engineer, plan, 2, 0).status() == 400
+    expect town.engineer.post("{plan}/fit", `{"cycle":80}`).status() == 400
+    expect town.engineer.get("{plan}/streets").body == before
+  })
+}
+
+test "when a fit races another and a narrower tolerance, it's only saved as it was seen" {
+  set_time_limit(5m)
+  with_server(() => {
+    (town, plan) = town_with_triangle(3)
+    first = each(0..3)
+    replies = simulate(only: [], () => tasks.map_index(3, i => {
+      if i == first { town.set_tolerance(plan, 3, 1) } else { save_fit(town.engineer, plan, 2) }
+    }))
+
+    saved = replies.count(reply => reply.status() == 200)
+    refused = replies.filter(reply => reply.status() == 409).map(reply => refusal(reply))
+    expect replies[first].status() == 204 and saved <= 1
+    expect refused == List<Text>.filled(2 - saved, "409 plan_changed")
+    expect town.offsets(plan) == ["20 of 20±2", "{25 - 2 * saved} of 25±2", "40 of 40±1"]
+    expect town.engineer.get(plan).int_at("revision") == 3 + saved
+  })
+}
+
 test "the misfits of a draft from before the upgrade are its mismatches" {
   with_old_plans(town => {
     fit = town.reviewer.get("/towns/1/plans/2/fit")
@@ -989,12 +1104,14 @@ test "a plan of 1,000 links is fitted, but not one that has a dropped link too" 
 
     town.add_street(plan, street_with(`"offset":45,"is_dropped":true`))
     expect refusal(town.reviewer.get("{plan}/fit")) == "409 too_large"
+    expect refusal(save_fit(town.engineer, plan, 2)) == "409 too_large"
+    expect town.engineer.get(plan).int_at("revision") == 2
   })
 }
 
 // ## Against a plain model
 
-type Action = change(Change) | rename(Corner) | mend | approve | start_copy
+type Action = change(Change) | rename(Corner) | mend | fit(model.ShortCycle?) | approve | start_copy
 
 // Each case of Action is as likely as another, so a round has a few changes before one of any kind.
 type Changes = List<Change> where it.size <= 3
@@ -1064,6 +1181,16 @@ fn Trial.act(edit self, action: Action) {
       expect @town.set_dropped(@path, @link_ids[at], true).status() == 204
       @plan.toggle(at)
       @plan.revision += 1
+    }
+    :fit(cycle) => {
+      seconds = cycle.map(short => Int(short))
+      expect save_fit(@town.engineer, @path, @plan.revision - 1, seconds).status() == 409
+      reply = save_fit(@town.engineer, @path, @plan.revision, seconds)
+      if @plan.save_fit(cycle) {
+        @compare_fit(reply, seconds)
+      } else {
+        expect refusal(reply) == "409 plan_approved"
+      }
     }
     :approve => {
       may = not @plan.is_approved and not @plan.streets.is_empty() and refused.is_empty()
@@ -1418,6 +1545,7 @@ fn set_up_town(name: Str) -> Customer {
   _ = town.choose_master(draft, b)
   _ = town.set_dropped(draft, link, false)
   _ = town.set_tolerance(draft, link, 5)
+  expect save_fit(town.engineer, draft, 5).status() == 200
   _ = town.reviewer.get("{draft}/mismatches/{link}")
 
   Customer {
@@ -1479,6 +1607,7 @@ fn writes_by(job: Str) -> List<(Text, Text, Text)> {
     ]
     "reviewer" => [("POST", "/towns/1/plans/1/approval", `{"revision":3}`)]
     else => changes.map(((method, path, body)) => (method, "/towns/1/plans/1{path}", body)) + [
+      ("POST", "/towns/1/plans/1/fit", `{"revision":10}`),
       ("POST", "/towns/1/junctions", named("New")),
       ("PUT", "/towns/1/junctions/1", named("Other")),
       ("DELETE", "/towns/1/plans/1", ""),

@@ -9,7 +9,7 @@ type Seconds = Int where -3 <= it <= 3
 type Shifted = Int where -4 <= it <= 4
 type Give = Int where 0 <= it <= 1
 type Rank = Int where 0 <= it <= 2
-type ShortCycle = Int where 3 <= it <= 4
+pub type ShortCycle = Int where 3 <= it <= 4
 type Pick = Int where 0 <= it <= 5  // It counts round the streets or the links that there are.
 
 pub data Leg is Json {
@@ -181,6 +181,19 @@ pub fn Plan.fit(self, cycle: Int?) -> List<(Int, fit_model.Outcome)> {
 
   outcomes = fit_model.fit(live)
   List.filled_by(live.size, at => (positions[at], outcomes[at]))
+}
+
+// Returns false, and changes nothing, if that has to be refused.
+pub fn Plan.save_fit(edit self, cycle: ShortCycle?) -> Bool {
+  if @is_approved { return false }
+
+  for (at, outcome) in @fit(cycle.map(seconds => Int(seconds))) {
+    @change_leg(at, leg => Leg { ..leg, offset: leg.wanted_offset + outcome.shift })
+  }
+
+  for edit street in @streets { street.cycle = cycle else street.cycle }
+  @revision += 1
+  true
 }
 
 // In the form of `clients.Town.timings`.

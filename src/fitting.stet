@@ -14,10 +14,16 @@ import ./plans
 import ./waves { Waves }
 
 const max_links = 1000
+const max_lengths = 61
 
 pub fn add_routes(edit router: http.Router<Login>) {
   router.query("GET /towns/:town/plans/:plan/fit", show_fit)
   router.change("POST /towns/:town/plans/:plan/fit", save_fit)
+
+  // The slowest search that we know of takes under 3 s.
+  router.with(http.Options { cpu: 20s }, group => {
+    group.read("GET /towns/:town/plans/:plan/fit/cycles", search_cycles)
+  })
 }
 
 data FitView is Json { revision: Int, misfits: Int, total_shift: Int, links: List<FittedView> }
@@ -87,4 +93,34 @@ fn save_offsets(draft: Draft, edit tx: Tx, fit: Fit) {
       shift = ({shifts}::bigint[])[array_position({ids}::bigint[], id)]
     where id = any({ids})
     """)
+}
+
+data Lengths is http.Query { from: Cycle, to: Cycle }
+  where 0 <= to - from < max_lengths, "needs 1 to 61 lengths between from and to"
+
+data Candidate is Json { cycle: Cycle, misfits: Int, total_shift: Int }
+data Candidates is Json { revision: Int, items: List<Candidate> }
+
+// This can take seconds, so it gives up its connection first, and leaves its core to other
+// requests.
+fn search_cycles(member: Member, request: http.Request, plan: Int, lengths: Lengths) -> Candidates {
+  (revision, network) = db.snapshot(tx => {
+    (plans.find(member, edit tx, plan).revision, network_to_fit(member, edit tx, plan))
+  })
+
+  Candidates { revision, items: request.compute(() => best_first(network, lengths)) }
+}
+
+fn best_first(network: Network, lengths: Lengths) -> List<Candidate> {
+  var candidates = List<Candidate>()
+  for cycle in lengths.from..=lengths.to {
+    fit = Fit.of(network, cycle)
+    candidates.push(Candidate {
+      cycle,
+      misfits: fit.misfits().size,
+      total_shift: fit.total_shift(),
+    })
+  }
+
+  candidates.sorted_by(each => (each.misfits, each.total_shift, each.cycle))
 }

@@ -1105,7 +1105,42 @@ test "a plan of 1,000 links is fitted, but not one that has a dropped link too" 
     town.add_street(plan, street_with(`"offset":45,"is_dropped":true`))
     expect refusal(town.reviewer.get("{plan}/fit")) == "409 too_large"
     expect refusal(save_fit(town.engineer, plan, 2)) == "409 too_large"
+    expect refusal(town.reviewer.get("{plan}/fit/cycles?from=90&to=90")) == "409 too_large"
     expect town.engineer.get(plan).int_at("revision") == 2
+  })
+}
+
+test "a search lists the fewest misfits first, then the least shift, then the shortest cycle" {
+  with_server(() => {
+    (town, plan) = town_with_two_ways()
+    found = town.reviewer.get("{plan}/fit/cycles?from=74&to=78")
+    expect column(found, "cycle") == "76 75 77 74 78"
+    expect column(found, "misfits") == "0 0 0 0 0" and column(found, "total_shift") == "0 1 1 2 2"
+
+    expect town.engineer.get("{plan}/fit/cycles?from=84&to=85").body
+      == `{"revision":2,"items":[{"cycle":84,"misfits":0,"total_shift":8},`
+        + `{"cycle":85,"misfits":1,"total_shift":0}]}`
+    expect cycles(town, plan) == [80, 80]
+  })
+}
+
+test "a search takes 1 to 61 lengths, of any plan of the caller's town" {
+  with_server(() => {
+    (town, plan) = town_with_approval()
+    search = "{each(plan, town.add_plan("Night"))}/fit/cycles"
+    for (from, to) in [(60, 120), (1, 1), (3540, 3600)] {
+      expect town.reviewer.get("{search}?from={from}&to={to}").int_at("items.size") == to - from + 1
+    }
+
+    for ends in [
+      "from=60&to=121", "from=90&to=80", "from=0&to=10", "from=3600&to=3601", "from=60", "to=60",
+      "from=60&to=", "from=60.5&to=70",
+    ] {
+      expect town.reviewer.get("{search}?{ends}").status() == 400
+    }
+
+    expect add_town("Wels").engineer.get("{search}?from=60&to=120").status() == 404
+    expect town.reviewer.get("{town.path}/plans/9/fit/cycles?from=60&to=120").status() == 404
   })
 }
 
@@ -1183,6 +1218,7 @@ fn Trial.act(edit self, action: Action) {
       @plan.revision += 1
     }
     :fit(cycle) => {
+      @compare_search()
       seconds = cycle.map(short => Int(short))
       expect save_fit(@town.engineer, @path, @plan.revision - 1, seconds).status() == 409
       reply = save_fit(@town.engineer, @path, @plan.revision, seconds)
@@ -1302,6 +1338,26 @@ fn Trial.compare_fit(self, reply: Reply, cycle: Int?) {
     expect reply.int_at("links.{number}.shift") == outcome.shift
     expect reply.json_at("links.{number}.needs").to_int() == outcome.needs
   }
+}
+
+fn Trial.compare_search(self) {
+  var expected = List<(Int, Int, Int)>()
+  for cycle in 2..=12 {
+    fit = @plan.fit(cycle).map(((_, outcome)) => outcome)
+    misfits = fit.count(outcome => outcome.needs is not none)
+    expected.push((misfits, fit.sum(outcome => outcome.shift.abs()), cycle))
+  }
+
+  reply = @town.reviewer.get("{@path}/fit/cycles?from=2&to=12")
+  expect reply.int_at("revision") == @plan.revision
+  expect expected.sorted() == List.filled_by(reply.int_at("items.size"), at => {
+    item = "items.{at}"
+    (
+      reply.int_at("{item}.misfits"),
+      reply.int_at("{item}.total_shift"),
+      reply.int_at("{item}.cycle"),
+    )
+  })
 }
 
 // Requests are mostly sent with a token that works, and sometimes with any that was ever issued.
@@ -1546,6 +1602,7 @@ fn set_up_town(name: Str) -> Customer {
   _ = town.set_dropped(draft, link, false)
   _ = town.set_tolerance(draft, link, 5)
   expect save_fit(town.engineer, draft, 5).status() == 200
+  _ = town.reviewer.get("{draft}/fit/cycles?from=38&to=42")
   _ = town.reviewer.get("{draft}/mismatches/{link}")
 
   Customer {
@@ -1635,7 +1692,12 @@ test "no write is saved once its token has been replaced, or its account closed"
 test "a read that had begun shows nothing once its account is closed" {
   with_server(() => {
     (town, plan) = town_with_mismatch()
-    for (job, path) in [("staff", "/accounts"), ("reviewer", "{plan}/timings")] {
+    search = "{plan}/fit/cycles?from=60&to=62"
+    for (job, path) in [
+      ("staff", "/accounts"),
+      ("reviewer", "{plan}/timings"),
+      ("reviewer", search),
+    ] {
       expect revoked_during(hire(town, job), "GET", path, `{ }`, :closed).status() == 401
     }
   })
@@ -1688,6 +1750,8 @@ test "outsiders and staff can't tell what a town has planned, even by a refusal"
     for outsider in [wels.engineer, wels.reviewer, admin()] {
       _ = outsider.patch("{plan}/links/2", `{"tolerance":5,"is_dropped":true}`)
     }
+
+    worlds.also_get(["{plan}/fit/cycles?from=40&to=42"])
   })
 }
 

@@ -363,8 +363,10 @@ pub fn Draft.streets(self) -> sql.Writable<Streets> {
   Streets.writable(@member.town).restrict_to("plan_id = {@id}")
 }
 
+// `is true` has Postgres read the streets once. As a join, it may read them again for each link,
+// for the reason given at `layout.links_of`.
 pub fn Draft.links(self) -> sql.Writable<Links> {
-  Links.writable(@member.town).restrict_to("street_id in (select id from {@streets()})")
+  Links.writable(@member.town).restrict_to("(street_id in (select id from {@streets()})) is true")
 }
 
 // ## Approving a plan

@@ -1,5 +1,6 @@
 // Members try how a plan's offsets could be fitted within their tolerances, and engineers save
 // that.
+import cores
 import error
 import json { Json }
 import server/db { Tx }
@@ -20,7 +21,7 @@ pub fn add_routes(edit router: http.Router<Login>) {
   router.query("GET /towns/:town/plans/:plan/fit", show_fit)
   router.change("POST /towns/:town/plans/:plan/fit", save_fit)
 
-  // The slowest search that we know of takes under 3 s.
+  // The slowest search that we know of takes about 3 s of CPU time.
   router.with(http.Options { cpu: 20s }, group => {
     group.read("GET /towns/:town/plans/:plan/fit/cycles", search_cycles)
   })
@@ -101,26 +102,18 @@ data Lengths is http.Query { from: Cycle, to: Cycle }
 data Candidate is Json { cycle: Cycle, misfits: Int, total_shift: Int }
 data Candidates is Json { revision: Int, items: List<Candidate> }
 
-// This can take seconds, so it gives up its connection first, and leaves its core to other
-// requests.
-fn search_cycles(member: Member, request: http.Request, plan: Int, lengths: Lengths) -> Candidates {
+// This can take seconds, so it gives up its connection first, and fits on helper threads.
+fn search_cycles(member: Member, plan: Int, lengths: Lengths) -> Candidates {
   (revision, network) = db.snapshot(tx => {
     (plans.find(member, edit tx, plan).revision, network_to_fit(member, edit tx, plan))
   })
 
-  Candidates { revision, items: request.compute(() => best_first(network, lengths)) }
-}
-
-fn best_first(network: Network, lengths: Lengths) -> List<Candidate> {
-  var candidates = List<Candidate>()
-  for cycle in lengths.from..=lengths.to {
+  cycles = List.filled_by(lengths.to - lengths.from + 1, at => lengths.from + at)
+  candidates = cores.map(cycles, cycle => {
     fit = Fit.of(network, cycle)
-    candidates.push(Candidate {
-      cycle,
-      misfits: fit.misfits().size,
-      total_shift: fit.total_shift(),
-    })
-  }
+    Candidate { cycle, misfits: fit.misfits().size, total_shift: fit.total_shift() }
+  })
 
-  candidates.sorted_by(each => (each.misfits, each.total_shift, each.cycle))
+  items = candidates.sorted_by(each => (each.misfits, each.total_shift, each.cycle))
+  Candidates { revision, items }
 }

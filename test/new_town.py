@@ -49,7 +49,7 @@ def work(town, plan):
     added = f"{plan}/streets/{town.send('POST', f'{plan}/streets', ring)['id']}"
     town.send("PUT", added, ring)
     weakest = check_review(town, plan)[0]
-    town.send("PATCH", f"{plan}/links/{weakest}", {"is_dropped": True})
+    town.send("PATCH", f"{plan}/links/{weakest}", {"is_dropped": True, "tolerance": 0})
     town.send("POST", f"{plan}/masters", {"junction": town.junctions[7]})
     copy = town.add_plan(name="copy", copy_of=id_of(plan))
     town.send("PUT", f"{copy}/cycle", {"cycle": 80})
@@ -62,6 +62,17 @@ def work(town, plan):
     town.approve(plan, 200)
     assert check_review(town, plan) == []
     town.send("DELETE", copy)
+
+
+def fit(town, plan):
+    """Closes a chain of 5 s links into a ring, which only agrees if each of them takes 6 s."""
+    psql(f"update link set tolerance = 1 where town_id = {id_of(town.path)}")
+    way_back = {"to": town.junctions[0], "offset": -6 * (RING - 1) % 3600}
+    body = {"name": "back", "cycle": CYCLE, "start": town.junctions[-1], "links": [way_back]}
+    town.send("POST", f"{plan}/streets", body)
+    town.send("GET", f"{plan}/fit/cycles?from=3599&to=3600")
+    saved = town.send("POST", f"{plan}/fit", {"revision": 1, "cycle": 3600})
+    assert saved["total_shift"] == RING - 1
 
 
 def one_small_town():
@@ -82,7 +93,7 @@ def many_small_towns():
 with serving():
     psql("".join(f"alter table {table} set (autovacuum_enabled = false);" for table in TABLES))
 
-costs = {}
+costs, fit_costs = {}, {}
 for add_others in [one_small_town, one_large_town, many_small_towns]:
     with serving():
         add_others()
@@ -93,6 +104,15 @@ for add_others in [one_small_town, one_large_town, many_small_towns]:
         work(*town_with_short_streets(MAX_LINKS - RING))
     costs[add_others.__name__] = (rows_read() - before) // MAX_LINKS
 
+    before = rows_read()
+    with serving():
+        fit(*town_with_short_streets(RING - 1))
+    fit_costs[add_others.__name__] = (rows_read() - before) // RING
+
 # One statement that pairs each street with each link would read at least 1,600 rows a link.
 print(f"Rows read for each link: {costs}")
 assert max(costs.values()) < 500
+
+# In the fitted plan, that would be at least 500.
+print(f"Rows read for each fitted link: {fit_costs}")
+assert max(fit_costs.values()) < 250

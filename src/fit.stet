@@ -20,8 +20,10 @@ pub fn Fit.total_shift(self) -> Int { @links.sum(each => each.shift.abs()) }
 
 // With a `cycle`, it's as if every street had that one.
 pub fn Fit.of(network: Network, cycle: Cycle?) -> Fit {
+  claim result.links.map(each => each.link) == network.links.filter(link => not link.is_dropped)
+
   lights = numbered(network.cycles.keys())
-  var leeway = Leeway(lights.size), kept = List<(Link, Int)>(), fitted = Map<Int, Fitted>()
+  var leeway = Leeway(lights.size), kept = List<(Link, Int)>(), outcomes = Map<Int, (Int, Int?)>()
   for link in network.ranked() {
     (from, to) = (lights[link.from], lights[link.to])
     var aim: Int = link.wanted_offset
@@ -29,7 +31,7 @@ pub fn Fit.of(network: Network, cycle: Cycle?) -> Fit {
       aim = aim_for(range, link.wanted_offset, cycle else link.cycle)
       needs = distance(range, aim)
       if needs > link.tolerance {
-        fitted[link.id] = Fitted { link, needs }
+        outcomes[link.id] = (0, needs)
         continue
       }
     }
@@ -40,10 +42,15 @@ pub fn Fit.of(network: Network, cycle: Cycle?) -> Fit {
 
   for (link, aim) in kept {
     lag = leeway.settle(lights[link.from], lights[link.to], aim)
-    fitted[link.id] = Fitted { link, shift: lag - aim }
+    outcomes[link.id] = (lag - aim, none)
   }
 
-  Fit { links: network.links.filter(link => not link.is_dropped).map(link => fitted[link.id]) }
+  links = network.links.filter(link => not link.is_dropped).map(link => {
+    (shift, needs) = outcomes[link.id]
+    Fitted { link, shift, needs }
+  })
+
+  Fit { links }
 }
 
 fn numbered(junctions: [JunctionId]) -> Map<JunctionId, Size> {
@@ -54,8 +61,24 @@ fn numbered(junctions: [JunctionId]) -> Map<JunctionId, Size> {
 
 // The wanted offset, plus or minus the whole cycles that bring it nearest the middle of the range.
 fn aim_for(range: Range, wanted: Int, cycle: Cycle) -> Int {
+  claim (result - wanted).floor_mod(cycle) == 0
+
+  // It's within half a cycle of the middle, and the later of two that tie.
+  claim -cycle < 2 * result - (range.low + range.high) <= cycle
+
+  // So a link is never a misfit if other whole cycles would have let it be kept.
+  claim every other: Int {
+    if (other - wanted).floor_mod(cycle) == 0 { gap(range, result) <= gap(range, other) }
+  }
+
   cycles = (range.low + range.high - 2 * wanted + cycle).floor_div(2 * cycle)
   wanted + cycles * cycle
 }
 
-fn distance(range: Range, lag: Int) -> Int { (lag - lag.clamp(range.low, range.high)).abs() }
+spec fn gap(range: Range, lag: Int) -> Int { max(0, max(range.low - lag, lag - range.high)) }
+
+fn distance(range: Range, lag: Int) -> Int {
+  claim result == gap(range, lag)
+
+  (lag - lag.clamp(range.low, range.high)).abs()
+}

@@ -10,7 +10,7 @@ import ./access { Draft, Engineer, Login, Member }
 import ./fit { Fit }
 import ./layout
 import ./mismatches
-import ./network { Cycle, Network, Offset }
+import ./network { Cycle, Link, Network, Offset }
 import ./plans
 import ./waves { Waves }
 
@@ -31,7 +31,20 @@ data FitView is Json { revision: Int, misfits: Int, total_shift: Int, links: Lis
 data FittedView { link: Int, offset: Offset, shift: Int, needs: Int? }
 FittedView is Json { writes_null = true }
 
+// It lists just the links that aren't dropped, each with an offset that its tolerance allows.
+spec fn FitView.is_about(self, links: [Link]) -> Bool {
+  live = links.filter(link => not link.is_dropped)
+  @links.size == live.size and every at, link in live {
+    @links[at].link == link.id
+      and @links[at].offset == link.wanted_offset + @links[at].shift
+      and -link.tolerance <= @links[at].shift <= link.tolerance
+  }
+}
+
 fn view(revision: Int, fit: Fit) -> FitView {
+  claim result.misfits == result.links.count(each => each.needs is not none)
+  claim result.total_shift == result.links.sum(each => max(each.shift, -each.shift))
+
   FitView {
     revision,
     misfits: fit.misfits().size,
@@ -57,6 +70,12 @@ fn network_to_fit(member: Member, edit tx: Tx, plan: Int) -> Network {
 data AtCycle is http.Query { cycle: Cycle? = none }
 
 fn show_fit(member: Member, edit tx: Tx, plan: Int, at: AtCycle) -> FitView {
+  claim if succeeds {
+    any layout.network_of(_, _, id) returned network {
+      id == plan and result.is_about(network.links)
+    }
+  }
+
   revision = plans.find(member, edit tx, plan).revision
   view(revision, Fit.of(network_to_fit(member, edit tx, plan), at.cycle))
 }
@@ -64,6 +83,30 @@ fn show_fit(member: Member, edit tx: Tx, plan: Int, at: AtCycle) -> FitView {
 data FitToSave is Json { revision: Int, cycle: Cycle? = none }
 
 fn save_fit(engineer: Engineer, edit tx: Tx, plan: Int, seen: FitToSave) -> FitView {
+  // It's only saved in this plan's draft, which was at the revision that the engineer named.
+  claim before save_offsets(draft, _, _) {
+    draft.id == plan
+      and any plans.find(_, _, id) returned found { id == plan and found.revision == seen.revision }
+  }
+
+  claim if succeeds {
+    any layout.network_of(_, _, id) returned network {
+      id == plan and result.is_about(network.links)
+    }
+  }
+
+  // The links to drop, of the plan as it was read back, are the misfits of the fit that was saved.
+  claim if succeeds {
+    any save_offsets(_, _, fit) returned _ {
+      any mismatches.links_to_drop(waves) returned to_drop {
+        to_drop.map(link => link.id) == fit.misfits().map(link => link.id)
+          and any layout.checked_network(_, _) returned network {
+            identical(network, waves.network)
+          }
+      }
+    }
+  }
+
   revision = plans.find(engineer.member, edit tx, plan).revision
   draft = engineer.open_draft(edit tx, plan)
   if revision != seen.revision {
@@ -102,8 +145,25 @@ data Lengths is http.Query { from: Cycle, to: Cycle }
 data Candidate is Json { cycle: Cycle, misfits: Int, total_shift: Int }
 data Candidates is Json { revision: Int, items: List<Candidate> }
 
+spec fn Candidate.is_no_worse_than(self, other: Candidate) -> Bool {
+  if @misfits != other.misfits { return @misfits < other.misfits }
+  if @total_shift != other.total_shift { return @total_shift < other.total_shift }
+  @cycle <= other.cycle
+}
+
 // This can take seconds, so it gives up its connection first, and fits on helper threads.
 fn search_cycles(member: Member, plan: Int, lengths: Lengths) -> Candidates {
+  // It lists each length once, and the best first.
+  claim if succeeds {
+    result.items.size == lengths.to - lengths.from + 1
+      and every cycle in lengths.from..=lengths.to {
+        any item in result.items { item.cycle == cycle }
+      }
+      and every at in 1..result.items.size {
+        result.items[at - 1].is_no_worse_than(result.items[at])
+      }
+  }
+
   (revision, network) = db.snapshot(tx => {
     (plans.find(member, edit tx, plan).revision, network_to_fit(member, edit tx, plan))
   })

@@ -3,7 +3,8 @@
 An HTTP service, on Postgres, for setting up green waves. Engineers enter each street's cycle length
 and the offsets along it. The service derives every junction's timing from a master, and checks the
 loops that crossing streets form. A town's reviewers see each mismatch and the lowest-priority link
-that could be dropped to remove it, and approve a plan once every loop agrees.
+that could be dropped to remove it, and approve a plan once every loop agrees. Where links have a few
+seconds' tolerance, the service can fit their offsets, and search for a cycle that suits them.
 
 ## Running it
 Postgres 14 or later has to be installed. This starts the server at http://127.0.0.1:8080, on a
@@ -46,6 +47,31 @@ api $RUDI GET $PLAN/mismatches/3                # Its loop: 40 - 25 - 20.
 api $EVA PATCH $PLAN/links/3 '{"is_dropped":true}'
 api $RUDI POST $PLAN/approval '{"revision":3}'
 api $RUDI GET $PLAN/timings                     # Green at 0, 20 and 45 s.
+```
+
+## A fit, from start to approval
+A link may have a `tolerance`, in seconds either way from its `wanted_offset`. A fit shifts offsets
+within those until loops agree, and spares the higher priorities first. NOTES.md has the exact steps.
+This goes on from the example above, and finds a way to keep the link that was dropped there.
+
+```sh
+api $EVA POST /towns/1/plans '{"name":"Evening peak"}'
+PLAN=/towns/1/plans/2
+api $EVA POST $PLAN/streets '{"name":"Hauptstraße","cycle":90,"start":1,"links":[
+  {"to":2,"offset":20,"tolerance":2,"priority":5},{"to":3,"offset":25,"tolerance":2,"priority":5}]}'
+api $EVA POST $PLAN/streets '{"name":"Ufergasse","cycle":90,"start":1,
+  "links":[{"to":3,"offset":40,"priority":1}]}'
+
+api $EVA GET $PLAN/fit                          # Link 6 is a misfit, and needs a tolerance of 1 s.
+api $EVA PATCH $PLAN/links/6 '{"tolerance":3}'
+api $EVA GET "$PLAN/fit/cycles?from=88&to=92"   # Each has no misfit, and a total shift of 5 s.
+api $EVA GET $PLAN/fit                          # Offsets of 20, 23 and 43 s, at revision 3.
+api $EVA POST $PLAN/fit '{"revision":3}'        # To change the cycle too, add "cycle":88.
+
+api $RUDI GET $PLAN/streets                     # The wanted offsets are still 20, 25 and 40 s.
+api $RUDI GET $PLAN/mismatches                  # None. Any misfits would be listed here, to drop.
+api $RUDI POST $PLAN/approval '{"revision":4}'
+api $RUDI GET $PLAN/timings                     # Green at 0, 20 and 43 s.
 ```
 
 ## Shutting someone out
@@ -98,18 +124,21 @@ Under `/towns/:town/plans/:plan`:
 | Who | Route | Body, or what it shows |
 |-|-|-|
 | Member | `GET /streets` | Each street and its links |
-| Engineer | `POST /streets`; `PUT`, `DELETE /streets/:street` | `name`, `cycle`, `start`, and `links` of `to`, `offset`, and optionally `priority` and `is_dropped` |
+| Engineer | `POST /streets`; `PUT`, `DELETE /streets/:street` | `name`, `cycle`, `start`, and `links` of `to`, `offset`, and optionally `wanted_offset`, `tolerance`, `priority` and `is_dropped` |
 | Engineer | `PUT /cycle` | `cycle`, and optionally the ids of the `streets` to change, or else all |
-| Engineer | `PATCH /links/:link` | `is_dropped` |
+| Engineer | `PATCH /links/:link` | `tolerance`, `is_dropped` or both |
 | Engineer | `POST /masters` | The `junction` that's to be its group's master |
 | Member | `GET /timings` | Each group's `master` and `cycle`, and each light's `green_at` after the master's |
 | Member | `GET /mismatches` | Each link to `drop`, how far its loop is `off_by`, and the `actual_offset` that would fit instead |
 | Member | `GET /mismatches/:link` | The `steps` around that link's loop, and their `total` |
+| Member | `GET /fit`, optionally with `?cycle=N` | The count of `misfits`, the `total_shift`, and `links` that aren't dropped, each with its new `offset`, its `shift` and, for a misfit, the tolerance that it `needs` |
+| Engineer | `POST /fit` | The `revision` whose fit is to be saved, and optionally a `cycle` for every street |
+| Member | `GET /fit/cycles?from=60&to=120` | `items` of `cycle`, `misfits` and `total_shift`, the best first |
 | Reviewer | `POST /approval` | The `revision` that was reviewed |
 
 A refusal has an `error`. A 409 may have the `code` `cycle_clash`, `loop_mismatch`, `plan_changed`,
-`plan_approved`, `plan_empty`, `junction_in_use`, `over_quota`, `admin_account` or `account_closed`,
-and a 400 `self_link`, `unknown_junction` or `unknown_street`.
+`plan_approved`, `plan_empty`, `junction_in_use`, `over_quota`, `too_large`, `admin_account` or
+`account_closed`, and a 400 `self_link`, `bad_tolerance`, `unknown_junction` or `unknown_street`.
 
 ## What's proved
 The numbers are those of the rules in NOTES.md. A proof knows which functions were called, but not
@@ -126,6 +155,7 @@ database**, and up to the reply's record, before it's written as JSON.
 | 6 | Only a draft is approved, and only at the revision that the reviewer named. Such a draft isn't refused if it has a street and its loops agree, unless loading it or saving the approval fails. | src/approvals.stet |
 | 7 | A caller is only let in once the library has found their own membership of the path's town. That they then act with that membership's town and duty is only tested. | src/access.stet |
 | 8 | A caller who's signed in with a stored token is never account 1, and any other caller is. That those others have sent `ADMIN_TOKEN` is only tested. | src/access.stet |
+| Fit | Its reply lists just the links that aren't dropped, in order, each at its wanted offset plus its shift, and `misfits` and `total_shift` add those up. A fit is only saved if the plan was at the revision that the engineer named. A search lists each length once, and the best first. Given a range, the aim is the one nearest its middle, the later on a tie, and no other whole cycles would come nearer the range. The ranges and the shifts themselves are only tested. | src/fitting.stet, src/fit.stet |
 
 The compiler also checks that only the approval route calls the function that approves, that there's
 no way to a town's junctions and plans but through a membership, and that only ten listed functions
@@ -148,16 +178,24 @@ later, and links that a route failed to load.
   change to a draft started a revision.
 - **Rules 8 and 9.** Account 1 has no stored token, and isn't closed. A closed account stays closed,
   and has no token and no duty.
+- **Rule 11.** Each link's offset is within its tolerance of its wanted offset, and that tolerance
+  allows none beyond ±3,600 s. No update moves a link's wanted offset.
 
 The server checks these on every call:
 - **Rule 5.** Each loop that's shown is closed, isn't a whole number of cycles, and has no link of a
   lower priority than the one to drop.
 - **Rule 6.** Whoever writes as an engineer, or approves as a reviewer, was let in with that duty.
+- **Rule 11.** A fit shifts no link by more than its tolerance, and doesn't shift a misfit.
+- **Rule 12.** Before a fit is committed, the plan is read back, and its links to drop have to be
+  the fit's misfits.
 
 ## What's only tested
 - Saving, loading and copying plans, the names and other numbers in replies, which of two tied links
   gives way, and which junction is master if none was chosen. The server is compared with a plain
   model after generated actions, and the links to drop with a search of all timings of small networks.
+- Which links a fit keeps, how far it shifts them and what a misfit needs, and so rule 13, and that
+  the checks of rules 11 and 12 never stop a fit. Fits are compared with a plain model on generated
+  networks, and so are the routes, changes of tolerance and copies, after generated actions.
 - That each change to a draft starts a new revision, as does a rename, even in a race with an
   approval. That an approved plan is shown with its saved names, and that the database accepts a
   sound approval. Its timings are worked out again on each read, and not taken from the saved times.
@@ -170,6 +208,8 @@ The server checks these on every call:
 - That towns are kept apart. Every route is tried as another town, as each duty and as someone who has
   left. Another town and the staff get the same replies and refusals whichever of two sets of plans a
   town has made. Those have equally many rows, since ids give that number away.
-- test/ and slow/ run plans of the largest size, on which no request took a second. test/new_town.py
-  also counts the rows that Postgres reads for a town that it hasn't analyzed yet, and
-  test/most_duties.py lists 100 accounts that each have 2,100 duties.
+- test/ and slow/ run plans of the largest size, on which no request took a second on four cores. The
+  slowest is a search of 61 cycles for 1,000 tangled links, which takes about 3 s of CPU time. So a
+  dozen of those at once would pass the 10 s that a search may take. test/new_town.py also counts the
+  rows that Postgres reads for a town that it hasn't analyzed yet, and test/most_duties.py lists 100
+  accounts that each have 2,100 duties.

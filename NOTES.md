@@ -1,9 +1,11 @@
 # Notes
 
 ## Open questions about the spec
-- **What should `needs` be if that tolerance would allow an offset beyond ±3,600 s?** We show it
-  anyway, though the link can't be given it. The engineer first has to enter the link with an offset
-  that's some whole cycles nearer to 0.
+- **What should a merge do if an approved plan passes the duplicate?** The ticket has every street
+  move, but rule 6 keeps an approved plan as it was reviewed. So the whole merge gets 409
+  `plan_approved`. An approved plan can't be deleted, so that duplicate can never be merged away. The
+  two can still be merged the other way round, unless approved plans pass both. We could instead move
+  only the drafts, and keep the duplicate, unlisted, for the approved plans.
 
 ## What must always hold
 1. In an approved plan, the offsets around every loop add up to a whole number of cycles.
@@ -22,6 +24,9 @@
     is fitted or copied.
 12. Right after a fit is saved, the links that we're told to drop are exactly its misfits.
 13. If the wanted offsets already agree around every loop, the fit shifts nothing and has no misfit.
+14. A merge changes nothing about a street or a link but the junctions that it passes. Even their ids
+    stay.
+15. A merge happens in full or not at all.
 
 ## Other rules
 - Staff manage towns, accounts and duties. They see a town's plans only if they're given a duty there.
@@ -56,6 +61,7 @@
      is within its tolerance of the range. Otherwise it's a *misfit*, and isn't shifted.
   3. In the same order, each kept link is shifted from its aim as little as the earlier shifts and the
      later kept links' tolerances allow. Its new offset is its wanted offset plus that shift.
+- A misfit's `needs` is shown even if the link can't be given that tolerance.
 - Saving a fit starts one revision, even if no offset changes. It drops nothing, and links keep their
   ids. A misfit goes back to its wanted offset, and a dropped link keeps the offset that it has.
 - A fit that can't be saved gets `plan_approved` before `plan_changed`, and that before `too_large`.
@@ -84,7 +90,18 @@
   in drafts and in later copies, while an approved plan keeps the name that it was approved with.
 - Two such names are the same if they only differ in spacing, in invisible characters or in how an
   accent was typed. Capitals count. Names are shown as typed, and look-alikes from before this rule stay.
-- A junction that a street passes can't be deleted.
+- A junction that a street passes can't be deleted, except by a merge.
+- A merge has every link that passed the duplicate, dropped or not, pass the junction that stays. It
+  deletes the duplicate, which frees its name. Each plan with such a link starts one revision.
+- In those plans, a choice of the duplicate as master becomes a choice of the junction that stays,
+  made at the same time. If both were chosen, the later choice counts. Other plans don't change, so a
+  choice of the duplicate in a plan that it had left never counts again.
+- A merge that's refused gets the first of these that applies:
+  1. 404 if the town doesn't have the duplicate, and 400 `unknown_junction` if it doesn't have `into`.
+  2. 400 `self_link` if they're the same, or a link of any plan, dropped or not, joins them directly.
+  3. 409 `too_large` if more than 100 plans pass the duplicate.
+  4. 409 `plan_approved` if one of those is approved (rule 6).
+  5. 409 `cycle_clash` if a plan has the two on different cycles, even by dropped links (rule 2).
 - A cycle is 1 to 3,600 s, an offset -3,600 to 3,600 s, and a priority 0 (the default) to 1,000,000.
 - A name has 1 to 100 characters, and a request up to 64 KiB. A town can have 10,000 junctions and
   10,000 plans, and a plan 5,000 links.

@@ -117,6 +117,7 @@ Under `/towns/:town`, where a member is one of that town's engineers or reviewer
 |-|-|-|
 | Member | `GET /members`, `/junctions`, `/plans`, `/plans/:plan` | |
 | Engineer | `POST /junctions`; `PUT`, `DELETE /junctions/:junction` | `name` |
+| Engineer | `POST /junctions/:junction/merge` | `into`, the junction that takes this duplicate's place on every street |
 | Engineer | `POST /plans`; `DELETE /plans/:plan` | `name`, and optionally `copy_of` |
 
 Under `/towns/:town/plans/:plan`:

@@ -288,6 +288,22 @@ Links is tables.OfTenant {
 pub fn Member.streets(self) -> sql.Rows<Streets> { Streets.readable(@town) }
 pub fn Member.links(self) -> sql.Rows<Links> { Links.readable(@town) }
 
+// Whether one of a plan's links, dropped or not, passes the junction. It has no join, for the
+// reason given at `layout.links_of`.
+fn Member.plan_passes(self, junction: Int) -> sql.Where<Plans> {
+  """
+    id = any(array(
+      select distinct (select plan_id from {@streets()} where street.id = passing.street_id)
+      from (
+        select street_id from {@links()} where from_id = {junction}
+        union select street_id from {@links()} where to_id = {junction}) passing))
+    """
+}
+
+pub fn Member.plans_passing(self, edit tx: Tx, junction: Int) -> List<Int> {
+  tx.all<Int>("select id from {@plans().where(@plan_passes(junction))} order by id")
+}
+
 pub type ApprovedLights {}
 
 ApprovedLights is tables.OfTenant {
@@ -309,17 +325,12 @@ pub fn Engineer.add_junction(self, edit tx: Tx, name: Str) -> Int {
   )
 }
 
-// This starts a new revision of each draft that passes the junction. It finds them with no join,
-// for the reason given at `layout.links_of`.
+// This starts a new revision of each draft that passes the junction.
 pub fn Engineer.rename_junction(self, edit tx: Tx, id: Int, name: Str) {
   tx.must_change("update {Junctions.writable(@member.town)} set name = {name} where id = {id}")
   tx.execute("""
     update {Plans.writable(@member.town)} set revision = revision + 1, renames = renames + 1
-    where status = 'draft' and id = any(array(
-      select distinct (select plan_id from {@member.streets()} where street.id = passing.street_id)
-      from (
-        select street_id from {@member.links()} where from_id = {id}
-        union select street_id from {@member.links()} where to_id = {id}) passing))
+    where status = 'draft' and {@member.plan_passes(id)}
     """)
 }
 

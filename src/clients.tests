@@ -53,6 +53,10 @@ pub fn Town.rename(self, junction: Int, name: Str) -> Reply {
   @engineer.put("{@path}/junctions/{junction}", named(name))
 }
 
+pub fn Town.merge(self, duplicate: Int, into: Int) -> Reply {
+  @engineer.post("{@path}/junctions/{duplicate}/merge", json.object().put("into", into).finish())
+}
+
 pub fn Town.swap_names_of_a_and_b(self) {
   for (junction, name) in [(1, "Spare"), (2, "A"), (1, "B")] {
     expect @rename(junction, name).status() == 200

@@ -23,7 +23,7 @@ pub fn add_routes(edit router: http.Router<Login>) {
   router.change("DELETE /towns/:town/junctions/:junction", remove_junction)
 }
 
-data Junction is Json, Row { id: Id<Junctions>, name: Text }
+pub data Junction is Json, Row { id: Id<Junctions>, name: Text }
 data NewJunction is Json { name: Name }
 
 fn list_junctions(member: Member, edit tx: Tx, paging: owned.Wanted<1000>) -> Page<Junction> {
@@ -33,6 +33,13 @@ fn list_junctions(member: Member, edit tx: Tx, paging: owned.Wanted<1000>) -> Pa
 pub fn names_of(member: Member, edit tx: Tx, ids: [Int]) -> Map<Int, Text> {
   found = tx.all<Junction>("select id, name from {member.junctions()} where id = any({ids})")
   Map.of(found, junction => (junction.id.value, junction.name))
+}
+
+pub fn require_known(member: Member, edit tx: Tx, ids: [Int]) {
+  known = names_of(member, edit tx, ids)
+  if ids.first_where(junction => not known.has(junction)) is some(unknown) {
+    fail error.bad_request("the town has no junction {unknown}", code: "unknown_junction")
+  }
 }
 
 // What a plan calls its junctions. An approved plan keeps the names that it was approved with.
@@ -45,7 +52,7 @@ pub fn names_in(member: Member, edit tx: Tx, plan: Plan, network: Network) -> Ma
   Map.of(kept, junction => (junction.id.value, junction.name))
 }
 
-fn find(member: Member, edit tx: Tx, junction: Int) -> Junction {
+pub fn find(member: Member, edit tx: Tx, junction: Int) -> Junction {
   error.found(tx.find<Junction>(member.junctions(), junction))
 }
 

@@ -16,6 +16,7 @@ import ./approvals
 import ./database
 import ./fitting
 import ./junctions
+import ./merging
 import ./plans
 import ./reviews
 import ./streets
@@ -56,6 +57,7 @@ fn add_routes(edit router: http.Router<Login>) {
   accounts.add_routes(edit router)
   towns.add_routes(edit router)
   junctions.add_routes(edit router)
+  merging.add_routes(edit router)
   plans.add_routes(edit router)
   streets.add_routes(edit router)
 

@@ -1144,6 +1144,159 @@ test "a search takes 1 to 61 lengths, of any plan of the caller's town" {
   })
 }
 
+// ## Merges
+// Junction 5, E, is usually the duplicate.
+
+// The town's junctions, and each of these plans' revision, streets and timings.
+fn snapshot(town: clients.Town, paths: [Text]) -> List<Text> {
+  reads = paths.flat_map(plan => ["{plan}/streets", "{plan}/timings"]) + ["{town.path}/junctions"]
+  reads.map(path => town.reviewer.get(path).body)
+}
+
+fn revisions(town: clients.Town) -> Text {
+  column(town.reviewer.get("{town.path}/plans"), "revision")
+}
+
+test "a merge shows the loop that a duplicate hid, and frees its name" {
+  with_server(() => {
+    (town, plan) = first_town()
+    town.add_wave(plan, 90, 5, 1, [(2, 20, 2), (3, 25, 2)])
+    town.add_wave(plan, 90, 1, 1, [(5, 40, 3)])
+    expect town.timings(plan) == ["90: A*0 B20 C45 E40"] and town.mismatches(plan).is_empty()
+    before = town.reviewer.get("{plan}/streets").body
+
+    merged = town.merge(5, 3)
+    expect merged.status() == 200 and merged.body == `{"id":3,"name":"C"}`
+    expect town.reviewer.get("{plan}/streets").body
+      == before.replace(`"to":5`, `"to":3`).replace(`"revision":2`, `"revision":3`)
+    expect town.timings(plan) == ["90: A*0 B20 C45"] and town.mismatches(plan) == ["3 by -5"]
+    expect fitted(town.reviewer.get("{plan}/fit")) == ["20", "23", "43"]
+    expect refusal(approve(town.reviewer, plan, 2)) == "409 plan_changed"
+
+    list = "{town.path}/junctions"
+    expect column(town.reviewer.get(list), "id") == "1 2 3 4 6"
+    expect town.merge(5, 3).status() == 404
+    expect refusal(town.engineer.post("{plan}/streets", street("New", 90, 1, [(5, 10, 0)])))
+      == "400 unknown_junction"
+
+    // No street passes the junction that takes its name.
+    expect town.merge(town.add_junctions(["E"])[0], 3).status() == 200
+    expect column(town.reviewer.get(list), "id") == "1 2 3 4 6" and revisions(town) == "3"
+  })
+}
+
+test "a merge moves only the ends of links, and starts one revision of each plan that has those" {
+  with_server(() => {
+    (town, first) = first_town()
+    paths: List<Text> = [first, town.add_plan("Noon"), town.add_plan("Night")]
+    town.add_street(
+      first,
+      `{"name":"Ring","cycle":90,"start":1,"links":[`
+        + `{"to":5,"offset":22,"wanted_offset":20,"tolerance":3},`
+        + `{"to":3,"offset":25,"is_dropped":true}]}`,
+    )
+    town.add_street(paths[1], street("Ring", 90, 5, [(3, 10, 0)]))
+    town.add_street(paths[2], street("Ring", 90, 1, [(2, 15, 0)]))
+    before = paths.map(plan => town.reviewer.get("{plan}/streets").json_at("streets"))
+
+    expect town.merge(5, 2).status() == 200 and revisions(town) == "2 2 1"
+    for at, plan in paths {
+      expect town.reviewer.get("{plan}/streets").json_at("streets")
+        == before[at].replace(`"from":5`, `"from":2`).replace(`"to":5`, `"to":2`)
+    }
+  })
+}
+
+test "two junctions aren't merged while a link of any plan leads from one to the other" {
+  with_server(() => {
+    (town, plan) = first_town()
+    other = town.add_plan("Night")
+    town.add_street(plan, street("Ring", 90, 1, [(5, 20, 0)]))
+    town.add_street(other, street("Ring", 90, 2, [(5, 5, 0)]))
+    _ = town.set_dropped(other, 2, each(true, false))
+
+    before = snapshot(town, [plan, other])
+    expect refusal(town.merge(5, 2)) == "400 self_link"
+    expect refusal(town.merge(2, 5)) == "400 self_link"
+    expect snapshot(town, [plan, other]) == before
+
+    _ = town.engineer.delete("{other}/streets/2")
+    expect town.merge(5, 2).status() == 200
+  })
+}
+
+test "a merge takes one of the town's engineers, and two of its junctions" {
+  with_server(() => {
+    (town, plan) = town_with_mismatch()
+    wels = add_town("Wels")
+    foreign = wels.add_junctions(["Z"])[0]
+    before = snapshot(town, [plan]) + snapshot(wels, [])
+
+    path = "{town.path}/junctions/1/merge"
+    expect refusal(town.merge(1, 1)) == "400 self_link"
+    expect town.engineer.post(path, `{}`).status() == 400
+    expect refusal(town.merge(1, foreign)) == "400 unknown_junction"
+    for into in [1, foreign] { expect town.merge(foreign, into).status() == 404 }
+    expect town.reviewer.post(path, `{"into":5}`).status() == 403
+    expect wels.engineer.post(path, `{"into":5}`).status() == 404
+    expect snapshot(town, [plan]) + snapshot(wels, []) == before
+  })
+}
+
+test "a merge changes up to 100 plans" {
+  with_server(() => {
+    (town, plan) = first_town()
+    town.add_street(plan, street("Ring", 90, 1, [(5, 20, 0)]))
+    paths = [plan] + List.filled_by(100, _ => town.add_copy(plan))
+    town.add_street(town.add_plan("Doesn't count"), street("Ring", 90, 1, [(2, 20, 0)]))
+    expect refusal(town.merge(5, 2)) == "409 too_large"
+
+    _ = town.engineer.delete(paths[100])
+    expect town.merge(5, 2).status() == 200
+    for path in paths[..100] { expect town.timings(path) == ["90: A*0 B20"] }
+  })
+}
+
+test "a junction that an approved plan passes can stay in a merge, but can't go" {
+  with_server(() => {
+    (town, draft) = first_town()
+    approved = town.add_plan("Night")
+    town.add_street(draft, street("Ring", 90, 2, [(3, 10, 0), (5, 10, 0)]))
+    town.add_street(approved, street("Ring", 90, 1, [(5, 20, 0)]))
+    _ = town.set_dropped(approved, 3, each(false, true))
+    expect approve(town.reviewer, approved, 2).status() == 200
+
+    before = snapshot(town, [approved, draft])
+    refused = town.merge(5, 2)
+    expect refusal(refused) == "409 plan_approved" and refused.contains("plan 2")
+    expect snapshot(town, [approved, draft]) == before
+
+    expect town.merge(2, 5).status() == 200 and town.timings(draft) == ["90: E*0 C10"]
+    expect snapshot(town, [approved])[..2] == before[..2]
+  })
+}
+
+test "a merge that would give a junction two cycles in one plan changes no plan" {
+  with_server(() => {
+    (town, plan) = first_town()
+    other = town.add_plan("Night")
+    for path in [plan, other] { town.add_street(path, street("Ring", 90, 1, [(5, 20, 0)])) }
+    town.add_street(other, street("Far", 60, 2, [(3, 10, 0)]))
+    _ = town.set_dropped(other, 3, each(false, true))
+
+    before = snapshot(town, [plan, other])
+    for refused in [town.merge(5, 2), town.merge(2, 5)] {
+      expect refusal(refused) == "409 cycle_clash" and refused.contains("plan 2")
+    }
+
+    expect snapshot(town, [plan, other]) == before
+
+    // Each plan may give it a cycle of its own.
+    _ = town.engineer.delete("{other}/streets/2")
+    expect town.merge(5, 2).status() == 200 and town.timings(plan) == ["90: A*0 B20"]
+  })
+}
+
 // ## Against a plain model
 
 type Action = change(Change) | rename(Corner) | mend | fit(model.ShortCycle?) | approve | start_copy
@@ -1587,8 +1740,9 @@ fn breaks_along(rule: Str, change: sql.Statement, greens: [Int]) {
 fn set_up_town(name: Str) -> Customer {
   town = add_town(name)
   spare = clients.appoint(town.path, "{name}-spare", "engineer")
-  ids = town.add_junctions(["{name} A", "{name} B", "{name} unused"])
+  ids = town.add_junctions(["{name} A", "{name} B", "{name} unused", "{name} twice"])
   (a, b) = (ids[0], ids[1])
+  expect town.merge(ids[3], b).status() == 200
 
   approved = town.add_plan("{name} morning")
   town.add_street(approved, street("{name} ring", 90, a, [(b, 20, 1), (a, 70, 1)]))
@@ -1667,6 +1821,7 @@ fn writes_by(job: Str) -> List<(Text, Text, Text)> {
       ("POST", "/towns/1/plans/1/fit", `{"revision":10}`),
       ("POST", "/towns/1/junctions", named("New")),
       ("PUT", "/towns/1/junctions/1", named("Other")),
+      ("POST", "/towns/1/junctions/6/merge", `{"into":2}`),
       ("DELETE", "/towns/1/plans/1", ""),
       ("DELETE", "/towns/1/junctions/1", ""),
       ("POST", "/towns/1/plans", named("New")),

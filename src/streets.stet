@@ -150,7 +150,7 @@ fn set_tolerance(draft: Draft, edit tx: Tx, link: Int, tolerance: Int) {
 
 fn lay_links(draft: Draft, edit tx: Tx, street: Street, new: NewStreet) -> StreetView {
   require_own_name(draft, edit tx, street)
-  require_known(draft.member, edit tx, [new.start] + new.links.map(leg => leg.to))
+  junctions.require_known(draft.member, edit tx, [new.start] + new.links.map(leg => leg.to))
 
   var links = List<NewLink>(), from = new.start
   for position, leg in new.links {
@@ -195,12 +195,5 @@ fn require_own_name(draft: Draft, edit tx: Tx, street: Street) {
   alike = draft.streets().where("name_key = {key}")
   if tx.one<Int>("select id from {alike} where id <> {street.id} limit 1") is some(other) {
     fail error.conflict("street {other} already has that name")
-  }
-}
-
-fn require_known(member: Member, edit tx: Tx, ids: [JunctionId]) {
-  known = junctions.names_of(member, edit tx, ids)
-  if ids.first_where(junction => not known.has(junction)) is some(unknown) {
-    fail error.bad_request("the town has no junction {unknown}", code: "unknown_junction")
   }
 }

@@ -1,0 +1,73 @@
+// Engineers merge a junction that was entered twice, so that the streets which cross there meet.
+import error
+import json { Json }
+import server/db { Tx }
+import server/http
+import server/verbs { Verbs }
+import ./access { Draft, Engineer, Login, Member }
+import ./junctions { Junction }
+import ./layout
+import ./network { JunctionId }
+
+const max_plans = 100
+
+pub fn add_routes(edit router: http.Router<Login>) {
+  router.change("POST /towns/:town/junctions/:junction/merge", merge)
+}
+
+data Merge is Json { into: JunctionId }
+
+// The path's junction is the duplicate. A failure at any step rolls the whole merge back.
+fn merge(engineer: Engineer, edit tx: Tx, junction: Int, asked: Merge) -> Junction {
+  _ = junctions.find(engineer.member, edit tx, junction)
+  junctions.require_known(engineer.member, edit tx, [asked.into])
+  require_apart(engineer.member, edit tx, junction, asked.into)
+
+  plans = engineer.member.plans_passing(edit tx, junction)
+  if plans.size > max_plans {
+    fail error.conflict("a merge can change up to {max_plans} plans", code: "too_large")
+  }
+
+  // They're all opened first, so that nobody mends a clash only to learn that a plan is approved.
+  drafts = plans.map(plan => open_draft(engineer, edit tx, plan))
+  for draft in drafts {
+    move_links(draft, edit tx, junction, asked.into)
+    require_shared_cycles(draft, edit tx)
+  }
+
+  engineer.remove_junction(edit tx, junction)
+  junctions.find(engineer.member, edit tx, asked.into)
+}
+
+// Fails if they're one junction, or a link of any plan leads straight from one to the other.
+fn require_apart(member: Member, edit tx: Tx, a: JunctionId, b: JunctionId) {
+  if a == b {
+    fail error.bad_request("a junction can't be merged into itself", code: "self_link")
+  }
+
+  between =
+    member.links().where("(from_id = {a} and to_id = {b}) or (from_id = {b} and to_id = {a})")
+  if tx.one<Int>("select id from {between} limit 1") is some(link) {
+    fail error.bad_request("link {link} would lead from a junction to itself", code: "self_link")
+  }
+}
+
+// A merge's path has no plan, so its refusals name the one that's in the way.
+fn open_draft(engineer: Engineer, edit tx: Tx, plan: Int) -> Draft {
+  engineer.open_draft(edit tx, plan) catch e {
+    if e.client_code() != "plan_approved" { fail e }
+    fail error.conflict("approved plan {plan} passes the duplicate", code: "plan_approved")
+  }
+}
+
+fn require_shared_cycles(draft: Draft, edit tx: Tx) {
+  _ = layout.checked_network(draft, edit tx) catch e {
+    if e.client_code() != "cycle_clash" { fail e }
+    fail error.conflict("plan {draft.id} has the two on different cycles", code: "cycle_clash")
+  }
+}
+
+fn move_links(draft: Draft, edit tx: Tx, duplicate: JunctionId, into: JunctionId) {
+  tx.execute("update {draft.links()} set from_id = {into} where from_id = {duplicate}")
+  tx.execute("update {draft.links()} set to_id = {into} where to_id = {duplicate}")
+}

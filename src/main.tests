@@ -1207,6 +1207,39 @@ test "a merge moves only the ends of links, and starts one revision of each plan
   })
 }
 
+test "a choice of the duplicate as master keeps its place among the others after a merge" {
+  with_server(() => {
+    (town, plan) = first_town()
+    town.add_street(plan, street("North", 80, 1, [(2, 20, 0)]))
+    town.add_street(plan, street("South", 80, 5, [(3, 30, 0)]))
+    (from_b, from_c) = ("80: A60 B*0 C30", "80: A30 B50 C*0")
+    cases: List<(List<Int>, Text)> = [
+      ([5], from_b),
+      ([5, 3], from_c),
+      ([2, 3, 5], from_b),
+      ([5, 3, 2], from_b),
+    ]
+    (chosen, timings) = cases[each(0..cases.size)]
+    for junction in chosen { _ = town.choose_master(plan, junction) }
+
+    expect town.merge(5, 2).status() == 200
+    expect town.timings(plan) == [timings] and revisions(town) == "{3 + chosen.size}"
+  })
+}
+
+test "a merge doesn't change a plan that chose the duplicate, but no longer passes it" {
+  with_server(() => {
+    (town, plan) = first_town()
+    town.add_street(plan, street("Ring", 90, 1, [(5, 20, 0)]))
+    _ = town.choose_master(plan, 5)
+    _ = town.engineer.put("{plan}/streets/1", street("Ring", 90, 1, [(2, 20, 0)]))
+    if each(false, true) { expect approve(town.reviewer, plan, 3).status() == 200 }
+
+    expect town.merge(5, 2).status() == 200
+    expect town.timings(plan) == ["90: A*0 B20"] and revisions(town) == "3"
+  })
+}
+
 test "two junctions aren't merged while a link of any plan leads from one to the other" {
   with_server(() => {
     (town, plan) = first_town()

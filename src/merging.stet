@@ -33,6 +33,7 @@ fn merge(engineer: Engineer, edit tx: Tx, junction: Int, asked: Merge) -> Juncti
   for draft in drafts {
     move_links(draft, edit tx, junction, asked.into)
     require_shared_cycles(draft, edit tx)
+    move_choices(draft, edit tx, junction, asked.into)
   }
 
   engineer.remove_junction(edit tx, junction)
@@ -71,3 +72,26 @@ fn move_links(draft: Draft, edit tx: Tx, duplicate: JunctionId, into: JunctionId
   tx.execute("update {draft.links()} set from_id = {into} where from_id = {duplicate}")
   tx.execute("update {draft.links()} set to_id = {into} where to_id = {duplicate}")
 }
+
+fn move_choices(draft: Draft, edit tx: Tx, duplicate: JunctionId, into: JunctionId) {
+  chosen = layout.chosen_masters(draft.member, edit tx, draft.id)
+  if chosen.has(duplicate) {
+    draft.set_chosen_masters(edit tx, merged_choices(chosen, duplicate, into))
+  }
+}
+
+// The choices of master are oldest first. If both junctions were chosen, only the later is kept.
+fn merged_choices(
+  chosen: [JunctionId],
+  duplicate: JunctionId,
+  into: JunctionId,
+) -> List<JunctionId> {
+  last = chosen.find_last_where(each => each == duplicate or each == into) else return chosen
+  earlier = chosen[..last].filter(each => each != duplicate and each != into)
+  earlier + [into] + chosen[last + 1..]
+}
+
+expect merged_choices([], 5, 2).is_empty()
+expect merged_choices([1, 5, 3], 5, 2) == [1, 2, 3]
+expect merged_choices([2, 1, 5, 3], 5, 2) == [1, 2, 3]
+expect merged_choices([5, 1, 2, 3], 5, 2) == [1, 2, 3]

@@ -102,6 +102,8 @@
   3. 409 `too_large` if more than 100 plans pass the duplicate.
   4. 409 `plan_approved` if one of those is approved (rule 6).
   5. 409 `cycle_clash` if a plan has the two on different cycles, even by dropped links (rule 2).
+- A merge may take 5 minutes, where other requests get 30 s. The town's other changes wait for it, as
+  does ending its engineer's token, and get 503 if their own time runs out.
 - A cycle is 1 to 3,600 s, an offset -3,600 to 3,600 s, and a priority 0 (the default) to 1,000,000.
 - A name has 1 to 100 characters, and a request up to 64 KiB. A town can have 10,000 junctions and
   10,000 plans, and a plan 5,000 links.

@@ -334,6 +334,15 @@ pub fn Engineer.rename_junction(self, edit tx: Tx, id: Int, name: Str) {
     """)
 }
 
+// main.stet lets only `merging.merge` call this, which first opens a Draft of each plan that it
+// changes. It doesn't go through `Draft.links`, since Postgres may then read all of the duplicate's
+// links again for each plan.
+pub fn Engineer.move_links(self, edit tx: Tx, duplicate: Int, into: Int) {
+  links = Links.writable(@member.town)
+  tx.execute("update {links} set from_id = {into} where from_id = {duplicate}")
+  tx.execute("update {links} set to_id = {into} where to_id = {duplicate}")
+}
+
 pub fn Engineer.remove_junction(self, edit tx: Tx, id: Int) {
   tx.must_change("delete from {Junctions.writable(@member.town)} where id = {id}")
 }

@@ -26,6 +26,9 @@ import ./towns
 // No route approves a plan but the one that checks its loops.
 claim never uses access.Reviewer.approve except [approvals.approve]
 
+// No route moves links between junctions but the one that starts a revision of each of their plans.
+claim never uses access.Engineer.move_links except [merging.merge]
+
 // A town's rows are only reached through the caller's membership of it. Staff reach three tables,
 // which have no junctions or plans.
 claim never uses tables.Admits.admit_in except [access.admit_member]
@@ -43,6 +46,7 @@ claim never uses owned.Whole.for_staff except [
 claim never uses tables.OfTenant.writable except [
   access.Engineer.add_junction,
   access.Engineer.rename_junction,
+  access.Engineer.move_links,
   access.Engineer.remove_junction,
   access.Engineer.add_plan,
   access.Engineer.open_draft,

@@ -12,7 +12,10 @@ import ./network { JunctionId }
 const max_plans = 100
 
 pub fn add_routes(edit router: http.Router<Login>) {
-  router.change("POST /towns/:town/junctions/:junction/merge", merge)
+  // The largest merge moves 500,000 links, which takes longer than a request usually may.
+  router.with(http.Options { time_limit: 5m }, group => {
+    group.change("POST /towns/:town/junctions/:junction/merge", merge)
+  })
 }
 
 data Merge is Json { into: JunctionId }
@@ -28,10 +31,9 @@ fn merge(engineer: Engineer, edit tx: Tx, junction: Int, asked: Merge) -> Juncti
     fail error.conflict("a merge can change up to {max_plans} plans", code: "too_large")
   }
 
-  // They're all opened first, so that nobody mends a clash only to learn that a plan is approved.
   drafts = plans.map(plan => open_draft(engineer, edit tx, plan))
+  engineer.move_links(edit tx, junction, asked.into)
   for draft in drafts {
-    move_links(draft, edit tx, junction, asked.into)
     require_shared_cycles(draft, edit tx)
     move_choices(draft, edit tx, junction, asked.into)
   }
@@ -66,11 +68,6 @@ fn require_shared_cycles(draft: Draft, edit tx: Tx) {
     if e.client_code() != "cycle_clash" { fail e }
     fail error.conflict("plan {draft.id} has the two on different cycles", code: "cycle_clash")
   }
-}
-
-fn move_links(draft: Draft, edit tx: Tx, duplicate: JunctionId, into: JunctionId) {
-  tx.execute("update {draft.links()} set from_id = {into} where from_id = {duplicate}")
-  tx.execute("update {draft.links()} set to_id = {into} where to_id = {duplicate}")
 }
 
 fn move_choices(draft: Draft, edit tx: Tx, duplicate: JunctionId, into: JunctionId) {

@@ -8,6 +8,8 @@ import time
 from largest_plans import CYCLE, MAX_LINKS, Town, check_review, psql, serving, street
 
 RING = 1000  # About as many links as fit in one request.
+MERGED_PLANS = 100
+STAR = 100  # The links in each of those.
 TABLES = ["junction", "plan", "street", "link", "approved_light"]
 
 
@@ -75,6 +77,16 @@ def fit(town, plan):
     assert saved["total_shift"] == RING - 1
 
 
+def town_with_duplicate():
+    """Every link passes the town's first junction, in the most plans that a merge may change."""
+    town = Town(size=2 + STAR // 2)
+    duplicate, _, *others = town.junctions
+    plan = town.enter("star", [[duplicate] + [stop for end in others for stop in (end, duplicate)]])
+    for _ in range(MERGED_PLANS - 1):
+        town.add_plan(name="copy", copy_of=id_of(plan))
+    return town
+
+
 def one_small_town():
     town_with_short_streets(20)
 
@@ -116,3 +128,17 @@ assert max(costs.values()) < 500
 # In the fitted plan, that would be at least 500.
 print(f"Rows read for each fitted link: {fit_costs}")
 assert max(fit_costs.values()) < 250
+
+# This comes last, since its plans would add to the counts above. Postgres reads all of so small a
+# table whenever it checks a row's plan.
+with serving():
+    town = town_with_duplicate()
+
+before = rows_read()
+with serving():
+    town.send("POST", f"{town.path}/junctions/{town.junctions[0]}/merge", {"into": town.junctions[1]})
+merge_cost = (rows_read() - before) // (MERGED_PLANS * STAR)
+
+# A statement for each plan that reads all of the duplicate's links would add at least 50.
+print(f"Rows read for each merged link: {merge_cost}")
+assert merge_cost < 50

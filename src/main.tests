@@ -1330,6 +1330,61 @@ test "a merge that would give a junction two cycles in one plan changes no plan"
   })
 }
 
+test "whatever fails, a merge happens in full or not at all, and a retry doesn't repeat it" {
+  set_time_limit(5m)
+  with_server(() => {
+    (town, plan) = first_town()
+    town.add_street(plan, street("Ring", 90, 1, [(5, 20, 0), (3, 10, 0)]))
+    _ = town.choose_master(plan, 5)
+    paths: List<Text> = [plan, town.add_copy(plan)]
+    keyed = clients.Town { ..town, engineer: town.engineer.with_header("idempotency-key", "k") }
+
+    before = snapshot(town, paths)
+    reply = simulate(() => keyed.merge(5, 2))
+    between = snapshot(town, paths)
+
+    expect keyed.merge(5, 2).body == `{"id":2,"name":"B"}` and revisions(town) == "3 1"
+    for path in paths { expect town.timings(path) == ["90: A70 B*0 C10"] }
+    expect between == snapshot(town, paths) or (between == before and reply.end is not :status(200))
+  })
+}
+
+// Merges E into B while `rival` is sent, in a plan that has A to E. Returns the plan's timings, and
+// the statuses of the merge and its rival.
+fn race_merge(rival: concurrent fn(clients.Town, Str) -> Reply) -> Text {
+  (town, plan) = first_town()
+  town.add_street(plan, street("Ring", 90, 1, [(5, 20, 0)]))
+  colleagues = clients.Town { ..town, engineer: hire(town, "engineer").client }
+  first = each(0, 1)
+  replies = simulate(only: [], () => tasks.map_index(2, i => {
+    if i == first { town.merge(5, 2) } else { rival(colleagues, plan) }
+  }))
+
+  "{town.timings(plan).join(", ")} after {replies[first].status()} {replies[1 - first].status()}"
+}
+
+test "when a merge races an approval, only one of them happens" {
+  with_server(() => {
+    outcome = race_merge((town, plan) => approve(town.reviewer, plan, 1))
+    expect outcome is "90: A*0 B20 after 200 409" | "90: A*0 E20 after 409 200"
+  })
+}
+
+test "when a merge races the opposite one, only one of them happens" {
+  with_server(() => {
+    outcome = race_merge((town, _) => town.merge(2, 5))
+    expect outcome is "90: A*0 B20 after 200 400" | "90: A*0 E20 after 400 200"
+  })
+}
+
+test "a street to the duplicate that races a merge is either moved or refused" {
+  with_server(() => {
+    body = street("Cross", 90, 5, [(3, 10, 0)])
+    outcome = race_merge((town, plan) => town.engineer.post("{plan}/streets", body))
+    expect outcome is "90: A*0 B20 C30 after 200 201" | "90: A*0 B20 after 200 400"
+  })
+}
+
 // ## Against a plain model
 
 type Action = change(Change) | rename(Corner) | mend | fit(model.ShortCycle?) | approve | start_copy
@@ -1373,6 +1428,51 @@ test "the server agrees with the model on masters whose junctions come and go" (
 fn short_street(from: Corner, to: Corner) -> model.Street {
   leg = model.Leg { to, offset: 1, wanted_offset: 1, tolerance: 0, priority: 0, is_dropped: false }
   model.Street { cycle: 4, start: from, legs: [leg] }
+}
+
+// The streets are few and short, so that some junctions have no link between them.
+test "the server agrees with the model on every plan, after each merge" (seed: u64) {
+  set_time_limit(5m)
+  with_server(() => {
+    (town, _) = first_town()
+    var rng = random.new(seed), trials = List<Trial>(), in_town: List<Int> = [1, 2, 3, 4]
+    for _ in 0..3 {
+      var trial = Trial { town, path: town.add_plan("Plan") }
+      for _ in 0..2 { trial.act(:change(:add(random_street(edit rng)))) }
+      for _ in 0..3 { trial.act(:change(:choose(1 + rng.below(4)))) }
+      if rng.below(4) == 0 { trial.act(:change(:remove(0))) }
+      if rng.below(6) == 0 { trial.act(:approve) }
+      trials.push(trial)
+    }
+
+    for _ in 0..12 {
+      (duplicate, into) = (1 + rng.below(4), 1 + rng.below(4))
+      reply = town.merge(duplicate, into)
+      outcome = if reply.status() is 400 | 409 { refusal(reply) } else { "{reply.status()}" }
+      expect outcome
+        == model.outcome_of_merge(trials.map(trial => trial.plan), in_town, duplicate, into)
+      if reply.status() == 200 {
+        in_town.retain(junction => junction != duplicate)
+        for edit trial in trials { trial.plan = trial.plan.merged(duplicate, into) }
+      }
+
+      for edit trial in trials { trial.compare() }
+    }
+  })
+}
+
+fn random_street(edit rng: random.Rng) -> model.Street {
+  (first, wanted_offset) = (rng.below(4), rng.below(4))
+  leg = model.Leg {
+    to: 1 + (first + 1 + rng.below(3)) % 4,
+    offset: wanted_offset + rng.below(2),
+    wanted_offset,
+    tolerance: 1,
+    priority: rng.below(3),
+    is_dropped: rng.below(4) == 0,
+  }
+
+  model.Street { cycle: 3 + rng.below(2), start: 1 + first, legs: [leg] }
 }
 
 type Trial {
@@ -1426,6 +1526,10 @@ fn Trial.act(edit self, action: Action) {
     }
   }
 
+  @compare()
+}
+
+fn Trial.compare(edit self) {
   @compare_streets()
   expect @town.timings(@path) == @plan.timings()
   @compare_mismatches()
@@ -1928,6 +2032,9 @@ test "outsiders and staff can't tell what a town has planned, even by a refusal"
       _ = wels.engineer.delete("{wels.path}/junctions/{junction}")
       _ = wels.rename(junction, "Mine")
     }
+
+    _ = wels.merge(1, ids[0])
+    _ = wels.merge(ids[0], 1)
 
     _ = wels.engineer.post("{wels.path}/plans", `{"name":"Copy","copy_of":1}`)
     _ = wels.set_dropped("{wels.path}/plans/1", 1, true)

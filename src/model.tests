@@ -130,6 +130,40 @@ pub fn Plan.rename(edit self, junction: Corner, name: Str) {
   if @junctions().has(junction) { @revision += 1 }
 }
 
+pub fn Plan.merged(self, duplicate: Corner, into: Corner) -> Plan {
+  if not @junctions().has(duplicate) { return self }
+
+  var next = Plan { ..copy self, revision: @revision + 1 }
+  for edit street in next.streets {
+    if street.start == duplicate { street.start = into }
+    street.legs =
+      street.legs.map(leg => if leg.to == duplicate { Leg { ..leg, to: into } } else { leg })
+  }
+
+  for edit choice in next.chosen {
+    if choice == duplicate { choice = into }
+  }
+
+  next
+}
+
+// The status and any code that a merge gets, in a town that has these plans and junctions.
+pub fn outcome_of_merge(plans: [Plan], junctions: [Int], duplicate: Corner, into: Corner) -> Str {
+  if not junctions.has(duplicate) { return "404" }
+  if not junctions.has(into) { return "400 unknown_junction" }
+
+  merged = plans.map(plan => plan.merged(duplicate, into))
+  if duplicate == into or merged.any(plan => plan.wishes().any(wish => wish.from == wish.leg.to)) {
+    return "400 self_link"
+  }
+
+  if plans.any(plan => plan.is_approved and plan.junctions().has(duplicate)) {
+    return "409 plan_approved"
+  }
+
+  if merged.all(plan => plan.makes_sense()) { "200" } else { "409 cycle_clash" }
+}
+
 // The time of each junction that can be reached from `start`.
 fn times_from(start: Corner, kept: [Wish]) -> Map<Int, Int> {
   var times = Map<Int, Int>()

@@ -1430,16 +1430,23 @@ fn short_street(from: Corner, to: Corner) -> model.Street {
   model.Street { cycle: 4, start: from, legs: [leg] }
 }
 
-// The streets are few and short, so that some junctions have no link between them.
+// Streets that go anywhere have most merges refused. So in most rounds they only join an odd
+// junction to an even one, which leaves two pairs that have no link.
 test "the server agrees with the model on every plan, after each merge" (seed: u64) {
   set_time_limit(5m)
   with_server(() => {
     (town, _) = first_town()
-    var rng = random.new(seed), trials = List<Trial>(), in_town: List<Int> = [1, 2, 3, 4]
+    round: u64 = each(0, 1, 2, 3)
+    var rng = random.new(seed *% 4 +% round)
+    var trials = List<Trial>()
+    var in_town: List<Int> = [1, 2, 3, 4]
     for _ in 0..3 {
       var trial = Trial { town, path: town.add_plan("Plan") }
-      for _ in 0..2 { trial.act(:change(:add(random_street(edit rng)))) }
-      for _ in 0..3 { trial.act(:change(:choose(1 + rng.below(4)))) }
+      for _ in 0..2 {
+        trial.act(:change(:add(random_street(edit rng, round == 0))))
+      }
+
+      for _ in 0..5 { trial.act(:change(:choose(1 + rng.below(4)))) }
       if rng.below(4) == 0 { trial.act(:change(:remove(0))) }
       if rng.below(6) == 0 { trial.act(:approve) }
       trials.push(trial)
@@ -1461,10 +1468,11 @@ test "the server agrees with the model on every plan, after each merge" (seed: u
   })
 }
 
-fn random_street(edit rng: random.Rng) -> model.Street {
+fn random_street(edit rng: random.Rng, goes_anywhere: Bool) -> model.Street {
   (first, wanted_offset) = (rng.below(4), rng.below(4))
+  step = if goes_anywhere { 1 + rng.below(3) } else { 1 + 2 * rng.below(2) }
   leg = model.Leg {
-    to: 1 + (first + 1 + rng.below(3)) % 4,
+    to: 1 + (first + step) % 4,
     offset: wanted_offset + rng.below(2),
     wanted_offset,
     tolerance: 1,

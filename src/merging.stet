@@ -22,6 +22,30 @@ data Merge is Json { into: JunctionId }
 
 // The path's junction is the duplicate. A failure at any step rolls the whole merge back.
 fn merge(engineer: Engineer, edit tx: Tx, junction: Int, asked: Merge) -> Junction {
+  // No link moves until each plan that passes the duplicate has been opened as a draft.
+  claim before Engineer.move_links(_, _, duplicate, into) {
+    duplicate == junction
+      and into == asked.into
+      and into != duplicate
+      and any Member.plans_passing(_, _, passed) returned found {
+        passed == duplicate and every plan in found {
+          any Engineer.open_draft(_, _, opened) returned _ { opened == plan }
+        }
+      }
+  }
+
+  // No other plan starts a revision.
+  claim before Engineer.open_draft(_, _, opened) {
+    any Member.plans_passing(_, _, passed) returned found {
+      passed == junction and found.has(opened)
+    }
+  }
+
+  // It never deletes the junction that's to stay.
+  claim before Engineer.remove_junction(_, _, removed) {
+    removed == junction and removed != asked.into
+  }
+
   _ = junctions.find(engineer.member, edit tx, junction)
   junctions.require_known(engineer.member, edit tx, [asked.into])
   require_apart(engineer.member, edit tx, junction, asked.into)
@@ -31,7 +55,15 @@ fn merge(engineer: Engineer, edit tx: Tx, junction: Int, asked: Merge) -> Juncti
     fail error.conflict("a merge can change up to {max_plans} plans", code: "too_large")
   }
 
-  drafts = plans.map(plan => open_draft(engineer, edit tx, plan))
+  var drafts = List<Draft>()
+  for at, plan in plans {
+    invariant every done in plans[..at] {
+      any Engineer.open_draft(_, _, opened) returned _ { opened == done }
+    }
+
+    drafts.push(open_draft(engineer, edit tx, plan))
+  }
+
   engineer.move_links(edit tx, junction, asked.into)
   for draft in drafts {
     require_shared_cycles(draft, edit tx)
@@ -83,6 +115,20 @@ fn merged_choices(
   duplicate: JunctionId,
   into: JunctionId,
 ) -> List<JunctionId> {
+  // Whichever junctions make a group, the last of them to be chosen is the same as if each choice
+  // of the duplicate had been one of `into`.
+  claim every group: Set<JunctionId> {
+    result.last_where(each => group.has(each))
+      == chosen
+        .map(each => if each == duplicate { into } else { each })
+        .last_where(each => group.has(each))
+  }
+
+  // No other junction loses its choice or gains one.
+  claim every other: JunctionId {
+    other == duplicate or other == into or result.has(other) == chosen.has(other)
+  }
+
   last = chosen.find_last_where(each => each == duplicate or each == into) else return chosen
   earlier = chosen[..last].filter(each => each != duplicate and each != into)
   earlier + [into] + chosen[last + 1..]

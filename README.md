@@ -74,6 +74,18 @@ api $RUDI POST $PLAN/approval '{"revision":4}'
 api $RUDI GET $PLAN/timings                     # Green at 0, 20 and 43 s.
 ```
 
+## A junction that was entered twice
+Streets that cross there don't meet, so their loop goes unchecked. Merge the duplicate into the
+junction that's to stay:
+
+```sh
+api $EVA POST /towns/1/junctions '{"name":"Bahnhofplatz"}'
+api $EVA POST /towns/1/junctions/4/merge '{"into":1}'   # Returns Bahnhof, and deletes Bahnhofplatz.
+```
+
+Each plan that passed the duplicate starts a revision, and may show new mismatches. A junction that
+an approved plan passes can only be the one that stays. NOTES.md lists the other refusals.
+
 ## Shutting someone out
 Take these steps with `ADMIN_TOKEN`. Until you're done, the person may still act as other staff.
 
@@ -157,12 +169,14 @@ database**, and up to the reply's record, before it's written as JSON.
 | 7 | A caller is only let in once the library has found their own membership of the path's town. That they then act with that membership's town and duty is only tested. | src/access.stet |
 | 8 | A caller who's signed in with a stored token is never account 1, and any other caller is. That those others have sent `ADMIN_TOKEN` is only tested. | src/access.stet |
 | Fit | Its reply lists just the links that aren't dropped, in order, each at its wanted offset plus its shift, and `misfits` and `total_shift` add those up. A fit is only saved if the plan was at the revision that the engineer named. A search lists each length once, and the best first. Given a range, the aim is the one nearest its middle, the later on a tie, and no other whole cycles would come nearer the range. The ranges and the shifts themselves are only tested. | src/fitting.stet, src/fit.stet |
+| Merge | No link moves until each plan that was found to pass the duplicate has been opened as a draft, and no other plan is opened. Only the duplicate is deleted, and never the junction that's to stay. In the new list of a plan's choices of master, any group's last choice is as if the junction that stays had been chosen in the duplicate's place. Finding the plans, moving the links and saving that list are only tested. | src/merging.stet |
 
-The compiler also checks that only the approval route calls the function that approves, that there's
-no way to a town's junctions and plans but through a membership, and that only ten listed functions
-can write them (src/main.stet, package.stet). Each of those needs a duty, so closing an account can't
-call one (rule 10). That relies on the library to add the town to each statement, and on the three
-functions for staff to name only accounts, towns and memberships.
+The compiler also checks that only the approval route calls the function that approves, that only the
+merge calls the one that moves links, that there's no way to a town's junctions and plans but through
+a membership, and that only eleven listed functions can write them (src/main.stet, package.stet).
+Each of those needs a duty, so closing an account can't call one (rule 10). That relies on the library
+to add the town to each statement, and on the three functions for staff to name only accounts, towns
+and memberships.
 
 ## What's checked as it runs
 The database checks these at each commit (src/database.stet), so they cover routes that are added
@@ -197,6 +211,10 @@ The server checks these on every call:
 - Which links a fit keeps, how far it shifts them and what a misfit needs, and so rule 13, and that
   the checks of rules 11 and 12 never stop a fit. Fits are compared with a plain model on generated
   networks, and so are the routes, changes of tolerance and copies, after generated actions.
+- That a merge changes only the junctions that links pass (rule 14), and which merges are refused.
+  Generated merges in a town of several plans are compared with the plain model. A merge is one
+  transaction (rule 15), which is tried with crashes and lost replies, and in races with an approval,
+  a new street and the opposite merge.
 - That each change to a draft starts a new revision, as does a rename, even in a race with an
   approval. That an approved plan is shown with its saved names, and that the database accepts a
   sound approval. Its timings are worked out again on each read, and not taken from the saved times.
@@ -209,8 +227,10 @@ The server checks these on every call:
 - That towns are kept apart. Every route is tried as another town, as each duty and as someone who has
   left. Another town and the staff get the same replies and refusals whichever of two sets of plans a
   town has made. Those have equally many rows, since ids give that number away.
-- test/ and slow/ run plans of the largest size, on which no request took a second on four cores. The
-  slowest is a search of 61 cycles for 1,000 tangled links, which takes about 3 s of CPU time. So a
-  dozen of those at once would pass the 10 s that a search may take. test/new_town.py also counts the
-  rows that Postgres reads for a town that it hasn't analyzed yet, and test/most_duties.py lists 100
-  accounts that each have 2,100 duties.
+- test/ and slow/ run plans of the largest size, where a request about one plan takes up to about a
+  second on four cores. The heaviest is a search of 61 cycles for 1,000 tangled links, which takes
+  about 3 s of CPU time. So a dozen of those at once would pass the 10 s that a search may take.
+  test/new_town.py also counts the rows that Postgres reads for a town that it hasn't analyzed yet,
+  and test/most_duties.py lists 100 accounts that each have 2,100 duties.
+- slow/largest_merge.py merges a junction that all 5,000 links of 100 plans pass, which takes up to
+  a minute.

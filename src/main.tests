@@ -1430,14 +1430,17 @@ fn short_street(from: Corner, to: Corner) -> model.Street {
   model.Street { cycle: 4, start: from, legs: [leg] }
 }
 
+// Each seed plays four rounds, which take over a second each.
+type MergeSeed = u64 where it < 12
+
 // Streets that go anywhere have most merges refused. So in most rounds they only join an odd
 // junction to an even one, which leaves two pairs that have no link.
-test "the server agrees with the model on every plan, after each merge" (seed: u64) {
+test "the server agrees with the model on every plan, after each merge" (seed: MergeSeed) {
   set_time_limit(5m)
   with_server(() => {
     (town, _) = first_town()
     round: u64 = each(0, 1, 2, 3)
-    var rng = random.new(seed *% 4 +% round)
+    var rng = random.new(seed * 4 + round)
     var trials = List<Trial>()
     var in_town: List<Int> = [1, 2, 3, 4]
     for _ in 0..3 {

@@ -154,29 +154,39 @@ A refusal has an `error`. A 409 may have the `code` `cycle_clash`, `loop_mismatc
 `account_closed`, and a 400 `self_link`, `bad_tolerance`, `unknown_junction` or `unknown_street`.
 
 ## What's proved
-The numbers are those of the rules in NOTES.md. A proof knows which functions were called, but not
-what their SQL does. So these hold for any links, masters and revision **as they were read from the
-database**, and up to the reply's record, before it's written as JSON.
+The numbers are those of the rules in NOTES.md, and each row says which part of its rule is proved.
+They all share two gaps:
+- A proof can't see what SQL does. So these hold for any links, masters and revision **as they were
+  loaded from the database**. Loading them, saving them and writing replies as JSON are only tested.
+- They say what holds if a request succeeds. That it isn't wrongly refused is only proved for an
+  approval, and no proof rules out a crash or a timeout.
 
 | Rule | What's proved | Where |
 |-|-|-|
 | 1 | A plan is only approved if the offsets around every loop of links that aren't dropped add up to a whole number of cycles. | src/approvals.stet |
 | 2 | Timings are only derived from links that give each junction one cycle length, and each group is shown with its links' cycle. | src/network.stet, src/groups.stet |
-| 3 | The timings reply shows each of the plan's junctions once. Linked junctions are in one group, and links lead from a group's master to each of its lights. Exactly one of those lights is the master, at 0 s. If any of a group's junctions were chosen, its master is the last of those. | src/groups.stet, src/timings.stet |
-| 4 | Whichever masters are chosen, two lights of a group are shown together and as far apart, even while there are mismatches. Lights in different groups have no relative timing. | src/groups.stet |
-| 5 | The mismatches reply lists just the links to drop. Each really disagrees with a way between its junctions, whose links all stay and have no lower priority, and its `off_by` and `actual_offset` are that way's. With those dropped, every loop agrees, and if every loop agrees already, none is listed. The lights keep the offset of every link that stays. | src/mismatches.stet, src/reviews.stet, src/groups.stet |
-| 6 | Only a draft is approved, and only at the revision that the reviewer named. Such a draft isn't refused if it has a street and its loops agree, unless loading it or saving the approval fails. | src/approvals.stet |
-| 7 | A caller is only let in once the library has found their own membership of the path's town. That they then act with that membership's town and duty is only tested. | src/access.stet |
-| 8 | A caller who's signed in with a stored token is never account 1, and any other caller is. That those others have sent `ADMIN_TOKEN` is only tested. | src/access.stet |
-| Fit | Its reply lists just the links that aren't dropped, in order, each at its wanted offset plus its shift, and `misfits` and `total_shift` add those up. A fit is only saved if the plan was at the revision that the engineer named. A search lists each length once, and the best first. Given a range, the aim is the one nearest its middle, the later on a tie, and no other whole cycles would come nearer the range. The ranges and the shifts themselves are only tested. | src/fitting.stet, src/fit.stet |
-| Merge | No link moves until each plan that was found to pass the duplicate has been opened as a draft, and no other plan is opened. Only the duplicate is deleted, and never the junction that's to stay. In the new list of a plan's choices of master, any group's last choice is as if the junction that stays had been chosen in the duplicate's place. Finding the plans, moving the links and saving that list are only tested. | src/merging.stet |
+| 3 | The timings show each of the plan's junctions once. A group is the junctions that are joined by links that aren't dropped. Exactly one of them is its master, at 0 s. If any were chosen, it's the one that was chosen last. | src/groups.stet, src/timings.stet |
+| 4 | With the same links, any choice of masters gives the same groups, and the same time between any two lights of a group, even while there are mismatches. Lights in different groups have no relative timing. | src/groups.stet |
+| 5 | Each link that you're told to drop closes a loop that doesn't agree. That loop's other links all stay, and none has a lower priority. `off_by` and `actual_offset` are right for that loop. | src/mismatches.stet, src/reviews.stet |
+| 5 | With those links dropped, every loop agrees. If every loop agrees already, none is listed. The timings keep the offset of every link that stays. | src/mismatches.stet, src/groups.stet |
+| 6 | Only a draft is approved, and only at the revision that the reviewer named. Such a draft isn't refused if it has a street and its loops agree, unless loading it or saving the approval fails. That every change starts a new revision is only tested. | src/approvals.stet |
+| 7 | A caller is only let into a town once their own membership of it has been found. That they then act in that town, and with that duty, is only tested. | src/access.stet |
+| 8 | The server's record of a caller is either account 1 with no stored token, or another account with one. That a token signs in as the right account, and only `ADMIN_TOKEN` as account 1, is only tested. | src/access.stet |
+| Fit | A fit lists just the links that aren't dropped, in order, each at its wanted offset plus its shift. `misfits` and `total_shift` are that list's totals. The shifts, and which links are misfits, are only tested. | src/fitting.stet |
+| Fit | A fit is only saved if the plan was at the revision that the engineer named. That it saves the offsets that it shows is only tested. | src/fitting.stet |
+| Fit | A search lists each cycle length once, by fewest misfits, then least shift, then shortest cycle. That those numbers are right for each length is only tested. | src/fitting.stet |
+| Fit | In step 2 of a fit (NOTES.md), the formula for a link's aim is right, and no other number of whole cycles would need less tolerance. That it's given the right range, offset and cycle is only tested. | src/fit.stet |
+| Merge | Before any link moves, a new revision is asked for in each plan that was found to pass the duplicate, and in no other. No junction but the duplicate is deleted. Finding those plans, that each gets just one revision, and rules 14 and 15 are only tested. | src/merging.stet |
+| Merge | When a plan's choices of master are rewritten, a choice of the duplicate counts as one of the junction that stays, made at the same time. That a merge does this for each plan that it changes is only tested. | src/merging.stet |
 
-The compiler also checks that only the approval route calls the function that approves, that only the
-merge calls the one that moves links, that there's no way to a town's junctions and plans but through
-a membership, and that only eleven listed functions can write them (src/main.stet, package.stet).
-Each of those needs a duty, so closing an account can't call one (rule 10). That relies on the library
-to add the town to each statement, and on the three functions for staff to name only accounts, towns
-and memberships.
+The compiler also checks which code can reach what (src/main.stet, package.stet):
+- Only the approval route calls the function that approves, and only the merge calls the one that
+  moves links.
+- A town's junctions and plans can only be reached through a membership. That relies on the server
+  library to add the town to each statement, and on the three functions for staff to name only
+  accounts, towns and memberships. Staff can give themselves a membership.
+- Every write to junctions and plans goes through one of eleven listed functions. Each of those needs
+  a duty, so closing an account can't call one (rule 10).
 
 ## What's checked as it runs
 The database checks these at each commit (src/database.stet), so they cover routes that are added

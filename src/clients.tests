@@ -76,6 +76,11 @@ pub fn street(name: Str, cycle: Int, start: Int, legs: [(Int, Int, Int)]) -> Tex
     .finish()
 }
 
+// Adds a `revision` to a street's JSON.
+pub fn at_revision(body: Str, revision: Int) -> Text {
+  "\{\"revision\":{revision},{body.trim_prefix(`{`)}"
+}
+
 // Adds a street whose links have one priority. Each leg is (to, offset, tolerance).
 pub fn Town.add_wave(
   self,

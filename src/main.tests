@@ -14,8 +14,8 @@ import server/test_db
 import server/two_worlds
 import ./account_model
 import ./clients {
-  Person, add_account, add_member, add_town, admin, admin_token, first_town, fitted, named, refusal,
-  save_fit, street, town_with_mismatch, town_with_approval, approve, with_token,
+  Person, add_account, add_member, add_town, admin, admin_token, at_revision, first_town, fitted,
+  named, refusal, save_fit, street, town_with_mismatch, town_with_approval, approve, with_token,
 }
 import ./model { Change, Corner }
 
@@ -430,6 +430,62 @@ test "a street is replaced or removed only through its own plan" {
     expect town.engineer.get("{plan}/streets").json_at("streets") == "[{replaced.body}]"
     expect town.engineer.delete("{plan}/streets/1").status() == 204
     expect town.engineer.get("{plan}/streets").body == `{"revision":3,"streets":[]}`
+  })
+}
+
+// A street from A by B to C.
+fn ring(first: Int, second: Int) -> Text { street("Ring", 90, 1, [(2, first, 0), (3, second, 0)]) }
+
+test "an engineer who names the revision that they read can't undo a colleague's edit" {
+  with_server(() => {
+    (town, plan) = first_town()
+    (colleague, path) = (hire(town, "engineer").client, "{plan}/streets/1")
+    town.add_street(plan, ring(20, 25))
+
+    saved = town.engineer.put(path, at_revision(ring(22, 25), 1))
+    expect saved.status() == 200
+    for revision in [1, 3] {
+      expect refusal(colleague.put(path, at_revision(ring(20, 30), revision))) == "409 plan_changed"
+    }
+
+    listed = colleague.get("{plan}/streets")
+    expect listed.int_at("revision") == 2 and listed.json_at("streets") == "[{saved.body}]"
+
+    expect colleague.put(path, at_revision(ring(22, 30), 2)).status() == 200
+    expect colleague.put(path, ring(21, 30)).status() == 200
+    expect town.timings(plan) == ["90: A*0 B21 C51"] and revisions(town) == "4"
+  })
+}
+
+test "a replacement gets plan_approved before plan_changed, and that before 404" {
+  with_server(() => {
+    (town, plan) = first_town()
+    town.add_street(plan, ring(20, 25))
+    for _ in 0..3 { _ = town.engineer.put("{plan}/streets/1", ring(21, 30)) }
+    far = street("Far", 90, 5, [(6, 20, 0)])
+    town.add_street(plan, far)
+    _ = town.engineer.delete("{plan}/streets/2")
+
+    expect refusal(town.engineer.put("{plan}/streets/2", at_revision(far, 5))) == "409 plan_changed"
+    expect town.engineer.put("{plan}/streets/2", at_revision(far, 6)).status() == 404
+
+    expect approve(town.reviewer, plan, 6).status() == 200
+    expect refusal(town.engineer.put("{plan}/streets/1", at_revision(ring(20, 25), 1)))
+      == "409 plan_approved"
+  })
+}
+
+test "a revision that wouldn't be checked is refused" {
+  with_server(() => {
+    (town, plan) = first_town()
+    expect town.engineer.post("{plan}/streets", at_revision(ring(20, 25), 0)).status() == 400
+    town.add_street(plan, ring(20, 25))
+    for field in [`"revision":null`, `"revision":"1"`, `"revison":1`] {
+      body = at_revision(ring(22, 25), 1).replace(`"revision":1`, field)
+      expect town.engineer.put("{plan}/streets/1", body).status() == 400
+    }
+
+    expect revisions(town) == "1"
   })
 }
 

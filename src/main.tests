@@ -475,6 +475,24 @@ test "a replacement gets plan_approved before plan_changed, and that before 404"
   })
 }
 
+test "of engineers who replace a street at once, from the same revision, just one is saved" {
+  set_time_limit(5m)
+  with_server(() => {
+    (town, plan) = first_town()
+    town.add_street(plan, ring(20, 25))
+    engineers = List.filled_by(3, _ => hire(town, "engineer").client)
+    replies = simulate(only: [], () => tasks.map_index(3, i => {
+      engineers[i].put("{plan}/streets/1", at_revision(ring(i, 25), 1))
+    }))
+
+    saved = replies.filter(reply => reply.status() == 200).map(reply => reply.body)
+    expect replies.filter(reply => reply.status() != 200).map(reply => refusal(reply))
+      == ["409 plan_changed", "409 plan_changed"]
+    expect town.engineer.get("{plan}/streets").json_at("streets.0") == saved[0]
+    expect revisions(town) == "2"
+  })
+}
+
 test "a revision that wouldn't be checked is refused" {
   with_server(() => {
     (town, plan) = first_town()
@@ -1475,7 +1493,7 @@ test "the server agrees with the model on masters whose junctions come and go" (
     var rng = random.new(seed)
     for _ in 0..30 {
       (from, to) = (1 + rng.below(4), 1 + rng.below(4))
-      trial.act(:change(:replace(0, short_street(from, to))))
+      trial.act(:change(:replace(0, short_street(from, to), none)))
       trial.act(:change(:choose(to)))
     }
   })
@@ -1607,8 +1625,11 @@ fn Trial.send(self, change: Change) -> Reply {
   engineer = @town.engineer
   match change {
     :add(new) => engineer.post("{@path}/streets", @body_of(new))
-    :replace(pick, new) =>
-      engineer.put("{@path}/streets/{one_of(@street_ids, pick)}", @body_of(new))
+    :replace(pick, new, age) => {
+      var body = @body_of(new)
+      if age is some(behind) { body = at_revision(body, @plan.revision - behind) }
+      engineer.put("{@path}/streets/{one_of(@street_ids, pick)}", body)
+    }
     :remove(pick) => engineer.delete("{@path}/streets/{one_of(@street_ids, pick)}")
     :set_cycle(cycle) => engineer.put("{@path}/cycle", json.object().put("cycle", cycle).finish())
     :toggle(pick) => {
@@ -2044,6 +2065,25 @@ test "no write is saved once its token has been replaced, or its account closed"
       padded = if body.is_empty() { `{ }` } else { body }  // An empty body can't be slow.
       expect revoked_during(hire(town, job), method, path, padded, ending).status() == 401
       expect colleague.client.with_slow_body(2s).call(method, path, padded).status() < 300
+    }
+  })
+}
+
+test "whichever route has changed a plan, a replacement from the revision before changes nothing" {
+  with_server(() => {
+    (town, plan) = town_with_mismatch()
+    _ = town.set_dropped(plan, 2, true)
+    for (method, path, body) in writes_by("engineer") {
+      if (method, path) == ("DELETE", plan) { break }
+
+      (seen, before) = (town.engineer.get(plan).int_at("revision"), snapshot(town, [plan]))
+      expect town.engineer.call(method, path, body).status() < 300
+      after = snapshot(town, [plan])
+      if after[..2] == before[..2] { continue }
+
+      stale = at_revision(street("South", 80, 1, [(3, 7, 0)]), seen)
+      expect refusal(town.engineer.put("{plan}/streets/2", stale)) == "409 plan_changed"
+      expect snapshot(town, [plan]) == after
     }
   })
 }

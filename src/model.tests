@@ -11,6 +11,7 @@ type Give = Int where 0 <= it <= 1
 type Rank = Int where 0 <= it <= 2
 pub type ShortCycle = Int where 3 <= it <= 4
 type Pick = Int where 0 <= it <= 5  // It counts round the streets or the links that there are.
+type Age = Int where -1 <= it <= 1  // How far a revision that's named is behind the plan's.
 
 pub data Leg is Json {
   to: Corner,
@@ -28,7 +29,7 @@ pub data Wish { from: Corner, leg: Leg, cycle: Int }
 
 pub type Change =
   | add(Street)
-  | replace(Pick, Street)
+  | replace(Pick, Street, Age?)
   | remove(Pick)
   | set_cycle(ShortCycle)
   | toggle(Pick)
@@ -67,7 +68,8 @@ pub fn Plan.apply(edit self, change: Change) -> Bool {
   var next = Plan { ..copy self, revision: @revision + 1 }
   match change {
     :add(street) => next.streets.push(street)
-    :replace(pick, street) => {
+    :replace(pick, street, age) => {
+      if age is some(behind) and behind != 0 { return false }
       if @streets.is_empty() { return false }
       next.streets[pick % @streets.size] = street
     }

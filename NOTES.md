@@ -27,6 +27,7 @@
 14. A merge changes nothing about a street or a link but the junctions that it passes. Even their ids
     stay.
 15. A merge happens in full or not at all.
+16. A street's replacement that names a revision never overwrites a change made since that revision.
 
 ## Other rules
 - Staff manage towns, accounts and duties. They see a town's plans only if they're given a duty there.
@@ -84,6 +85,8 @@
   junction leaves the plan and comes back.
 - Every change to a draft starts a new revision. That includes a choice of master, and a new name
   for a junction that it passes, but not giving a junction the name that it has.
+- A replacement whose `revision` isn't the plan's gets `plan_changed`. That comes after `plan_approved`,
+  and before 404 for a missing street. With no `revision` it isn't checked, and a null one gets 400.
 - A plan with no streets can't be approved, and an approved plan can't be deleted. A town may have
   several approved plans, and they aren't compared with each other.
 - Junctions' names are unique in a town, and streets' names in a plan. A junction's new name shows

@@ -137,7 +137,7 @@ Under `/towns/:town/plans/:plan`:
 | Who | Route | Body, or what it shows |
 |-|-|-|
 | Member | `GET /streets` | Each street and its links |
-| Engineer | `POST /streets`; `PUT`, `DELETE /streets/:street` | `name`, `cycle`, `start`, and `links` of `to`, `offset`, and optionally `wanted_offset`, `tolerance`, `priority` and `is_dropped` |
+| Engineer | `POST /streets`; `PUT`, `DELETE /streets/:street` | `name`, `cycle`, `start`, and `links` of `to`, `offset`, and optionally `wanted_offset`, `tolerance`, `priority` and `is_dropped`. A `PUT` may name the plan's `revision` as it was read, and gets `plan_changed` if the plan is at any other |
 | Engineer | `PUT /cycle` | `cycle`, and optionally the ids of the `streets` to change, or else all |
 | Engineer | `PATCH /links/:link` | `tolerance`, `is_dropped` or both |
 | Engineer | `POST /masters` | The `junction` that's to be its group's master |

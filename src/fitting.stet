@@ -107,12 +107,7 @@ fn save_fit(engineer: Engineer, edit tx: Tx, plan: Int, seen: FitToSave) -> FitV
     }
   }
 
-  revision = plans.find(engineer.member, edit tx, plan).revision
-  draft = engineer.open_draft(edit tx, plan)
-  if revision != seen.revision {
-    fail error.conflict("the plan is now at revision {revision}", code: "plan_changed")
-  }
-
+  draft = plans.open_draft_at(engineer, edit tx, plan, seen.revision)
   fit = Fit.of(network_to_fit(draft.member, edit tx, plan), seen.cycle)
   save_offsets(draft, edit tx, fit)
   if seen.cycle is some(cycle) { tx.execute("update {draft.streets()} set cycle = {cycle}") }

@@ -9,7 +9,7 @@ import server/owned
 import server/row
 import server/row_ids { Id }
 import server/verbs { Verbs }
-import ./access { Engineer, Login, Member, Plans }
+import ./access { Draft, Engineer, Login, Member, Plans }
 import ./layout
 import ./names { Name }
 
@@ -42,6 +42,17 @@ fn list_plans(member: Member, edit tx: Tx, paging: owned.Wanted<100>) -> Page<Pl
 
 pub fn find(member: Member, edit tx: Tx, plan: Int) -> Plan {
   error.found(tx.find<Plan>(member.plans(), plan))
+}
+
+// Like `Engineer.open_draft`, but fails if the plan isn't at the revision that the engineer saw.
+pub fn open_draft_at(engineer: Engineer, edit tx: Tx, plan: Int, seen: Int?) -> Draft {
+  revision = find(engineer.member, edit tx, plan).revision
+  draft = engineer.open_draft(edit tx, plan)
+  if seen is some(named) and named != revision {
+    fail error.conflict("the plan is now at revision {revision}", code: "plan_changed")
+  }
+
+  draft
 }
 
 data NewPlan is Json { name: Name, copy_of: Int? = none }

@@ -1,5 +1,6 @@
 // Engineers enter a street as the junctions along it, with the offset from each to the next.
 import error
+import format
 import json { Json }
 import server/db { Tx }
 import server/http { Created }
@@ -81,15 +82,25 @@ fn add_street(engineer: Engineer, edit tx: Tx, plan: Int, new: NewStreet) -> Cre
   Created(lay_links(draft, edit tx, street, new))
 }
 
+// `revision` is the plan's, as the engineer read it.
+data Replacement { street: format.Flat<NewStreet>, revision: Int? = none }
+Replacement is Json { null_is_none = false }
+
 // The street keeps its place among the others, and its links get new ids.
 fn replace_street(
   engineer: Engineer,
   edit tx: Tx,
   plan: Int,
   street: Int,
-  new: NewStreet,
+  asked: Replacement,
 ) -> StreetView {
-  draft = engineer.open_draft(edit tx, plan)
+  // If the engineer named a revision, the plan was at it.
+  claim if succeeds and asked.revision is some(seen) {
+    any plans.find(_, _, id) returned found { id == plan and found.revision == seen }
+  }
+
+  draft = plans.open_draft_at(engineer, edit tx, plan, asked.revision)
+  new = asked.street.value
   saved = error.found(tx.execute_one<Street>("""
     update {draft.streets()} set name = {new.name}, cycle = {new.cycle} where id = {street}
     returning id, name, cycle

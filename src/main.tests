@@ -1109,6 +1109,28 @@ test "a fit is saved with its cycle, for every street, as one revision" {
   })
 }
 
+test "a cycle that's misspelled or misplaced in a query doesn't get the fit of another cycle" {
+  with_server(() => {
+    (town, plan) = first_town()
+    town.add_wave(plan, 90, 0, 1, [(2, 42, 3)])
+    town.add_wave(plan, 90, 0, 2, [(1, 42, 3)])
+    expect fitted(town.engineer.get("{plan}/fit")) == ["45", "45"]
+    expect fitted(town.engineer.get("{plan}/fit?cycle=84")) == ["42", "42"]
+
+    for path in ["fit?cylce=84", "fit?Cycle=84", "fit/cycles?from=84&to=85&step=2"] {
+      expect town.engineer.get("{plan}/{path}").status() == 400
+    }
+
+    for body in [`{"revision":2}`, `{"revision":2,"cycle":84}`] {
+      expect town.engineer.post("{plan}/fit?cycle=84", body).status() == 400
+    }
+
+    expect revisions(town) == "2" and save_fit(town.engineer, plan, 2, 84).status() == 200
+    expect town.offsets(plan) == ["42 of 42±3", "42 of 42±3"]
+    expect cycles(town, plan) == [84, 84] and revisions(town) == "3"
+  })
+}
+
 test "a fit drops nothing, and leaves a dropped link as it is" {
   with_server(() => {
     (town, plan) = first_town()

@@ -1131,6 +1131,39 @@ test "a cycle that's misspelled or misplaced in a query doesn't get the fit of a
   })
 }
 
+type Parameter = Text where 1 <= it.char_count() <= 8
+
+test "no fit's route ignores a query parameter, and its refusal names it" (drawn: Parameter) {
+  with_server(() => {
+    (town, plan) = town_with_two_ways()
+    before = snapshot(town, [plan])
+    routes: List<(Text, Text, List<Text>)> = [
+      ("POST", "fit", []),
+      ("GET", "fit", ["cycle"]),
+      ("GET", "fit/cycles", ["from", "to"]),
+    ]
+
+    for (method, path, known) in routes {
+      body = if method == "POST" { `{"revision":2}` } else { "" }
+      rest = known.map(name => "{name}=84").join("&")
+      for name in [drawn[..], "cycle", "from", "revision"].filter(name => not known.has(name)) {
+        sent = name.percent_encode()
+        for query in ["{sent}=84", "{sent}=&{rest}", "{rest}&{sent}"] {
+          reply = town.engineer.call(method, "{plan}/{path}?{query}", body)
+          expect reply.status() == 400 and reply.text_at("field") == name
+        }
+      }
+    }
+
+    expect snapshot(town, [plan]) == before
+    expect town.engineer.get("{plan}/fit?cylce=84").text_at("error").contains("cylce")
+
+    // An escaped name is the same name, and an empty query has no parameter.
+    expect fitted(town.engineer.get("{plan}/fit?%63ycle=84&")) == ["41", "43"]
+    expect town.engineer.post("{plan}/fit?", `{"revision":2}`).status() == 200
+  })
+}
+
 test "a fit drops nothing, and leaves a dropped link as it is" {
   with_server(() => {
     (town, plan) = first_town()

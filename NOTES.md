@@ -65,6 +65,9 @@
 - A misfit's `needs` is shown even if the link can't be given that tolerance.
 - Saving a fit starts one revision, even if no offset changes. It drops nothing, and links keep their
   ids. A misfit goes back to its wanted offset, and a dropped link keeps the offset that it has.
+- Saving a fit takes no query parameter, showing one takes only `cycle`, and a search only `from` and
+  `to`. Any other gets 400 `unknown_name`, even with no value, and is named in `error` and `field`.
+  Other routes ignore the parameters that they don't know.
 - A fit that can't be saved gets `plan_approved` before `plan_changed`, and that before `too_large`.
 - Only a plan of up to 1,000 links, dropped or not, is fitted, and a search tries up to 61 cycle
   lengths. Each answers within 10 s.

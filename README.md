@@ -151,7 +151,8 @@ Under `/towns/:town/plans/:plan`:
 
 A refusal has an `error`. A 409 may have the `code` `cycle_clash`, `loop_mismatch`, `plan_changed`,
 `plan_approved`, `plan_empty`, `junction_in_use`, `over_quota`, `too_large`, `admin_account` or
-`account_closed`, and a 400 `self_link`, `bad_tolerance`, `unknown_junction` or `unknown_street`.
+`account_closed`, and a 400 `self_link`, `bad_tolerance`, `unknown_junction`, `unknown_street` or
+`unknown_name`. The last is for a body's field, or a fit's query parameter, that the route doesn't take.
 
 ## What's proved
 The numbers are those of the rules in NOTES.md, and each row says which part of its rule is proved.

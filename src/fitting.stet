@@ -12,6 +12,7 @@ import ./layout
 import ./mismatches
 import ./network { Cycle, Link, Network, Offset }
 import ./plans
+import ./queries { Only }
 import ./waves { Waves }
 
 const max_links = 1000
@@ -68,8 +69,9 @@ fn network_to_fit(member: Member, edit tx: Tx, plan: Int) -> Network {
 }
 
 data AtCycle is http.Query { cycle: Cycle? = none }
+AtCycle is queries.Names { names = ["cycle"] }
 
-fn show_fit(member: Member, edit tx: Tx, plan: Int, at: AtCycle) -> FitView {
+fn show_fit(member: Member, edit tx: Tx, plan: Int, _: Only<AtCycle>, at: AtCycle) -> FitView {
   claim if succeeds {
     any layout.network_of(_, _, id) returned network {
       id == plan and result.is_about(network.links)
@@ -82,7 +84,16 @@ fn show_fit(member: Member, edit tx: Tx, plan: Int, at: AtCycle) -> FitView {
 
 data FitToSave is Json { revision: Int, cycle: Cycle? = none }
 
-fn save_fit(engineer: Engineer, edit tx: Tx, plan: Int, seen: FitToSave) -> FitView {
+type NoQuery {}
+NoQuery is queries.Names { names = [] }
+
+fn save_fit(
+  engineer: Engineer,
+  edit tx: Tx,
+  plan: Int,
+  _: Only<NoQuery>,
+  seen: FitToSave,
+) -> FitView {
   // It's only saved in this plan's draft, which was at the revision that the engineer named.
   claim before save_offsets(draft, _, _) {
     draft.id == plan
@@ -137,6 +148,8 @@ fn save_offsets(draft: Draft, edit tx: Tx, fit: Fit) {
 data Lengths is http.Query { from: Cycle, to: Cycle }
   where 0 <= to - from < max_lengths, "needs 1 to 61 lengths between from and to"
 
+Lengths is queries.Names { names = ["from", "to"] }
+
 data Candidate is Json { cycle: Cycle, misfits: Int, total_shift: Int }
 data Candidates is Json { revision: Int, items: List<Candidate> }
 
@@ -147,7 +160,7 @@ spec fn Candidate.is_no_worse_than(self, other: Candidate) -> Bool {
 }
 
 // This can take seconds, so it gives up its connection first, and fits on helper threads.
-fn search_cycles(member: Member, plan: Int, lengths: Lengths) -> Candidates {
+fn search_cycles(member: Member, plan: Int, _: Only<Lengths>, lengths: Lengths) -> Candidates {
   // It lists each length once, and the best first.
   claim if succeeds {
     result.items.size == lengths.to - lengths.from + 1

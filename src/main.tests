@@ -2143,6 +2143,22 @@ test "whichever route has changed a plan, a replacement from the revision before
   })
 }
 
+test "a write of over 64 KiB gets 413, and isn't saved" {
+  with_server(() => {
+    (town, plan) = first_town()
+    town.add_street(plan, ring(20, 25))
+    engineer = each(town.engineer, town.engineer.with_header("idempotency-key", "k"))
+    (list, body) = ("{town.path}/plans", named("x").pad_end(65_537))
+    expect engineer.post(list, body).status() == 413
+    expect town.reviewer.post("{plan}/approval", `{"revision":1}`.pad_end(65_537)).status() == 413
+    expect admin().post("/towns", body).status() == 413
+    expect anonymous().post(list, body).status() == 401
+
+    expect column(town.engineer.get(list), "status") == `"draft"`
+    expect engineer.post(list, named("x").pad_end(65_536)).status() == 201
+  })
+}
+
 test "a read that had begun shows nothing once its account is closed" {
   with_server(() => {
     (town, plan) = town_with_mismatch()

@@ -1,0 +1,36 @@
+#!/usr/bin/env python3
+"""Sends the built server writes at the limit of a body's size, and past it, whole and in chunks."""
+import itertools
+
+from largest_plans import ADMIN, Town, connection, serving
+
+MAX_BODY = 65_536
+
+
+def status_of(token, path, text, size, is_chunked, has_key):
+    body = text.ljust(size).encode()
+    headers = {"authorization": f"Bearer {token}", "content-type": "application/json"}
+    if has_key:
+        headers["idempotency-key"] = f"{size}-{is_chunked}"
+    chunks = (body[at : at + 4096] for at in range(0, size, 4096))
+    connection.request("POST", path, chunks if is_chunked else body, headers)
+    status = connection.getresponse().status
+    connection.close()
+    return status
+
+
+with serving():
+    for manner in itertools.product([False, True], repeat=2):
+        town = Town(size=2)
+        plan, plans = town.enter("plan", [town.junctions]), f"{town.path}/plans"
+        for write in [
+            (town.engineer, plans, '{"name":"x"}'),
+            (town.reviewer, f"{plan}/approval", '{"revision":1}'),
+            (ADMIN, "/towns", '{"name":"x"}'),
+        ]:
+            before = town.send("GET", plans)
+            for size in [MAX_BODY + 1, 100 * MAX_BODY]:
+                status = status_of(*write, size, *manner)
+                assert status == 413, (write[1], size, manner, status)
+            assert town.send("GET", plans) == before
+            assert status_of(*write, MAX_BODY, *manner) == (200 if "approval" in write[1] else 201)

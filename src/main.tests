@@ -2159,6 +2159,24 @@ test "a write of over 64 KiB gets 413, and isn't saved" {
   })
 }
 
+test "every route that writes takes 64 KiB, and refuses a byte more from anyone" {
+  with_server(() => {
+    (town, plan) = town_with_mismatch()
+    _ = town.set_dropped(plan, 2, true)
+    job = each("staff", "engineer", "reviewer")
+    (writer, stranger) = (hire(town, job).client, add_member("ann").client)
+    for (method, path, body) in writes_by(job) {
+      before = snapshot(town, [plan]) + [admin().get("/accounts").body]
+      for (caller, status) in [(writer, 413), (stranger, 413), (anonymous(), 401)] {
+        expect caller.call(method, path, body.pad_end(65_537)).status() == status
+      }
+
+      expect snapshot(town, [plan]) + [admin().get("/accounts").body] == before
+      expect writer.call(method, path, body.pad_end(65_536)).status() < 300
+    }
+  })
+}
+
 test "a read that had begun shows nothing once its account is closed" {
   with_server(() => {
     (town, plan) = town_with_mismatch()

@@ -113,6 +113,8 @@
 - A cycle is 1 to 3,600 s, an offset -3,600 to 3,600 s, and a priority 0 (the default) to 1,000,000.
 - A name has 1 to 100 characters, and a request up to 64 KiB. A town can have 10,000 junctions and
   10,000 plans, and a plan 5,000 links.
+- A write with a larger body gets 413. That comes after 401, and after 403 on a route for staff, but
+  before any refusal for the caller's town or duty.
 - A town's share of the server has no further limit.
 - Ids count up across all towns, so gaps may tell a town how much the others have entered in all.
 - No other program writes to the database.

@@ -57,6 +57,8 @@ claim never uses tables.OfTenant.writable except [
   access.Reviewer.approve,
 ]
 
+const max_body = 65_536
+
 fn add_routes(edit router: http.Router<Login>) {
   accounts.add_routes(edit router)
   towns.add_routes(edit router)
@@ -77,6 +79,28 @@ fn add_routes(edit router: http.Router<Login>) {
   router.health("/healthz", () => true)
 }
 
+// The usual order of refusals, except that a write's 413 comes before its caller is admitted. For a
+// body that's too large, the library would do that in a read-only transaction, where the locks in
+// access.stet fail with 500.
+data SizeFirst {}
+
+SizeFirst is http.Order<Login> {
+  fn answer(
+    self,
+    edit arrived: http.Arrived<Login>,
+    steps: http.OrderSteps<Login>,
+  ) -> http.Response {
+    arrived.require_path()
+    route = arrived.require_route()
+    if route.writes {
+      arrived.require_caller()
+      arrived.read_body(steps, max_body)
+    }
+
+    arrived.run(steps, route)
+  }
+}
+
 // HOSTS lists the names that the server answers to, and DATABASE_URL names the database.
 fn main() {
   system.private_file_modes()  // so that this machine's other users can't read what it saves
@@ -87,7 +111,7 @@ fn main() {
     fail config.invalid("ADMIN_TOKEN", "it's under 16 bytes, so it could be guessed")
   }
 
-  http_config = http.Config { max_body: 65_536, staff_role: Int(Role.staff) }
+  http_config = http.Config { max_body, staff_role: Int(Role.staff) }
 
   // Check the settings first, since a migration can't be undone.
   http_config.validate(host)
@@ -107,6 +131,7 @@ fn main() {
         request => access.sign_in(request, admin_token),
         http.json_errors,
         add_routes,
+        order: SizeFirst {},
       )
     }
   })

@@ -2165,9 +2165,10 @@ test "every route that writes takes 64 KiB, and refuses a byte more from anyone"
     _ = town.set_dropped(plan, 2, true)
     job = each("staff", "engineer", "reviewer")
     (writer, stranger) = (hire(town, job).client, add_member("ann").client)
+    for_stranger = if job == "staff" { 403 } else { 413 }
     for (method, path, body) in writes_by(job) {
       before = snapshot(town, [plan]) + [admin().get("/accounts").body]
-      for (caller, status) in [(writer, 413), (stranger, 413), (anonymous(), 401)] {
+      for (caller, status) in [(writer, 413), (stranger, for_stranger), (anonymous(), 401)] {
         expect caller.call(method, path, body.pad_end(65_537)).status() == status
       }
 

@@ -140,7 +140,17 @@ fn admit_member(by: SignedIn<Login>, given: InTown, edit tx: Tx) -> Member {
     fail e
   }
 
+  prefer_indexes(edit tx)
   Member { town, duty: membership.duty }
+}
+
+// Postgres would read a whole table for each lookup if its statistics suggest that most rows match,
+// or if it has kept a query plan from when the table was small. This stops that for the rest of the
+// transaction. A scan that can't be avoided then looks costly enough to compile, so `jit` goes too.
+pub fn prefer_indexes(edit tx: Tx) {
+  _ = tx.one<Text>(
+    "select set_config('enable_seqscan', 'off', true) || set_config('jit', 'off', true)"
+  )
 }
 
 fn admit_for(duty: Duty, by: SignedIn<Login>, given: InTown, edit tx: Tx) -> Member {

@@ -409,5 +409,45 @@ pub Migrations is db.Schema {
       "link",
       "new.offset_seconds - new.shift = old.offset_seconds - old.shift",
     ),
+
+    // Every statement names the town. If Postgres hasn't counted that town's rows, it may take any
+    // index that begins with it, and read them all for each lookup. So streets and links have no
+    // such index, and junctions and plans only the one that finds an id. A plan or a street has one
+    // town.
+    db.step(
+      "index_junction_name",
+      "create unique index concurrently if not exists junction_name on junction (name, town_id)",
+    ),
+    db.step(
+      "index_street_name",
+      "create unique index concurrently if not exists street_name on street (plan_id, name)",
+    ),
+    db.step(
+      "index_street_town",
+      "create unique index concurrently if not exists street_town on street (id, town_id)",
+    ),
+    db.step(
+      "index_link_position",
+      "create unique index concurrently if not exists link_position on link (street_id, position)",
+    ),
+    db.step(
+      "drop_junction_by_town_and_name",
+      "alter table junction drop constraint junction_town_id_name_key",
+    ).ignorable(),
+
+    // The foreign key is added again as it was, since it's tied to an index that goes.
+    db.step(
+      "drop_street_and_link_by_town",
+      """
+        alter table link
+          drop constraint link_town_id_street_id_position_key,
+          drop constraint link_town_id_street_id_fkey;
+        alter table street
+          drop constraint street_town_id_plan_id_name_key,
+          drop constraint street_town_id_id_key;
+        alter table link add constraint link_town_id_street_id_fkey
+          foreign key (town_id, street_id) references street (town_id, id) on delete cascade
+        """,
+    ).ignorable(),
   ]
 }

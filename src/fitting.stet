@@ -173,6 +173,7 @@ fn search_cycles(member: Member, plan: Int, _: Only<Lengths>, lengths: Lengths) 
   }
 
   (revision, network) = db.snapshot(tx => {
+    access.prefer_indexes(edit tx)
     (plans.find(member, edit tx, plan).revision, network_to_fit(member, edit tx, plan))
   })
 

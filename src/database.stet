@@ -449,5 +449,38 @@ pub Migrations is db.Schema {
           foreign key (town_id, street_id) references street (town_id, id) on delete cascade
         """,
     ).ignorable(),
+
+    // These three say the same as the rules that they replace, whose join could read every town's
+    // plans for each street.
+    db_rules.on_insert(
+      "new_link_is_in_draft",
+      "link",
+      """
+        not exists (
+          select 1 from plan
+          where id = (select plan_id from street where id = new.street_id) and status = 'approved')
+        """,
+    ).ignorable(),
+    db_rules.on_update(
+      "changed_link_was_in_draft",
+      "link",
+      """
+        not exists (
+          select 1 from plan
+          where id = (select plan_id from street where id = old.street_id) and status = 'approved')
+        """,
+    ).ignorable(),
+    db_rules.on_delete(
+      "removed_link_was_in_draft",
+      "link",
+      """
+        not exists (
+          select 1 from plan
+          where id = (select plan_id from street where id = old.street_id) and status = 'approved')
+        """,
+    ).ignorable(),
+    db_rules.drop("link_is_added_in_draft").ignorable(),
+    db_rules.drop("link_is_changed_in_draft").ignorable(),
+    db_rules.drop("link_is_removed_in_draft").ignorable(),
   ]
 }

@@ -1867,9 +1867,9 @@ test "the database itself refuses to change an approved plan" {
     breaks("street_is_added_in_draft", ["insert into street values (9, 1, 1, 'New', 90)"])
     breaks("street_is_changed_in_draft", ["update street set cycle = 80"])
     breaks("street_is_removed_in_draft", ["delete from street"])
-    breaks("link_is_added_in_draft", ["insert into link values (9, 1, 1, 2, 4, 1, 7, 0, false)"])
-    breaks("link_is_changed_in_draft", ["update link set is_dropped = false"])
-    breaks("link_is_removed_in_draft", ["delete from link"])
+    breaks("new_link_is_in_draft", ["insert into link values (9, 1, 1, 2, 4, 1, 7, 0, false)"])
+    breaks("changed_link_was_in_draft", ["update link set is_dropped = false"])
+    breaks("removed_link_was_in_draft", ["delete from link"])
     breaks("approved_light_is_final", ["update approved_light set name = 'New'"])
     breaks("approved_light_is_kept", ["delete from approved_light"])
 
@@ -1894,6 +1894,22 @@ test "the database keeps each offset within its tolerance of a wanted offset tha
     expect outcome_of(["update link set offset_seconds = 18, shift = -2"]) == "it was saved"
     breaks_check("update link set tolerance = 1")
     expect town.offsets(plan) == ["18 of 20±2"]
+  })
+}
+
+test "the database refuses a repeated name or position, and a link on another town's street" {
+  with_server(() => {
+    _ = town_with_mismatch()
+    _ = add_town("Wels").add_junctions(["Y", "Z"])
+    repeats: List<sql.Statement> = [
+      "update junction set name = 'A' where id = 2",
+      "update street set name = 'North'",
+      "update link set position = 0",
+    ]
+    for statement in repeats { expect outcome_of([statement]) == "it already exists" }
+
+    expect outcome_of(["insert into link values (9, 2, 1, 5, 7, 8, 0, 0, false)"])
+      == "a link to another record doesn't allow this change"
   })
 }
 
@@ -1999,7 +2015,7 @@ test "the database refuses an approval that isn't a reviewer's, or that changes 
       "update plan set chosen_masters = array[2]",
       greens,
     )
-    breaks_along("link_is_changed_in_draft", "update link set priority = 9", greens)
+    breaks_along("changed_link_was_in_draft", "update link set priority = 9", greens)
     breaks(
       "approved_lights_have_their_names",
       approval_with(greens) + ["update junction set name = 'Z' where id = 1"],

@@ -6,7 +6,7 @@ the query plans that they made while the town was small.
 """
 import time
 
-from largest_plans import CYCLE, Town, psql, serving
+from largest_plans import CYCLE, Town, connection, psql, serving
 
 TABLES = ["junction", "plan", "street", "link", "approved_light"]
 STREETS = 1000
@@ -26,24 +26,22 @@ HISTORIES = [
 ]
 
 
+def fill(statements):
+    """Adds rows that the routes would take minutes to enter."""
+    psql(f"set enable_seqscan = off; set jit = off; {statements}")
+
+
 def add_history(towns, plans, streets, links):
-    psql(f"""
+    """Each plan's streets lie end to end, along its town's junctions."""
+    fill(f"""
         insert into town (name) select n from generate_series(1, {towns}) n;
         insert into junction (town_id, name)
         select id, n from town, generate_series(0, {streets * links}) n order by id, n;
-        insert into plan (town_id, name) select id, n from town, generate_series(1, {plans}) n""")
-    add_chains("true", streets, links)
-
-
-def add_chains(which_plans, streets, links):
-    """Lays streets end to end, along their town's junctions. The routes would take minutes."""
-    psql(f"""
-        set enable_seqscan = off;
-        set jit = off;
+        insert into plan (town_id, name) select id, n from town, generate_series(1, {plans}) n;
         with added as (
           insert into street (town_id, plan_id, name, cycle)
           select town_id, id, n, {CYCLE} from plan, generate_series(0, {streets} - 1) n
-          where {which_plans} order by id, n returning *)
+          order by id, n returning *)
         insert into link
           (town_id, street_id, position, from_id, to_id, offset_seconds, priority, is_dropped)
         select town_id, id, n, start + n, start + n + 1, 5, 0, false
@@ -84,9 +82,7 @@ def grow():
 
     large = town.add_plan(name="large")
     town_id, plan_id = town.path.split("/")[-1], large.split("/")[-1]
-    psql(f"""
-        set enable_seqscan = off;
-        set jit = off;
+    fill(f"""
         with ends as (
           insert into junction (town_id, name)
           select {town_id}, n from generate_series(1, {STREETS}) n returning id, name),
@@ -104,12 +100,11 @@ for history in HISTORIES:
     psql("set client_min_messages = warning; drop schema public cascade; create schema public")
     with serving():
         psql("".join(f"alter table {table} set (autovacuum_enabled = false);" for table in TABLES))
-    add_history(*history)
-    psql(f"analyze {', '.join(TABLES)}")
-
-    before = rows_and_pages_read()
-    with serving():
+        add_history(*history)
+        psql(f"analyze {', '.join(TABLES)}")
+        before = rows_and_pages_read()
         grow()
+        connection.close()  # so that the server needn't wait for it
     costs[history] = (rows_and_pages_read() - before) // (STREETS * (1 + COPIES))
 
 # To read even one plan's streets again for each link would add about 1,000.

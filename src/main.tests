@@ -301,6 +301,66 @@ test "a stray space doesn't make a second junction, which would hide a loop" {
   })
 }
 
+test "a filler, a kind of dash or a space by punctuation doesn't make a second name" {
+  with_server(() => {
+    (town, plan) = first_town()
+    town.add_street(plan, street("Ring", 90, 1, [(2, 10, 0)]))
+    for name in [
+      "Bahnhof", "St. Pölten", "A / B", "Karl-Marx-Platz", "bahnhof", "St Pölten",
+      "Karl Marx Platz", "B1 23", "B12 3", "-",
+    ] {
+      expect town.engineer.post("{town.path}/junctions", named(name)).text_at("name") == name
+      added = town.engineer.post("{plan}/streets", street(name, 90, 1, [(2, 10, 0)]))
+      expect added.text_at("name") == name
+    }
+
+    before = snapshot(town, [plan])
+    for name in [
+      "Bahnhof\u{3164}",
+      "Bahnhof\u{115f}",
+      "Bahnhof\u{180b}",
+      "Bahnhof\u{ffa0}",
+      "Bahnhof\u{e0020}",
+      "Bahnhof\u{e0100}",
+      "St.Pölten",
+      "A/B",
+      "Karl\u{2011}Marx\u{2011}Platz",
+      "Karl \u{2013} Marx \u{2013} Platz",
+    ] {
+      expect statuses_of_naming(town, plan, name) == [409, 409, 409, 409]
+    }
+
+    expect snapshot(town, [plan]) == before
+  })
+}
+
+// Gives the name to a new junction, to junction 1, to a new street and to street 1.
+fn statuses_of_naming(town: clients.Town, plan: Str, name: Str) -> List<Int> {
+  body = street(name, 90, 1, [(2, 10, 0)])
+  [
+    town.engineer.post("{town.path}/junctions", named(name)).status(),
+    town.rename(1, name).status(),
+    town.engineer.post("{plan}/streets", body).status(),
+    town.engineer.put("{plan}/streets/1", body).status(),
+  ]
+}
+
+test "nothing is given a name that shows nothing" {
+  with_server(() => {
+    (town, plan) = town_with_mismatch()
+    before = snapshot(town, [plan])
+    for name in ["\u{3164}", "\u{ad}", "\u{200e}", "\u{1}", " \u{ad}", "\u{a0}"] {
+      account = json.object().put("name", name).put("role", "member").finish()
+      expect statuses_of_naming(town, plan, name) == [400, 400, 400, 400]
+      expect town.engineer.post("{town.path}/plans", named(name)).status() == 400
+      expect admin().post("/towns", named(name)).status() == 400
+      expect admin().post("/accounts", account).status() == 400
+    }
+
+    expect snapshot(town, [plan]) == before
+  })
+}
+
 // One of the ways that "Am Brückl" may arrive, when it's typed or pasted.
 type Spelling = [Variant; 5]
 type Variant = Int where 0 <= it <= 3
@@ -823,6 +883,55 @@ test "names that looked alike before the upgrade stay, and get no third" {
     expect town.rename(2, "A ").status() == 200 and town.rename(1, "Z").status() == 200
     expect town.rename(3, "A").status() == 409
   })
+}
+
+test "names that a wider rule would refuse stay, and their plan is edited, copied and approved" {
+  rows: Sql = """
+    insert into town (name) values (chr(173));
+    insert into account (name, role, token_hash) values (chr(173), 'member', sha256('old-2'));
+    insert into membership values (1, 1, 'engineer'), (1, 2, 'reviewer');
+    insert into junction (town_id, name) values (1, 'St. Pölten'), (1, 'St.Pölten'), (1, chr(173));
+    insert into plan (town_id, name) values (1, chr(173)), (1, 'Night');
+    insert into street (town_id, plan_id, name, cycle)
+      values (1, 1, 'A / B', 90), (1, 1, 'A/B', 90), (1, 1, chr(173), 90), (1, 2, 'A - B', 60);
+    insert into link (town_id, street_id, position, from_id, to_id, offset_seconds, priority, is_dropped)
+      select 1, id, 0, 1, 2, 10, 0, false from street
+    """
+  approval: Sql = """
+    insert into approved_light values (1, 2, 1, 'St. Pölten', 0), (1, 2, 2, 'St.Pölten', 10);
+    update plan set status = 'approved', approved_by = 2, approved_at = now() where id = 2
+    """
+  test_db.run(main, database.Migrations.steps[..51], inserts: [rows, approval], () => {
+    town = clients.Town {
+      path: "/towns/1",
+      engineer: admin(),
+      reviewer: with_token("Rudi", "old-2"),
+    }
+
+    (draft, approved) = ("/towns/1/plans/1", "/towns/1/plans/2")
+    expect names_at("/towns", "items") == ["\u{ad}"]
+    expect names_at("/accounts", "items") == ["admin", "\u{ad}"]
+    expect names_at("/towns/1/plans", "items") == ["\u{ad}", "Night"]
+    expect names_at("/towns/1/junctions", "items") == ["St. Pölten", "St.Pölten", "\u{ad}"]
+    expect town.timings(approved) == ["60: St. Pölten*0 St.Pölten10"]
+
+    for (id, name, status) in [(2, "A/B", 200), (2, "A /B", 409), (3, "\u{ad}", 400)] {
+      body = street(name, 90, 1, [(2, 10, 5)])
+      expect town.engineer.put("{draft}/streets/{id}", body).status() == status
+    }
+
+    expect town.engineer.post("/towns/1/junctions", named("St . Pölten")).status() == 409
+    for plan in [draft, town.add_copy(draft)] {
+      expect names_at("{plan}/streets", "streets") == ["A / B", "A/B", "\u{ad}"]
+    }
+
+    expect approve(town.reviewer, draft, 1).status() == 200
+  })
+}
+
+fn names_at(path: Str, list: Str) -> List<Text> {
+  reply = admin().get(path)
+  List.filled_by(reply.int_at("{list}.size"), at => reply.text_at("{list}.{at}.name"))
 }
 
 test "when an approval races a change that breaks a loop, only one of them happens" {

@@ -4,6 +4,7 @@ import keys { FakeKeys }
 import random
 import sql
 import tasks
+import unicode
 import server/access_test { Customer }
 import server/db { Schema }
 import server/request_search
@@ -18,6 +19,7 @@ import ./clients {
   named, refusal, save_fit, street, town_with_mismatch, town_with_approval, approve, with_token,
 }
 import ./model { Change, Corner }
+import ./names { Name }
 
 with scenarios
 
@@ -361,8 +363,8 @@ test "nothing is given a name that shows nothing" {
   })
 }
 
-// One of the ways that "Am Brückl" may arrive, when it's typed or pasted.
-type Spelling = [Variant; 5]
+// One of the ways that "Am Brückl-Ost" may arrive, when it's typed or pasted.
+type Spelling = [Variant; 8]
 type Variant = Int where 0 <= it <= 3
 
 fn am_brueckl(spelling: Spelling) -> Text {
@@ -370,7 +372,10 @@ fn am_brueckl(spelling: Spelling) -> Text {
   gap = [" ", "  ", "\u{a0}", "\t"][spelling[1]]
   umlaut = ["ü", "u\u{308}"][spelling[2] % 2]
   hidden = ["", "\u{ad}", "\u{200b}", "\u{1}"][spelling[3]]
-  "{edges[spelling[0]]}Am{gap}Br{umlaut}{hidden}ckl{edges[spelling[4]]}"
+  sides = ["", " ", "\u{3164}\u{a0}", " \u{e0020} "]
+  dash = ["-", "\u{2011}", "\u{2013}", "\u{2212}"][spelling[5]]
+  joint = "{sides[spelling[6]]}{dash}{sides[spelling[7]]}"
+  "{edges[spelling[0]]}Am{gap}Br{umlaut}{hidden}ckl{joint}Ost{edges[spelling[4]]}"
 }
 
 test "no route saves a junction or a street under a name that looks like another's" (
@@ -384,8 +389,8 @@ test "no route saves a junction or a street under a name that looks like another
     town.add_street(plan, street(taken, 90, 1, [(2, 10, 0)]))
 
     // A difference that can be seen is enough.
-    _ = town.add_junctions(["Am Bruckl", "AmBrückl"])
-    town.add_street(plan, street("Am Bruckl", 90, 3, [(4, 10, 0)]))
+    _ = town.add_junctions(["Am Bruckl-Ost", "AmBrückl-Ost", "Am Brückl Ost"])
+    town.add_street(plan, street("Am Bruckl-Ost", 90, 3, [(4, 10, 0)]))
 
     for spelling in others {
       name = am_brueckl(spelling)
@@ -400,6 +405,39 @@ test "no route saves a junction or a street under a name that looks like another
       expect town.engineer.put("{plan}/streets/1", body).status() == 200
       town.add_street(town.add_plan("Night"), body)
     }
+  })
+}
+
+test "each character counts in a name as Unicode's tables and NOTES.md say" {
+  set_time_limit(5m)
+
+  // The key of "0c0 c 0" for each character c, unless that's just its normal form.
+  var expected = List<Text>()
+  for code in 1..=0x10ffff {
+    c = Char.of(u32(code)) else continue
+    is_spacing = c.is_space() and code != 0x85  // That one counts as a control.
+    is_invisible = unicode.is_default_ignorable(c) or code < 0x20 or 0x7f <= code <= 0x9f
+    if is_spacing {
+      expected.push("{code}: 0 0 0")
+    } else if is_invisible {
+      expected.push("{code}: 00 0")
+    } else if code is 0x2010..=0x2015 | 0x2212 {
+      expected.push("{code}: 0-0-0")
+    } else if c is '.' | '/' | '-' {
+      expected.push("{code}: 0{c}0{c}0")
+    }
+
+    expect (Name.of(" {c}") is none) == (is_spacing or is_invisible)
+  }
+
+  with_server(() => {
+    keys = test_db.rows("""
+      select code || ': ' || name_key(name)
+      from generate_series(1, 1114111) code, lateral (select replace('0c0 c 0', 'c', chr(code)) as name) probe
+      where case when code not between 55296 and 57343 then name_key(name) <> normalize(name) end
+      order by code
+      """)
+    expect keys.map(row => copy (row[0] else "no key")) == expected
   })
 }
 

@@ -94,8 +94,17 @@
   several approved plans, and they aren't compared with each other.
 - Junctions' names are unique in a town, and streets' names in a plan. A junction's new name shows
   in drafts and in later copies, while an approved plan keeps the name that it was approved with.
-- Two such names are the same if they only differ in spacing, in invisible characters or in how an
-  accent was typed. Capitals count. Names are shown as typed, and look-alikes from before this rule stay.
+- Two such names are the same if they only differ in these ways. Capitals count, and names are shown
+  as typed.
+  - The kind or amount of spacing. At either end, or beside `.`, `/` or `-`, it doesn't count at all.
+    Elsewhere a missing space does.
+  - Invisible characters, which are Unicode's default ignorable code points and the controls.
+  - U+2010 to U+2015 or U+2212 in place of `-`.
+  - How an accent was typed.
+- A name of only spacing and invisible characters gets 400 wherever it's entered, even for a street
+  or a junction that has that name already.
+- Names from before these rules stay, and their plans can be copied and approved. Replacing a street
+  under exactly its own name is never refused for a look-alike.
 - A junction that a street passes can't be deleted, except by a merge.
 - A merge has every link that passed the duplicate, dropped or not, pass the junction that stays. It
   deletes the duplicate, which frees its name. Each plan with such a link starts one revision.

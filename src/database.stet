@@ -482,5 +482,44 @@ pub Migrations is db.Schema {
     db_rules.drop("link_is_added_in_draft").ignorable(),
     db_rules.drop("link_is_changed_in_draft").ignorable(),
     db_rules.drop("link_is_removed_in_draft").ignorable(),
+
+    // A key now leaves out all of Unicode's default ignorable code points, has one kind of dash,
+    // and has no spacing beside . / or -. An older build would accept a name that shows nothing.
+    db.step(
+      "widen_name_key",
+      """
+        create or replace function name_key(name text) returns text language sql immutable as $$
+          select normalize(regexp_replace(
+            btrim(regexp_replace(
+              regexp_replace(
+                regexp_replace(name, '[\\u2010-\\u2015\\u2212]', '-', 'g'),
+                '[\\x01-\\x08\\x0e-\\x1f\\x7f-\\x9f\\xad\\u034f\\u061c\\u115f\\u1160\\u17b4\\u17b5'
+                  || '\\u180b-\\u180f\\u200b-\\u200f\\u202a-\\u202e\\u2060-\\u206f\\u3164'
+                  || '\\ufe00-\\ufe0f\\ufeff\\uffa0\\ufff0-\\ufff8\\U0001bca0-\\U0001bca3'
+                  || '\\U0001d173-\\U0001d17a\\U000e0000-\\U000e0fff]',
+                '', 'g'),
+              '[\\t-\\r \\xa0\\u1680\\u2000-\\u200a\\u2028\\u2029\\u202f\\u205f\\u3000]+', ' ', 'g')),
+            ' ?([./-]) ?', '\\1', 'g'))
+        $$
+        """,
+    ).block_rollback(),
+
+    // The columns are made again, since an approved plan would refuse an update of its streets.
+    db.step(
+      "renew_junction_name_key",
+      """
+        alter table junction drop name_key;
+        alter table junction add name_key text not null generated always as (name_key(name)) stored;
+        create index junction_by_name_key on junction (name_key, town_id)
+        """,
+    ),
+    db.step(
+      "renew_street_name_key",
+      """
+        alter table street drop name_key;
+        alter table street add name_key text not null generated always as (name_key(name)) stored;
+        create index street_by_name_key on street (plan_id, name_key)
+        """,
+    ),
   ]
 }

@@ -79,6 +79,7 @@ fn add_street(engineer: Engineer, edit tx: Tx, plan: Int, new: NewStreet) -> Cre
     returning id, name, cycle
     """))
 
+  require_own_name(draft, edit tx, street)
   Created(lay_links(draft, edit tx, street, new))
 }
 
@@ -101,10 +102,14 @@ fn replace_street(
 
   draft = plans.open_draft_at(engineer, edit tx, plan, asked.revision)
   new = asked.street.value
-  saved = error.found(tx.execute_one<Street>("""
+  old_name = error.found(tx.one<Text>("select name from {draft.streets()} where id = {street}"))
+  saved = row.required(tx.execute_one<Street>("""
     update {draft.streets()} set name = {new.name}, cycle = {new.cycle} where id = {street}
     returning id, name, cycle
     """))
+
+  // A look-alike from an earlier release may keep its name.
+  if saved.name != old_name { require_own_name(draft, edit tx, saved) }
 
   tx.execute("delete from {draft.links()} where street_id = {street}")
   lay_links(draft, edit tx, saved, new)
@@ -160,7 +165,6 @@ fn set_tolerance(draft: Draft, edit tx: Tx, link: Int, tolerance: Int) {
 }
 
 fn lay_links(draft: Draft, edit tx: Tx, street: Street, new: NewStreet) -> StreetView {
-  require_own_name(draft, edit tx, street)
   junctions.require_known(draft.member, edit tx, [new.start] + new.links.map(leg => leg.to))
 
   var links = List<NewLink>(), from = new.start

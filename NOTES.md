@@ -1,11 +1,7 @@
 # Notes
 
 ## Open questions about the spec
-- **What should a merge do if an approved plan passes the duplicate?** The ticket has every street
-  move, but rule 6 keeps an approved plan as it was reviewed. So the whole merge gets 409
-  `plan_approved`. An approved plan can't be deleted, so that duplicate can never be merged away. The
-  two can still be merged the other way round, unless approved plans pass both. We could instead move
-  only the drafts, and keep the duplicate, unlisted, for the approved plans.
+None.
 
 ## What must always hold
 1. In an approved plan, the offsets around every loop add up to a whole number of cycles.
@@ -28,6 +24,9 @@
     stay.
 15. A merge happens in full or not at all.
 16. A street's replacement that names a revision never overwrites a change made since that revision.
+17. A request that's refused for its revision, its query, a name or its size changes nothing, not even
+    a revision.
+18. After an upgrade, every saved name and plan reads as before.
 
 ## Other rules
 - Staff manage towns, accounts and duties. They see a town's plans only if they're given a duty there.
@@ -70,7 +69,7 @@
   Other routes ignore the parameters that they don't know.
 - A fit that can't be saved gets `plan_approved` before `plan_changed`, and that before `too_large`.
 - Only a plan of up to 1,000 links, dropped or not, is fitted, and a search tries up to 61 cycle
-  lengths. Each answers within 10 s.
+  lengths. Each answers within 10 s, but for searches that's only promised of one at a time.
 - An engineer may choose a group's master. Until then it's the junction that was entered first.
 - An approved plan never changes. Engineers copy it and change the copy.
 - A reviewer doesn't drop links. They see the suggestion, and an engineer acts on it.
@@ -115,10 +114,12 @@
   1. 404 if the town doesn't have the duplicate, and 400 `unknown_junction` if it doesn't have `into`.
   2. 400 `self_link` if they're the same, or a link of any plan, dropped or not, joins them directly.
   3. 409 `too_large` if more than 100 plans pass the duplicate.
-  4. 409 `plan_approved` if one of those is approved (rule 6).
+  4. 409 `plan_approved` if one of those is approved (rule 6). So that duplicate stays for good.
   5. 409 `cycle_clash` if a plan has the two on different cycles, even by dropped links (rule 2).
 - A merge may take 5 minutes, where other requests get 30 s. The town's other changes wait for it, as
   does ending its engineer's token, and get 503 if their own time runs out.
+- Renames, merges and copies are about as quick in a new town as in a settled one, whatever other towns
+  hold, and however old the database's statistics are.
 - A cycle is 1 to 3,600 s, an offset -3,600 to 3,600 s, and a priority 0 (the default) to 1,000,000.
 - A name has 1 to 100 characters, and a request up to 64 KiB. A town can have 10,000 junctions and
   10,000 plans, and a plan 5,000 links.

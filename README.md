@@ -15,8 +15,8 @@ development database:
 
 `stet release` builds it for production, where it reads `DATABASE_URL`, `ADMIN_TOKEN`, `HOST`, `PORT`
 and `HOSTS` (the names that it answers to). Any number of copies can share a database. It has to be
-in UTF-8. Stop any copies of an earlier release before you upgrade, since that may rewrite two
-tables, and they don't keep all of today's rules. They won't start again afterward.
+in UTF-8. Stop any copies of an earlier release before you upgrade, since that may rewrite or index
+its largest tables, and they don't keep all of today's rules. They won't start again afterward.
 
 ## An example
 In a shell that has the same `ADMIN_TOKEN`, and on an empty database:
@@ -75,7 +75,9 @@ api $RUDI GET $PLAN/timings                     # Green at 0, 20 and 43 s.
 ```
 
 ## A junction that was entered twice
-Streets that cross there don't meet, so their loop goes unchecked. Merge the duplicate into the
+Streets that cross there don't meet, so their loop goes unchecked. A name gets 409 if it only differs
+from another in spacing, invisible characters, the kind of dash or how an accent was typed (NOTES.md).
+Other look-alikes, such as letters of another alphabet, aren't caught. Merge the duplicate into the
 junction that's to stay:
 
 ```sh
@@ -84,7 +86,12 @@ api $EVA POST /towns/1/junctions/4/merge '{"into":1}'   # Returns Bahnhof, and d
 ```
 
 Each plan that passed the duplicate starts a revision, and may show new mismatches. A junction that
-an approved plan passes can only be the one that stays. NOTES.md lists the other refusals.
+an approved plan passes can only be the one that stays. If approved plans pass both, they can't be
+merged, so copy the plan, and in the copy replace the streets that pass the duplicate. NOTES.md lists
+the other refusals.
+
+Make a very large merge at a quiet time. The town's writes queue behind it, and each holds one of the
+database's connections, so enough of them hold up other towns too.
 
 ## Shutting someone out
 Take these steps with `ADMIN_TOKEN`. Until you're done, the person may still act as other staff.
@@ -173,6 +180,7 @@ They all share two gaps:
 | 6 | Only a draft is approved, and only at the revision that the reviewer named. Such a draft isn't refused if it has a street and its loops agree, unless loading it or saving the approval fails. That every change starts a new revision is only tested. | src/approvals.stet |
 | 7 | A caller is only let into a town once their own membership of it has been found. That they then act in that town, and with that duty, is only tested. | src/access.stet |
 | 8 | The server's record of a caller is either account 1 with no stored token, or another account with one. That a token signs in as the right account, and only `ADMIN_TOKEN` as account 1, is only tested. | src/access.stet |
+| 16 | A street's replacement that names a revision only succeeds if the plan was found at that revision. That nobody else changes the plan meanwhile, and that every change starts a new revision, are only tested. | src/streets.stet |
 | Fit | A fit lists just the links that aren't dropped, in order, each at its wanted offset plus its shift. `misfits` and `total_shift` are that list's totals. The shifts, and which links are misfits, are only tested. | src/fitting.stet |
 | Fit | A fit is only saved if the plan was at the revision that the engineer named. That it saves the offsets that it shows is only tested. | src/fitting.stet |
 | Fit | A search lists each cycle length once, by fewest misfits, then least shift, then shortest cycle. That those numbers are right for each length is only tested. | src/fitting.stet |
@@ -229,7 +237,11 @@ The server checks these on every call:
 - That each change to a draft starts a new revision, as does a rename, even in a race with an
   approval. That an approved plan is shown with its saved names, and that the database accepts a
   sound approval. Its timings are worked out again on each read, and not taken from the saved times.
-- That no two junctions of a town, or streets of a plan, get names that look the same.
+- That no two junctions of a town, or streets of a plan, get names that NOTES.md counts as the same,
+  and that no name is blank. Every Unicode character is tried.
+- That a fit's routes refuse other query parameters, that each route that writes refuses a body of
+  over 64 KiB, and that a refusal changes nothing (rule 17). test/large_bodies.py sends chunked ones.
+- That names and plans from earlier releases read as before (rule 18).
 - Signing in, and that the list of accounts shows every token that works (rule 8). It's compared with
   a plain model after generated requests, and every token that was ever issued is tried.
 - That a token saves nothing more once it's replaced or its account is closed (rule 9), on each route
@@ -241,7 +253,8 @@ The server checks these on every call:
 - test/ and slow/ run plans of the largest size, where a request about one plan takes up to about a
   second on four cores. The heaviest is a search of 61 cycles for 1,000 tangled links, which takes
   about 3 s of CPU time. So a dozen of those at once would pass the 10 s that a search may take.
-  test/new_town.py also counts the rows that Postgres reads for a town that it hasn't analyzed yet,
-  and test/most_duties.py lists 100 accounts that each have 2,100 duties.
+  test/most_duties.py lists 100 accounts that each have 2,100 duties.
+- test/new_town.py and test/growing_town.py count what Postgres reads for a town that it hasn't
+  analyzed yet, and slow/new_town_times.py times renames, merges and copies there.
 - slow/largest_merge.py merges a junction that all 5,000 links of 100 plans pass, which takes up to
   a minute.

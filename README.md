@@ -238,7 +238,7 @@ The server checks these on every call:
   approval. That an approved plan is shown with its saved names, and that the database accepts a
   sound approval. Its timings are worked out again on each read, and not taken from the saved times.
 - That no two junctions of a town, or streets of a plan, get names that NOTES.md counts as the same,
-  and that no name is blank. Every Unicode character is tried.
+  and that no new name is blank. Every Unicode character is tried.
 - That a fit's routes refuse other query parameters, that each route that writes refuses a body of
   over 64 KiB, and that a refusal changes nothing (rule 17). test/large_bodies.py sends chunked ones.
 - That names and plans from earlier releases read as before (rule 18).

@@ -136,6 +136,8 @@ pub fn first_town() -> (Town, Text) {
 
 pub fn refusal(reply: Reply) -> Text { "{reply.status()} {reply.text_at("code")}" }
 
+pub fn wording(reply: Reply) -> Text { "{reply.status()} {reply.text_at("error")}" }
+
 pub fn Town.add_street(self, plan: Str, body: Str) {
   expect @engineer.post("{plan}/streets", body).status() == 201
 }

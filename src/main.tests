@@ -17,6 +17,7 @@ import ./account_model
 import ./clients {
   Person, add_account, add_member, add_town, admin, admin_token, at_revision, first_town, fitted,
   named, refusal, save_fit, street, town_with_mismatch, town_with_approval, approve, with_token,
+  wording,
 }
 import ./model { Change, Corner }
 import ./names { Name }
@@ -347,6 +348,25 @@ fn statuses_of_naming(town: clients.Town, plan: Str, name: Str) -> List<Int> {
   ]
 }
 
+test "a look-alike's refusal says who has the name, and a name has up to 100 characters" {
+  with_server(() => {
+    (town, plan) = first_town()
+    (junctions, streets) = ("{town.path}/junctions", "{plan}/streets")
+    expect town.add_junctions(["St. Pölten"]) == [7]
+    town.add_street(plan, street("St. Pölten", 90, 1, [(2, 10, 0)]))
+    expect wording(town.engineer.post(junctions, named("St.Pölten")))
+      == "409 junction 7 already has that name"
+    expect wording(town.engineer.post(streets, street("St.Pölten", 90, 1, [(2, 10, 0)])))
+      == "409 street 1 already has that name"
+
+    for (length, status) in [(100, 201), (101, 400)] {
+      name = "ß".repeat(length)
+      expect town.engineer.post(junctions, named(name)).status() == status
+      expect town.engineer.post(streets, street(name, 90, 1, [(2, 10, 0)])).status() == status
+    }
+  })
+}
+
 test "nothing is given a name that shows nothing" {
   with_server(() => {
     (town, plan) = town_with_mismatch()
@@ -573,6 +593,25 @@ test "a replacement gets plan_approved before plan_changed, and that before 404"
   })
 }
 
+test "a replacement, a fit and an approval each say why their revision is refused" {
+  with_server(() => {
+    (town, plan) = first_town()
+    body = street("Ring", 90, 1, [(2, 20, 0)])
+    town.add_street(plan, body)
+
+    changed = "409 the plan is now at revision 1"
+    expect wording(town.engineer.put("{plan}/streets/1", at_revision(body, 0))) == changed
+    expect wording(save_fit(town.engineer, plan, 0)) == changed
+    expect wording(approve(town.reviewer, plan, 0)) == changed
+
+    expect approve(town.reviewer, plan, 1).status() == 200
+    approved = "409 an approved plan can't change, so copy it"
+    expect wording(town.engineer.put("{plan}/streets/1", at_revision(body, 0))) == approved
+    expect wording(save_fit(town.engineer, plan, 0)) == approved
+    expect wording(approve(town.reviewer, plan, 0)) == "409 it's already approved"
+  })
+}
+
 test "of engineers who replace a street at once, from the same revision, just one is saved" {
   set_time_limit(5m)
   with_server(() => {
@@ -762,6 +801,20 @@ test "a reviewer approves a plan once its loops agree" {
     kill()
     start([])
     expect town.engineer.get(plan).body == approved.body
+  })
+}
+
+test "an engineer who's made a reviewer approves their own plan, whatever others are approved" {
+  with_server(() => {
+    (town, first) = first_town()
+    second = town.add_plan("Night")
+    town.add_street(first, street("Ring", 90, 1, [(2, 20, 0)]))
+    town.add_street(second, street("Ring", 60, 1, [(2, 20, 0)]))
+    expect approve(town.reviewer, first, 1).status() == 200
+
+    expect admin().put("{town.path}/members/2", `{"duty":"reviewer"}`).status() == 204
+    expect approve(town.engineer, second, 1).int_at("approved_by") == 2
+    expect column(town.reviewer.get("{town.path}/plans"), "status") == `"approved" "approved"`
   })
 }
 
@@ -1244,6 +1297,41 @@ test "a misfit fits once it has the tolerance that it needs, until another link'
   })
 }
 
+test "a misfit is shown what it needs, even if it can't be given that tolerance" {
+  with_server(() => {
+    (town, plan) = first_town()
+    town.add_street(plan, street("North", 90, 1, [(2, 10, 5)]))
+    town.add_street(plan, street("South", 90, 1, [(2, 3595, 0)]))
+    expect town.engineer.get("{plan}/fit").json_at("links.1")
+      == `{"link":2,"offset":3595,"shift":0,"needs":15}`
+    expect refusal(town.set_tolerance(plan, 2, 15)) == "400 bad_tolerance"
+
+    // Only a fit can be tried at another cycle.
+    at_84 = town.engineer.get("{plan}/timings?cycle=84")
+    expect at_84.status() == 200 and at_84.body == town.engineer.get("{plan}/timings").body
+  })
+}
+
+test "a fit starts from the wanted offsets, even if the offsets that were set by hand agree" {
+  with_server(() => {
+    (town, plan) = first_town()
+    for body in [
+      `{"name":"North","cycle":90,"start":1,"links":[`
+        + `{"to":2,"offset":-20,"wanted_offset":0,"tolerance":25,"priority":2}]}`,
+      `{"name":"Middle","cycle":90,"start":1,"links":[`
+        + `{"to":2,"offset":70,"wanted_offset":45,"tolerance":25,"priority":1}]}`,
+      street("South", 90, 1, [(2, 70, 0)]),
+    ] {
+      town.add_street(plan, body)
+    }
+
+    expect town.mismatches(plan).is_empty()
+    expect fitted(save_fit(town.engineer, plan, 3)) == ["20", "20", "70 needs 40"]
+    expect town.offsets(plan) == ["20 of 0±25", "20 of 45±25", "70 of 70±0"]
+    expect refusal(approve(town.reviewer, plan, 4)) == "409 loop_mismatch"
+  })
+}
+
 test "a fit is saved with its cycle, for every street, as one revision" {
   with_server(() => {
     (town, plan) = town_with_two_ways()
@@ -1383,6 +1471,19 @@ test "a plan of 1,000 links is fitted, but not one that has a dropped link too" 
     expect refusal(save_fit(town.engineer, plan, 2)) == "409 too_large"
     expect refusal(town.reviewer.get("{plan}/fit/cycles?from=90&to=90")) == "409 too_large"
     expect town.engineer.get(plan).int_at("revision") == 2
+  })
+}
+
+test "saving a fit gets plan_approved before plan_changed, and that before too_large" {
+  with_server(() => {
+    (town, plan) = first_town()
+    town.add_street(plan, street("Ring", 90, 1, List.filled_by(1001, at => (2 - at % 2, 45, 0))))
+    expect refusal(save_fit(town.engineer, plan, 0)) == "409 plan_changed"
+    expect refusal(save_fit(town.engineer, plan, 1)) == "409 too_large"
+
+    expect approve(town.reviewer, plan, 1).status() == 200
+    expect refusal(save_fit(town.engineer, plan, 0)) == "409 plan_approved"
+    expect refusal(town.engineer.get("{plan}/fit")) == "409 too_large"
   })
 }
 
@@ -1566,6 +1667,21 @@ test "a merge changes up to 100 plans" {
   })
 }
 
+test "a merge gets self_link, then too_large, then plan_approved, and only then cycle_clash" {
+  with_server(() => {
+    (town, plan) = first_town()
+    town.add_street(plan, street("Ring", 90, 1, [(2, 20, 0)]))
+    town.add_street(plan, street("Far", 60, 3, [(4, 10, 0)]))
+    copies = List.filled_by(100, _ => town.add_copy(plan))
+    expect approve(town.reviewer, copies[99], 0).status() == 200
+    expect refusal(town.merge(2, 1)) == "400 self_link"
+    expect refusal(town.merge(2, 3)) == "409 too_large"
+
+    expect town.engineer.delete(plan).status() == 204
+    expect refusal(town.merge(2, 3)) == "409 plan_approved"
+  })
+}
+
 test "a junction that an approved plan passes can stay in a merge, but can't go" {
   with_server(() => {
     (town, draft) = first_town()
@@ -1577,7 +1693,8 @@ test "a junction that an approved plan passes can stay in a merge, but can't go"
 
     before = snapshot(town, [approved, draft])
     refused = town.merge(5, 2)
-    expect refusal(refused) == "409 plan_approved" and refused.contains("plan 2")
+    expect refusal(refused) == "409 plan_approved"
+    expect wording(refused) == "409 approved plan 2 passes the duplicate"
     expect snapshot(town, [approved, draft]) == before
 
     expect town.merge(2, 5).status() == 200 and town.timings(draft) == ["90: E*0 C10"]
@@ -1595,7 +1712,8 @@ test "a merge that would give a junction two cycles in one plan changes no plan"
 
     before = snapshot(town, [plan, other])
     for refused in [town.merge(5, 2), town.merge(2, 5)] {
-      expect refusal(refused) == "409 cycle_clash" and refused.contains("plan 2")
+      expect refusal(refused) == "409 cycle_clash"
+      expect wording(refused) == "409 plan 2 has the two on different cycles"
     }
 
     expect snapshot(town, [plan, other]) == before

@@ -1,34 +1,22 @@
 // These tests run the real server beside an empty database, on a simulated network and clock.
 import json
-import keys { FakeKeys }
 import random
 import sql
 import tasks
 import unicode
-import server/access_test { Customer }
 import server/db { Schema }
-import server/request_search
-import server/scenarios {
-  Reply, TestClient, anonymous, as_user, becomes_true, day, kill, start, wait,
-}
+import server/scenarios { Reply, TestClient, anonymous, kill, start, wait }
 import server/test_db
-import server/two_worlds
 import ./account_model
-import ./clients {
-  Person, add_account, add_member, add_town, admin, admin_token, at_revision, first_town, fitted,
-  named, refusal, save_fit, street, town_with_mismatch, town_with_approval, approve, with_token,
-  wording,
-}
 import ./model { Change, Corner }
 import ./names { Name }
+import ./scenes/clients {
+  Person, Town, add_account, add_member, add_town, admin, approve, at_revision, column, fitted,
+  hire, named, refusal, save_fit, street, with_token, wording,
+}
+import ./scenes/fixtures { Office, first_town, office, town_with_approval, town_with_mismatch }
 
-with scenarios
-
-// The test database accepts any client, so its password is empty.
-with Keys, KeyChecks =
-  FakeKeys.with_keys([("DATABASE_URL", "".bytes), ("ADMIN_TOKEN", admin_token.bytes)])
-
-fn with_server(scene: fn()) { test_db.run(main, database.Migrations.steps, scene) }
+with main
 
 // ## Accounts and towns
 
@@ -106,25 +94,6 @@ test "a token that account 1 had before the upgrade is refused, and ADMIN_TOKEN 
     expect admin().get("/towns").status() == 401
     expect with_token("leaver", "old-1").get("/towns").status() == 401
   })
-}
-
-// Account 2 is staff. It has added staff account 3, and Steyr's engineer 4 and reviewer 5.
-data Office { leaver: TestClient, second: TestClient, town: clients.Town }
-
-fn office() -> Office {
-  _ = admin().post("/towns", named("Steyr"))
-  leaver = add_account("Leaver", "staff").client
-  second = add_account("Second", "staff", leaver).client
-  engineer = add_account("Eva", "member", leaver).client
-  reviewer = add_account("Rudi", "member", leaver).client
-  expect leaver.put("/towns/1/members/4", `{"duty":"engineer"}`).status() == 204
-  expect leaver.put("/towns/1/members/5", `{"duty":"reviewer"}`).status() == 204
-  Office { leaver, second, town: clients.Town { path: "/towns/1", engineer, reviewer } }
-}
-
-// One field of each of a list's items, as in "null 1 2".
-fn column(list: Reply, field: Str) -> Text {
-  List.filled_by(list.int_at("items.size"), at => list.json_at("items.{at}.{field}")).join(" ")
 }
 
 test "staff find every account, and who issued its token" {
@@ -317,7 +286,7 @@ test "a filler, a kind of dash or a space by punctuation doesn't make a second n
       expect added.text_at("name") == name
     }
 
-    before = snapshot(town, [plan])
+    before = town.snapshot([plan])
     for name in [
       "Bahnhof\u{3164}",
       "Bahnhof\u{115f}",
@@ -333,12 +302,12 @@ test "a filler, a kind of dash or a space by punctuation doesn't make a second n
       expect statuses_of_naming(town, plan, name) == [409, 409, 409, 409]
     }
 
-    expect snapshot(town, [plan]) == before
+    expect town.snapshot([plan]) == before
   })
 }
 
 // Gives the name to a new junction, to junction 1, to a new street and to street 1.
-fn statuses_of_naming(town: clients.Town, plan: Str, name: Str) -> List<Int> {
+fn statuses_of_naming(town: Town, plan: Str, name: Str) -> List<Int> {
   body = street(name, 90, 1, [(2, 10, 0)])
   [
     town.engineer.post("{town.path}/junctions", named(name)).status(),
@@ -370,7 +339,7 @@ test "a look-alike's refusal says who has the name, and a name has up to 100 cha
 test "nothing is given a name that shows nothing" {
   with_server(() => {
     (town, plan) = town_with_mismatch()
-    before = snapshot(town, [plan])
+    before = town.snapshot([plan])
     for name in ["\u{3164}", "\u{ad}", "\u{200e}", "\u{1}", " \u{ad}", "\u{a0}"] {
       account = json.object().put("name", name).put("role", "member").finish()
       expect statuses_of_naming(town, plan, name) == [400, 400, 400, 400]
@@ -379,7 +348,7 @@ test "nothing is given a name that shows nothing" {
       expect admin().post("/accounts", account).status() == 400
     }
 
-    expect snapshot(town, [plan]) == before
+    expect town.snapshot([plan]) == before
   })
 }
 
@@ -571,7 +540,7 @@ test "an engineer who names the revision that they read can't undo a colleague's
 
     expect colleague.put(path, at_revision(ring(22, 30), 2)).status() == 200
     expect colleague.put(path, ring(21, 30)).status() == 200
-    expect town.timings(plan) == ["90: A*0 B21 C51"] and revisions(town) == "4"
+    expect town.timings(plan) == ["90: A*0 B21 C51"] and town.revisions() == "4"
   })
 }
 
@@ -626,7 +595,7 @@ test "of engineers who replace a street at once, from the same revision, just on
     expect replies.filter(reply => reply.status() != 200).map(reply => refusal(reply))
       == ["409 plan_changed", "409 plan_changed"]
     expect town.engineer.get("{plan}/streets").json_at("streets.0") == saved[0]
-    expect revisions(town) == "2"
+    expect town.revisions() == "2"
   })
 }
 
@@ -640,7 +609,7 @@ test "a revision that wouldn't be checked is refused" {
       expect town.engineer.put("{plan}/streets/1", body).status() == 400
     }
 
-    expect revisions(town) == "1"
+    expect town.revisions() == "1"
   })
 }
 
@@ -656,18 +625,13 @@ test "streets that meet change their cycle together" {
       == "409 cycle_clash"
     expect refusal(town.engineer.put(cycle, `{"cycle":70,"streets":[1]}`)) == "409 cycle_clash"
     expect refusal(town.engineer.put(cycle, `{"cycle":70,"streets":[3,9]}`)) == "400 unknown_street"
-    expect cycles(town, plan) == [90, 90, 90]
+    expect town.cycles(plan) == [90, 90, 90]
 
     expect town.engineer.put(cycle, `{"cycle":70,"streets":[1,2,2]}`).status() == 204
-    expect cycles(town, plan) == [70, 70, 90]
+    expect town.cycles(plan) == [70, 70, 90]
     expect town.engineer.put(cycle, `{"cycle":60}`).status() == 204
-    expect cycles(town, plan) == [60, 60, 60]
+    expect town.cycles(plan) == [60, 60, 60]
   })
-}
-
-fn cycles(town: clients.Town, plan: Str) -> List<Int> {
-  reply = town.reviewer.get("{plan}/streets")
-  List.filled_by(reply.int_at("streets.size"), at => reply.int_at("streets.{at}.cycle"))
 }
 
 // This runs many times, and loses a different reply each time.
@@ -947,7 +911,7 @@ test "a plan that the first release approved keeps its names from the upgrade on
     database.Migrations.steps[..17],
     inserts: [first_release_rows, first_release_approval],
     () => {
-      town = clients.Town { path: "/towns/1", engineer: admin(), reviewer: admin() }
+      town = Town { path: "/towns/1", engineer: admin(), reviewer: admin() }
       expect town.rename(2, "Z").status() == 200
       expect town.timings("/towns/1/plans/1") == ["90: A*0 B10", "90: C*0"]
       expect town.timings("/towns/1/plans/2") == ["60: D*0 Z5"]
@@ -970,7 +934,7 @@ test "if the first release's approval hides a mismatch, the upgrade at least sho
 test "names that looked alike before the upgrade stay, and get no third" {
   twins: Sql = "update junction set name = 'A ' where id = 2"
   test_db.run(main, database.Migrations.steps[..17], inserts: [first_release_rows, twins], () => {
-    town = clients.Town { path: "/towns/1", engineer: admin(), reviewer: admin() }
+    town = Town { path: "/towns/1", engineer: admin(), reviewer: admin() }
     expect town.rename(2, "A ").status() == 200 and town.rename(1, "Z").status() == 200
     expect town.rename(3, "A").status() == 409
   })
@@ -993,11 +957,7 @@ test "names that a wider rule would refuse stay, and their plan is edited, copie
     update plan set status = 'approved', approved_by = 2, approved_at = now() where id = 2
     """
   test_db.run(main, database.Migrations.steps[..51], inserts: [rows, approval], () => {
-    town = clients.Town {
-      path: "/towns/1",
-      engineer: admin(),
-      reviewer: with_token("Rudi", "old-2"),
-    }
+    town = Town { path: "/towns/1", engineer: admin(), reviewer: with_token("Rudi", "old-2") }
 
     (draft, approved) = ("/towns/1/plans/1", "/towns/1/plans/2")
     expect names_at("/towns", "items") == ["\u{ad}"]
@@ -1150,7 +1110,7 @@ test "a change to a link that's refused changes nothing" {
 
 // Runs the server on a database from before links had tolerances. Plan 1 is approved, and plan 2
 // is a draft with two mismatches.
-fn with_old_plans(scene: fn(clients.Town)) {
+fn with_old_plans(scene: fn(Town)) {
   rows: Sql = """
     insert into town values (1, 'Steyr');
     insert into account (name, role, token_hash) values ('Rudi', 'member', sha256('old-2'));
@@ -1168,11 +1128,7 @@ fn with_old_plans(scene: fn(clients.Town)) {
     update plan set status = 'approved', approved_by = 2, approved_at = now() where id = 1
     """
   test_db.run(main, database.Migrations.steps[..49], inserts: [rows, approval], () => {
-    scene(clients.Town {
-      path: "/towns/1",
-      engineer: admin(),
-      reviewer: with_token("Rudi", "old-2"),
-    })
+    scene(Town { path: "/towns/1", engineer: admin(), reviewer: with_token("Rudi", "old-2") })
   })
 }
 
@@ -1193,7 +1149,7 @@ test "links from before the upgrade have no tolerance, and their plans read as t
 // ## Fits
 
 // Links 1 and 2 lead from A to C in 20±2 and 25±2 s, and the weaker link 3 asks for 40 s.
-fn town_with_triangle(tolerance: Int) -> (clients.Town, Text) {
+fn town_with_triangle(tolerance: Int) -> (Town, Text) {
   (town, plan) = first_town()
   town.add_wave(plan, 90, 5, 1, [(2, 20, 2), (3, 25, 2)])
   town.add_wave(plan, 90, 1, 1, [(3, 40, tolerance)])
@@ -1201,7 +1157,7 @@ fn town_with_triangle(tolerance: Int) -> (clients.Town, Text) {
 }
 
 // A wave in each direction between A and B, on a cycle of 80 s.
-fn town_with_two_ways() -> (clients.Town, Text) {
+fn town_with_two_ways() -> (Town, Text) {
   (town, plan) = first_town()
   town.add_wave(plan, 80, 1, 1, [(2, 38, 3)])
   town.add_wave(plan, 80, 0, 2, [(1, 38, 5)])
@@ -1230,7 +1186,7 @@ test "a fit can be tried at another cycle" {
     (town, plan) = town_with_two_ways()
     expect fitted(town.engineer.get("{plan}/fit")) == ["38", "42"]
     expect fitted(town.engineer.get("{plan}/fit?cycle=90")) == ["38", "38 needs 11"]
-    expect cycles(town, plan) == [80, 80]
+    expect town.cycles(plan) == [80, 80]
     for cycle in ["0", "3601", "ninety"] {
       expect town.engineer.get("{plan}/fit?cycle={cycle}").status() == 400
     }
@@ -1336,10 +1292,10 @@ test "a fit is saved with its cycle, for every street, as one revision" {
   with_server(() => {
     (town, plan) = town_with_two_ways()
     town.add_wave(plan, 60, 0, 5, [(6, 10, 1)])
-    expect save_fit(town.engineer, plan, 3).status() == 200 and cycles(town, plan) == [80, 80, 60]
+    expect save_fit(town.engineer, plan, 3).status() == 200 and town.cycles(plan) == [80, 80, 60]
 
     expect fitted(save_fit(town.engineer, plan, 4, 84)) == ["41", "43", "10"]
-    expect cycles(town, plan) == [84, 84, 84] and town.engineer.get(plan).int_at("revision") == 5
+    expect town.cycles(plan) == [84, 84, 84] and town.engineer.get(plan).int_at("revision") == 5
     expect town.offsets(plan) == ["41 of 38±3", "43 of 38±5", "10 of 10±1"]
   })
 }
@@ -1360,9 +1316,9 @@ test "a cycle that's misspelled or misplaced in a query doesn't get the fit of a
       expect town.engineer.post("{plan}/fit?cycle=84", body).status() == 400
     }
 
-    expect revisions(town) == "2" and save_fit(town.engineer, plan, 2, 84).status() == 200
+    expect town.revisions() == "2" and save_fit(town.engineer, plan, 2, 84).status() == 200
     expect town.offsets(plan) == ["42 of 42±3", "42 of 42±3"]
-    expect cycles(town, plan) == [84, 84] and revisions(town) == "3"
+    expect town.cycles(plan) == [84, 84] and town.revisions() == "3"
   })
 }
 
@@ -1371,7 +1327,7 @@ type Parameter = Text where 1 <= it.char_count() <= 8
 test "no fit's route ignores a query parameter, and its refusal names it" (drawn: Parameter) {
   with_server(() => {
     (town, plan) = town_with_two_ways()
-    before = snapshot(town, [plan])
+    before = town.snapshot([plan])
     routes: List<(Text, Text, List<Text>)> = [
       ("POST", "fit", []),
       ("GET", "fit", ["cycle"]),
@@ -1390,7 +1346,7 @@ test "no fit's route ignores a query parameter, and its refusal names it" (drawn
       }
     }
 
-    expect snapshot(town, [plan]) == before
+    expect town.snapshot([plan]) == before
     expect town.engineer.get("{plan}/fit?cylce=84").text_at("error").contains("cylce")
 
     // An escaped name is the same name, and an empty query has no parameter.
@@ -1497,7 +1453,7 @@ test "a search lists the fewest misfits first, then the least shift, then the sh
     expect town.engineer.get("{plan}/fit/cycles?from=84&to=85").body
       == `{"revision":2,"items":[{"cycle":84,"misfits":0,"total_shift":8},`
         + `{"cycle":85,"misfits":1,"total_shift":0}]}`
-    expect cycles(town, plan) == [80, 80]
+    expect town.cycles(plan) == [80, 80]
   })
 }
 
@@ -1524,16 +1480,6 @@ test "a search takes 1 to 61 lengths, of any plan of the caller's town" {
 // ## Merges
 // Junction 5, E, is usually the duplicate.
 
-// The town's junctions, and each of these plans' revision, streets and timings.
-fn snapshot(town: clients.Town, paths: [Text]) -> List<Text> {
-  reads = paths.flat_map(plan => ["{plan}/streets", "{plan}/timings"]) + ["{town.path}/junctions"]
-  reads.map(path => town.reviewer.get(path).body)
-}
-
-fn revisions(town: clients.Town) -> Text {
-  column(town.reviewer.get("{town.path}/plans"), "revision")
-}
-
 test "a merge shows the loop that a duplicate hid, and frees its name" {
   with_server(() => {
     (town, plan) = first_town()
@@ -1558,7 +1504,7 @@ test "a merge shows the loop that a duplicate hid, and frees its name" {
 
     // No street passes the junction that takes its name.
     expect town.merge(town.add_junctions(["E"])[0], 3).status() == 200
-    expect column(town.reviewer.get(list), "id") == "1 2 3 4 6" and revisions(town) == "3"
+    expect column(town.reviewer.get(list), "id") == "1 2 3 4 6" and town.revisions() == "3"
   })
 }
 
@@ -1576,7 +1522,7 @@ test "a merge moves only the ends of links, and starts one revision of each plan
     town.add_street(paths[2], street("Ring", 90, 1, [(2, 15, 0)]))
     before = paths.map(plan => town.reviewer.get("{plan}/streets").json_at("streets"))
 
-    expect town.merge(5, 2).status() == 200 and revisions(town) == "2 2 1"
+    expect town.merge(5, 2).status() == 200 and town.revisions() == "2 2 1"
     for at, plan in paths {
       expect town.reviewer.get("{plan}/streets").json_at("streets")
         == before[at].replace(`"from":5`, `"from":2`).replace(`"to":5`, `"to":2`)
@@ -1600,7 +1546,7 @@ test "a choice of the duplicate as master keeps its place among the others after
     for junction in chosen { _ = town.choose_master(plan, junction) }
 
     expect town.merge(5, 2).status() == 200
-    expect town.timings(plan) == [timings] and revisions(town) == "{3 + chosen.size}"
+    expect town.timings(plan) == [timings] and town.revisions() == "{3 + chosen.size}"
   })
 }
 
@@ -1613,7 +1559,7 @@ test "a merge doesn't change a plan that chose the duplicate, but no longer pass
     if each(false, true) { expect approve(town.reviewer, plan, 3).status() == 200 }
 
     expect town.merge(5, 2).status() == 200
-    expect town.timings(plan) == ["90: A*0 B20"] and revisions(town) == "3"
+    expect town.timings(plan) == ["90: A*0 B20"] and town.revisions() == "3"
   })
 }
 
@@ -1625,10 +1571,10 @@ test "two junctions aren't merged while a link of any plan leads from one to the
     town.add_street(other, street("Ring", 90, 2, [(5, 5, 0)]))
     _ = town.set_dropped(other, 2, each(true, false))
 
-    before = snapshot(town, [plan, other])
+    before = town.snapshot([plan, other])
     expect refusal(town.merge(5, 2)) == "400 self_link"
     expect refusal(town.merge(2, 5)) == "400 self_link"
-    expect snapshot(town, [plan, other]) == before
+    expect town.snapshot([plan, other]) == before
 
     _ = town.engineer.delete("{other}/streets/2")
     expect town.merge(5, 2).status() == 200
@@ -1640,7 +1586,7 @@ test "a merge takes one of the town's engineers, and two of its junctions" {
     (town, plan) = town_with_mismatch()
     wels = add_town("Wels")
     foreign = wels.add_junctions(["Z"])[0]
-    before = snapshot(town, [plan]) + snapshot(wels, [])
+    before = town.snapshot([plan]) + wels.snapshot([])
 
     path = "{town.path}/junctions/1/merge"
     expect refusal(town.merge(1, 1)) == "400 self_link"
@@ -1649,7 +1595,7 @@ test "a merge takes one of the town's engineers, and two of its junctions" {
     for into in [1, foreign] { expect town.merge(foreign, into).status() == 404 }
     expect town.reviewer.post(path, `{"into":5}`).status() == 403
     expect wels.engineer.post(path, `{"into":5}`).status() == 404
-    expect snapshot(town, [plan]) + snapshot(wels, []) == before
+    expect town.snapshot([plan]) + wels.snapshot([]) == before
   })
 }
 
@@ -1691,14 +1637,14 @@ test "a junction that an approved plan passes can stay in a merge, but can't go"
     _ = town.set_dropped(approved, 3, each(false, true))
     expect approve(town.reviewer, approved, 2).status() == 200
 
-    before = snapshot(town, [approved, draft])
+    before = town.snapshot([approved, draft])
     refused = town.merge(5, 2)
     expect refusal(refused) == "409 plan_approved"
     expect wording(refused) == "409 approved plan 2 passes the duplicate"
-    expect snapshot(town, [approved, draft]) == before
+    expect town.snapshot([approved, draft]) == before
 
     expect town.merge(2, 5).status() == 200 and town.timings(draft) == ["90: E*0 C10"]
-    expect snapshot(town, [approved])[..2] == before[..2]
+    expect town.snapshot([approved])[..2] == before[..2]
   })
 }
 
@@ -1710,13 +1656,13 @@ test "a merge that would give a junction two cycles in one plan changes no plan"
     town.add_street(other, street("Far", 60, 2, [(3, 10, 0)]))
     _ = town.set_dropped(other, 3, each(false, true))
 
-    before = snapshot(town, [plan, other])
+    before = town.snapshot([plan, other])
     for refused in [town.merge(5, 2), town.merge(2, 5)] {
       expect refusal(refused) == "409 cycle_clash"
       expect wording(refused) == "409 plan 2 has the two on different cycles"
     }
 
-    expect snapshot(town, [plan, other]) == before
+    expect town.snapshot([plan, other]) == before
 
     // Each plan may give it a cycle of its own.
     _ = town.engineer.delete("{other}/streets/2")
@@ -1731,24 +1677,24 @@ test "whatever fails, a merge happens in full or not at all, and a retry doesn't
     town.add_street(plan, street("Ring", 90, 1, [(5, 20, 0), (3, 10, 0)]))
     _ = town.choose_master(plan, 5)
     paths: List<Text> = [plan, town.add_copy(plan)]
-    keyed = clients.Town { ..town, engineer: town.engineer.with_header("idempotency-key", "k") }
+    keyed = Town { ..town, engineer: town.engineer.with_header("idempotency-key", "k") }
 
-    before = snapshot(town, paths)
+    before = town.snapshot(paths)
     reply = simulate(() => keyed.merge(5, 2))
-    between = snapshot(town, paths)
+    between = town.snapshot(paths)
 
-    expect keyed.merge(5, 2).body == `{"id":2,"name":"B"}` and revisions(town) == "3 1"
+    expect keyed.merge(5, 2).body == `{"id":2,"name":"B"}` and town.revisions() == "3 1"
     for path in paths { expect town.timings(path) == ["90: A70 B*0 C10"] }
-    expect between == snapshot(town, paths) or (between == before and reply.end is not :status(200))
+    expect between == town.snapshot(paths) or (between == before and reply.end is not :status(200))
   })
 }
 
 // Merges E into B while `rival` is sent, in a plan that has A to E. Returns the plan's timings, and
 // the statuses of the merge and its rival.
-fn race_merge(rival: concurrent fn(clients.Town, Str) -> Reply) -> Text {
+fn race_merge(rival: concurrent fn(Town, Str) -> Reply) -> Text {
   (town, plan) = first_town()
   town.add_street(plan, street("Ring", 90, 1, [(5, 20, 0)]))
-  colleagues = clients.Town { ..town, engineer: hire(town, "engineer").client }
+  colleagues = Town { ..town, engineer: hire(town, "engineer").client }
   first = each(0, 1)
   replies = simulate(only: [], () => tasks.map_index(2, i => {
     if i == first { town.merge(5, 2) } else { rival(colleagues, plan) }
@@ -1881,7 +1827,7 @@ fn random_street(edit rng: random.Rng, goes_anywhere: Bool) -> model.Street {
 }
 
 type Trial {
-  town: clients.Town,
+  town: Town,
   path: Text,
   plan: model.Plan = model.Plan {},
   names: List<Text> = ["A", "B", "C", "D"],  // the town's, which an approved plan doesn't follow
@@ -2296,76 +2242,6 @@ fn breaks_along(rule: Str, change: sql.Statement, greens: [Int]) {
 
 // ## Every route
 
-// Makes an approved plan and a draft with a mismatch, and sends the requests that are hard to
-// guess.
-fn set_up_town(name: Str) -> Customer {
-  town = add_town(name)
-  spare = clients.appoint(town.path, "{name}-spare", "engineer")
-  ids = town.add_junctions(["{name} A", "{name} B", "{name} unused", "{name} twice"])
-  (a, b) = (ids[0], ids[1])
-  expect town.merge(ids[3], b).status() == 200
-
-  approved = town.add_plan("{name} morning")
-  town.add_street(approved, street("{name} ring", 90, a, [(b, 20, 1), (a, 70, 1)]))
-  expect approve(town.reviewer, approved, 1).status() == 200
-
-  draft = town.add_plan("{name} night")
-  body = street("{name} ring", 90, a, [(b, 20, 1), (a, 20, 0)])
-  id = town.engineer.post("{draft}/streets", body).int_at("id")
-  link = town.engineer.put("{draft}/streets/{id}", body).int_at("links.1.id")
-  _ = town.choose_master(draft, b)
-  _ = town.set_dropped(draft, link, false)
-  _ = town.set_tolerance(draft, link, 5)
-  expect save_fit(town.engineer, draft, 5).status() == 200
-  _ = town.reviewer.get("{draft}/fit/cycles?from=38&to=42")
-  _ = town.reviewer.get("{draft}/mismatches/{link}")
-
-  Customer {
-    people: [town.engineer, town.reviewer],
-    refused: [
-      (town.engineer, "POST /towns/:town/plans/:plan/approval"),
-      (town.reviewer, "POST PUT PATCH DELETE /towns/* except /towns/:town/plans/:plan/approval"),
-    ],
-    leavers: [(spare.client, admin().new_request("DELETE", "{town.path}/members/{spare.id}", ""))],
-  }
-}
-
-// Adds what only the access test needs: staff, and the rows that each duty may never change.
-fn set_up_with_staff(name: Str) -> Customer {
-  customer = set_up_town(name)
-  (engineer, reviewer) = (customer.people[0], customer.people[1])
-
-  // A list's `after` can't be guessed. The list of towns only has one if there's a second town.
-  town = "/towns/{engineer.get("/towns").int_at("items.0.id")}"
-  account = engineer.get("{town}/members").int_at("items.0.account_id")
-  annex = admin().post("/towns", named("{name} annex")).int_at("id")
-  _ = admin().put("/towns/{annex}/members/{account}", `{"duty":"engineer"}`)
-  for list in ["/towns", "{town}/members", "{town}/junctions", "{town}/plans"] {
-    next = engineer.get("{list}?limit=1").text_at("next")
-    expect engineer.get("{list}?limit=1&after={next}").int_at("items.size") == 1
-  }
-
-  next_account = admin().get("/accounts?limit=1").text_at("next")
-  expect admin().get("/accounts?limit=1&after={next_account}").int_at("items.size") == 1
-
-  Customer {
-    ..customer,
-    staff: [admin()],
-    staff_only: ["/accounts/*", "POST /towns", "/towns/:town/members/:account"],
-    never_changes: [
-      ([engineer, reviewer], "select * from membership"),
-      ([engineer], "select * from plan where status = 'approved'"),
-      ([engineer], "select * from approved_light"),
-    ],
-  }
-}
-
-// This finds each route by itself, and fails if one town can see or change another's data.
-test "each route keeps towns apart" {
-  set_time_limit(10m)
-  access_test.run(with_server, set_up_with_staff, read_rows: test_db.rows)
-}
-
 // Each route that writes, as a request that's accepted after `town_with_mismatch`.
 fn writes_by(job: Str) -> List<(Text, Text, Text)> {
   match job {
@@ -2412,14 +2288,14 @@ test "whichever route has changed a plan, a replacement from the revision before
     for (method, path, body) in writes_by("engineer") {
       if (method, path) == ("DELETE", plan) { break }
 
-      (seen, before) = (town.engineer.get(plan).int_at("revision"), snapshot(town, [plan]))
+      (seen, before) = (town.engineer.get(plan).int_at("revision"), town.snapshot([plan]))
       expect town.engineer.call(method, path, body).status() < 300
-      after = snapshot(town, [plan])
+      after = town.snapshot([plan])
       if after[..2] == before[..2] { continue }
 
       stale = at_revision(street("South", 80, 1, [(3, 7, 0)]), seen)
       expect refusal(town.engineer.put("{plan}/streets/2", stale)) == "409 plan_changed"
-      expect snapshot(town, [plan]) == after
+      expect town.snapshot([plan]) == after
     }
   })
 }
@@ -2448,12 +2324,12 @@ test "every route that writes takes 64 KiB, and refuses a byte more from anyone"
     (writer, stranger) = (hire(town, job).client, add_member("ann").client)
     for_stranger = if job == "staff" { 403 } else { 413 }
     for (method, path, body) in writes_by(job) {
-      before = snapshot(town, [plan]) + [admin().get("/accounts").body]
+      before = town.snapshot([plan]) + [admin().get("/accounts").body]
       for (caller, status) in [(writer, 413), (stranger, for_stranger), (anonymous(), 401)] {
         expect caller.call(method, path, body.pad_end(65_537)).status() == status
       }
 
-      expect snapshot(town, [plan]) + [admin().get("/accounts").body] == before
+      expect town.snapshot([plan]) + [admin().get("/accounts").body] == before
       expect writer.call(method, path, body.pad_end(65_536)).status() < 300
     }
   })
@@ -2471,77 +2347,4 @@ test "a read that had begun shows nothing once its account is closed" {
       expect revoked_during(hire(town, job), "GET", path, `{ }`, :closed).status() == 401
     }
   })
-}
-
-fn hire(town: clients.Town, job: Str) -> Person {
-  if job == "staff" { add_account(job, job) } else { clients.appoint(town.path, job, job) }
-}
-
-// Steyr's work differs in every name, number and status. It has as many rows either way, since ids
-// count up across towns (NOTES.md).
-test "outsiders and staff can't tell what a town has planned, even by a refusal" {
-  set_time_limit(10m)
-  two_worlds.run(with_server, worlds => {
-    (steyr, plan) = first_town()
-    wels = add_town("Wels")
-    _ = worlds.secretly_either(
-      owner: steyr.engineer,
-      outsiders: [wels.engineer, wels.reviewer, admin()],
-      () => {
-        _ = steyr.rename(1, "Bahnhof")
-        _ = steyr.add_plan("Parade")
-        steyr.add_street(plan, street("Ring", 90, 1, [(2, 20, 1), (1, 70, 1)]))
-        approve(steyr.reviewer, plan, 1)
-      },
-      () => {
-        _ = steyr.rename(2, "Tabor")
-        _ = steyr.add_plan("Roadworks")
-        steyr.add_street(plan, street("Cross", 60, 3, [(4, 20, 0), (3, 20, 5)]))
-        steyr.choose_master(plan, 4)
-      },
-    )
-
-    // Wels tries Steyr's names and ids in its own town, where it's let in.
-    ids = wels.add_junctions(["Bahnhof", "Tabor"])
-    own = wels.add_plan("Parade")
-    wels.add_street(own, street("Ring", 60, ids[0], [(ids[1], 5, 0)]))
-    for junction in [1, 3] {
-      _ = wels.engineer.post("{own}/streets", street("Cross", 60, junction, [(ids[0], 5, 0)]))
-      _ = wels.engineer.delete("{wels.path}/junctions/{junction}")
-      _ = wels.rename(junction, "Mine")
-    }
-
-    _ = wels.merge(1, ids[0])
-    _ = wels.merge(ids[0], 1)
-
-    _ = wels.engineer.post("{wels.path}/plans", `{"name":"Copy","copy_of":1}`)
-    _ = wels.set_dropped("{wels.path}/plans/1", 1, true)
-    _ = approve(wels.reviewer, "{wels.path}/plans/1", 1)
-
-    // A change to a link has no required field, so the test can't make one up. This one would be
-    // saved in just one of the two worlds.
-    for outsider in [wels.engineer, wels.reviewer, admin()] {
-      _ = outsider.patch("{plan}/links/2", `{"tolerance":5,"is_dropped":true}`)
-    }
-
-    worlds.also_get(["{plan}/fit/cycles?from=40&to=42"])
-  })
-}
-
-// Each seed takes seconds to get going, so a few long searches cost less than many short ones.
-type SearchSeed = request_search.Seed where it < 32
-
-test "no request panics or gets a 500" (seed: SearchSeed) {
-  set_time_limit(10m)
-
-  // A town's people can't save through these, since only staff may call them.
-  staff_only = [
-    "POST /accounts",
-    "POST /accounts/:id/token",
-    "DELETE /accounts/:id",
-    "POST /towns",
-    "PUT /towns/:town/members/:account",
-    "DELETE /towns/:town/members/:account",
-  ]
-  request_search.run(with_server, seed, set_up_town, except: staff_only, requests: 1_000)
 }

@@ -5,214 +5,18 @@ import sql
 import tasks
 import unicode
 import server/db
-import server/scenarios { Reply, TestClient, anonymous, kill, start, wait }
+import server/scenarios { Reply, TestClient, kill, start }
 import server/test_db
 import ./account_model
 import ./model { Change, Corner }
 import ./names { Name }
 import ./scenes/clients {
-  Person, Town, add_account, add_member, add_town, admin, approve, at_revision, column, fitted,
-  hire, named, refusal, save_fit, street, with_token, wording,
+  Town, add_town, admin, approve, at_revision, column, fitted, hire, named, refusal, save_fit,
+  street, with_token, wording,
 }
-import ./scenes/fixtures { Office, first_town, office, town_with_approval, town_with_mismatch }
+import ./scenes/fixtures { first_town, office, ring, town_with_approval, town_with_mismatch }
 
 with main
-
-// ## Accounts and towns
-
-test "only staff hand out tokens, and a new token ends the last one" {
-  with_server(() => {
-    ann = add_member("ann").client
-    expect anonymous().post("/accounts/2/token", "").status() == 401
-    expect ann.post("/accounts/2/token", "").status() == 403
-    expect ann.post("/accounts", `{"name":"bo","role":"staff"}`).status() == 403
-    expect admin().post("/accounts/2/token", "").status() == 201
-    expect ann.post("/accounts/2/token", "").status() == 401
-  })
-}
-
-type Ending = replaced | closed
-
-// Sends a request slowly, and has the admin end its sender's token before it has all arrived.
-fn revoked_during(
-  person: Person,
-  method: Str,
-  path: Str,
-  body: Str,
-  ending: Ending = :replaced,
-) -> Reply {
-  replies = tasks.map_index(2, i => {
-    if i == 0 {
-      return person.client.with_slow_body(2s).call(method, path, body)
-    }
-
-    wait(1s)
-    match ending {
-      :replaced => admin().post("/accounts/{person.id}/token", "")
-      :closed => admin().delete("/accounts/{person.id}")
-    }
-  })
-
-  expect replies[1].status() == if ending is :replaced { 201 } else { 204 }
-  replies[0]
-}
-
-test "a token that has been replaced can't get itself a new one" {
-  with_server(() => {
-    thief = add_account("stolen", "staff")
-    expect revoked_during(thief, "POST", "/accounts/{thief.id}/token", `{ }`).status() == 401
-  })
-}
-
-test "no token is issued for account 1" {
-  with_server(() => {
-    for caller in [add_account("leaver", "staff").client, admin()] {
-      reply = caller.post("/accounts/1/token", "")
-      expect reply.status() == 409 and reply.text_at("code") == "admin_account"
-    }
-  })
-}
-
-test "staff find every account, and who issued its token" {
-  with_server(() => {
-    Office { leaver, town, .. } = office()
-    list = admin().get("/accounts")
-    expect list.status() == 200 and column(list, "id") == "1 2 3 4 5"
-    expect column(list, "has_token") == "false true true true true"
-    expect column(list, "token_issued_by") == "null 1 2 2 2"
-    expect list.json_at("items.2.duties") == "[]"
-    expect list.json_at("items.3")
-      == `{"id":4,"name":"Eva","role":"member","is_closed":false,"has_token":true,`
-        + `"token_issued_by":2,"duties":[{"town":1,"duty":"engineer"}]}`
-
-    first = leaver.get("/accounts?limit=3")
-    expect column(first, "id") == "1 2 3"
-    expect column(leaver.get("/accounts?limit=3&after={first.text_at("next")}"), "id") == "4 5"
-
-    expect town.engineer.get("/accounts").status() == 403
-    expect anonymous().get("/accounts").status() == 401
-  })
-}
-
-test "only staff close an account, and account 1 can't be closed" {
-  with_server(() => {
-    Office { leaver, town, .. } = office()
-    expect town.engineer.delete("/accounts/5").status() == 403
-    expect anonymous().delete("/accounts/5").status() == 401
-    for caller in [admin(), leaver] {
-      expect refusal(caller.delete("/accounts/1")) == "409 admin_account"
-    }
-
-    expect admin().delete("/accounts/99").status() == 404
-    expect column(admin().get("/accounts"), "is_closed") == "false false false false false"
-  })
-}
-
-test "a closed account gets no token or duty, and the tokens that it issued still work" {
-  with_server(() => {
-    Office { leaver, second, town } = office()
-    for _ in 0..2 { expect admin().delete("/accounts/2").status() == 204 }
-    expect leaver.get("/towns").status() == 401
-    for other in [second, town.engineer, town.reviewer] {
-      expect other.get("/towns").status() == 200
-    }
-
-    list = admin().get("/accounts")
-    expect column(list, "is_closed") == "false true false false false"
-    expect column(list, "has_token") == "false false true true true"
-    expect column(list, "token_issued_by") == "null null 2 2 2"
-
-    expect refusal(admin().post("/accounts/2/token", "")) == "409 account_closed"
-    expect refusal(admin().put("/towns/1/members/2", `{"duty":"engineer"}`)) == "409 account_closed"
-    expect admin().get("/accounts").body == list.body
-  })
-}
-
-test "closing an account takes its duties, and changes no plan" {
-  with_server(() => {
-    town = office().town
-    _ = town.add_junctions(["A", "B"])
-    (approved, draft) = (town.add_plan("Morning"), town.add_plan("Night"))
-    for plan in [approved, draft] { town.add_street(plan, street("Ring", 90, 1, [(2, 20, 0)])) }
-    expect approve(town.reviewer, approved, 1).int_at("approved_by") == 5
-    paths = [approved, draft].flat_map(plan => [plan, "{plan}/streets", "{plan}/timings"])
-    before = paths.map(path => town.engineer.get(path).body)
-
-    expect admin().delete("/accounts/5").status() == 204
-    expect paths.map(path => town.engineer.get(path).body) == before
-    expect column(town.engineer.get("/towns/1/members"), "account_id") == "4"
-    expect admin().get("/accounts").json_at("items.4.duties") == "[]"
-
-    expect admin().delete("/accounts/4").status() == 204
-    successor = hire(town, "engineer").client
-    expect paths.map(path => successor.get(path).body) == before
-  })
-}
-
-test "staff may close their own account, and it stays closed after a restart" {
-  with_server(() => {
-    second = office().second
-    expect second.delete("/accounts/3").status() == 204
-    expect second.get("/towns").status() == 401
-    kill()
-    start([])
-    expect second.get("/towns").status() == 401
-  })
-}
-
-test "an account that's closed while it's given a token and a duty ends with neither" {
-  set_time_limit(5m)
-  with_server(() => {
-    Office { leaver, second, .. } = office()
-    (giver, first) = (each(leaver, second), each(0..3))
-    replies = simulate(only: [], () => tasks.map_index(3, i => match (i + first) % 3 {
-      0 => admin().delete("/accounts/2")
-      1 => giver.put("/towns/1/members/2", `{"duty":"reviewer"}`)
-      else => giver.post("/accounts/2/token", "")
-    }))
-
-    expect leaver.get("/towns").status() == 401
-    for reply in replies {
-      expect reply.status() is 201 | 204 | 401 or refusal(reply) == "409 account_closed"
-      if reply.status() == 201 {
-        expect with_token("renewed", reply.text_at("token")).get("/towns").status() == 401
-      }
-    }
-
-    expect admin().get("/accounts").json_at("items.1")
-      == `{"id":2,"name":"Leaver","role":"staff","is_closed":true,"has_token":false,`
-        + `"token_issued_by":null,"duties":[]}`
-  })
-}
-
-test "only staff add towns" {
-  with_server(() => {
-    expect add_member("ann").client.post("/towns", `{"name":"Steyr"}`).status() == 403
-    expect admin().post("/towns", `{"name":" "}`).status() == 400
-    expect admin().post("/towns", `{"name":"Steyr"}`).status() == 201
-  })
-}
-
-test "staff give people duties in a town, and take them away" {
-  with_server(() => {
-    (steyr, wels) = (add_town("Steyr"), add_town("Wels"))
-    expect steyr.engineer.get("/towns").json_at("items") == `[{"id":1,"name":"Steyr"}]`
-    expect steyr.reviewer.get("{steyr.path}/members").json_at("items")
-      == `[{"account_id":2,"duty":"engineer"},{"account_id":3,"duty":"reviewer"}]`
-    expect steyr.engineer.get("{wels.path}/members").status() == 404
-
-    seat = "{wels.path}/members/2"
-    expect wels.reviewer.put(seat, `{"duty":"engineer"}`).status() == 403
-    expect admin().put(seat, `{"duty":"engineer"}`).status() == 204
-    expect admin().put(seat, `{"duty":"reviewer"}`).status() == 204
-    expect steyr.engineer.get("{wels.path}/members").text_at("items.0.duty") == "reviewer"
-
-    expect wels.engineer.delete(seat).status() == 403
-    expect admin().delete(seat).status() == 204
-    expect steyr.engineer.get("{wels.path}/members").status() == 404
-    expect admin().put("{wels.path}/members/99", `{"duty":"engineer"}`).status() == 404
-  })
-}
 
 // ## Junctions
 
@@ -489,9 +293,6 @@ test "a street is replaced or removed only through its own plan" {
   })
 }
 
-// A street from A by B to C.
-fn ring(first: Int, second: Int) -> Text { street("Ring", 90, 1, [(2, first, 0), (3, second, 0)]) }
-
 test "an engineer who names the revision that they read can't undo a colleague's edit" {
   with_server(() => {
     (town, plan) = first_town()
@@ -751,28 +552,6 @@ test "an engineer who's made a reviewer approves their own plan, whatever others
   })
 }
 
-// One of each way to change the plan that `town_with_mismatch` makes.
-const changes: List<(Text, Text, Text)> = [
-  ("POST", "/streets", `{"name":"New","cycle":90,"start":5,"links":[{"to":6,"offset":1}]}`),
-  ("PUT", "/cycle", `{"cycle":80}`),
-  ("POST", "/masters", `{"junction":2}`),
-  ("PATCH", "/links/2", `{"is_dropped":false}`),
-  ("PATCH", "/links/2", `{"tolerance":5}`),
-  ("PUT", "/streets/1", `{"name":"New way","cycle":80,"start":1,"links":[{"to":2,"offset":1}]}`),
-  ("DELETE", "/streets/1", ""),
-]
-
-test "every change to a draft has to be reviewed again" {
-  with_server(() => {
-    (town, plan) = town_with_mismatch()
-    for (method, path, body) in changes {
-      seen = town.reviewer.get(plan).int_at("revision")
-      expect town.engineer.call(method, "{plan}{path}", body).status() < 300
-      expect refusal(approve(town.reviewer, plan, seen)) == "409 plan_changed"
-    }
-  })
-}
-
 test "renaming a junction has each draft that passes it reviewed again" {
   with_server(() => {
     (town, plan) = first_town()
@@ -793,18 +572,6 @@ test "renaming a junction has each draft that passes it reviewed again" {
     expect town.rename(99, "Z").status() == 404
     expect approve(town.reviewer, elsewhere, 1).status() == 200
     expect approve(town.reviewer, plan, 4).status() == 200
-  })
-}
-
-test "an approved plan can't be changed or deleted" {
-  with_server(() => {
-    (town, plan) = town_with_approval()
-    for (method, path, body) in changes {
-      expect refusal(town.engineer.call(method, "{plan}{path}", body)) == "409 plan_approved"
-    }
-
-    expect refusal(town.engineer.delete(plan)) == "409 plan_approved"
-    expect town.timings(plan) == ["90: A*0 B20 D40 C70"]
   })
 }
 
@@ -2067,113 +1834,4 @@ test "the database refuses an approval that isn't a reviewer's, or that changes 
 // Makes a change just before an approval, in the same transaction.
 fn breaks_along(rule: Str, change: sql.Statement, greens: [Int]) {
   breaks(rule, [change] + approval_with(greens))
-}
-
-// ## Every route
-
-// Each route that writes, as a request that's accepted after `town_with_mismatch`.
-fn writes_by(job: Str) -> List<(Text, Text, Text)> {
-  match job {
-    "staff" => [
-      ("POST", "/accounts", `{"name":"New","role":"staff"}`),
-      ("POST", "/accounts/2/token", ""),
-      ("POST", "/towns", named("New")),
-      ("PUT", "/towns/1/members/2", `{"duty":"reviewer"}`),
-      ("DELETE", "/towns/1/members/2", ""),
-      ("DELETE", "/accounts/2", ""),
-    ]
-    "reviewer" => [("POST", "/towns/1/plans/1/approval", `{"revision":3}`)]
-    else => changes.map(((method, path, body)) => (method, "/towns/1/plans/1{path}", body)) + [
-      ("POST", "/towns/1/plans/1/fit", `{"revision":10}`),
-      ("POST", "/towns/1/junctions", named("New")),
-      ("PUT", "/towns/1/junctions/1", named("Other")),
-      ("POST", "/towns/1/junctions/6/merge", `{"into":2}`),
-      ("DELETE", "/towns/1/plans/1", ""),
-      ("DELETE", "/towns/1/junctions/1", ""),
-      ("POST", "/towns/1/plans", named("New")),
-    ]
-  }
-}
-
-test "no write is saved once its token has been replaced, or its account closed" {
-  set_time_limit(2m)
-  with_server(() => {
-    (town, plan) = town_with_mismatch()
-    _ = town.set_dropped(plan, 2, true)
-    (job, ending) = (each("staff", "engineer", "reviewer"), each(Ending.all))
-    colleague = hire(town, job)
-    for (method, path, body) in writes_by(job) {
-      padded = if body.is_empty() { `{ }` } else { body }  // An empty body can't be slow.
-      expect revoked_during(hire(town, job), method, path, padded, ending).status() == 401
-      expect colleague.client.with_slow_body(2s).call(method, path, padded).status() < 300
-    }
-  })
-}
-
-test "whichever route has changed a plan, a replacement from the revision before changes nothing" {
-  with_server(() => {
-    (town, plan) = town_with_mismatch()
-    _ = town.set_dropped(plan, 2, true)
-    for (method, path, body) in writes_by("engineer") {
-      if (method, path) == ("DELETE", plan) { break }
-
-      (seen, before) = (town.engineer.get(plan).int_at("revision"), town.snapshot([plan]))
-      expect town.engineer.call(method, path, body).status() < 300
-      after = town.snapshot([plan])
-      if after[..2] == before[..2] { continue }
-
-      stale = at_revision(street("South", 80, 1, [(3, 7, 0)]), seen)
-      expect refusal(town.engineer.put("{plan}/streets/2", stale)) == "409 plan_changed"
-      expect town.snapshot([plan]) == after
-    }
-  })
-}
-
-test "a write of over 64 KiB gets 413, and isn't saved" {
-  with_server(() => {
-    (town, plan) = first_town()
-    town.add_street(plan, ring(20, 25))
-    engineer = each(town.engineer, town.engineer.with_header("idempotency-key", "k"))
-    (list, body) = ("{town.path}/plans", named("x").pad_end(65_537))
-    expect engineer.post(list, body).status() == 413
-    expect town.reviewer.post("{plan}/approval", `{"revision":1}`.pad_end(65_537)).status() == 413
-    expect admin().post("/towns", body).status() == 413
-    expect anonymous().post(list, body).status() == 401
-
-    expect column(town.engineer.get(list), "status") == `"draft"`
-    expect engineer.post(list, named("x").pad_end(65_536)).status() == 201
-  })
-}
-
-test "every route that writes takes 64 KiB, and refuses a byte more from anyone" {
-  with_server(() => {
-    (town, plan) = town_with_mismatch()
-    _ = town.set_dropped(plan, 2, true)
-    job = each("staff", "engineer", "reviewer")
-    (writer, stranger) = (hire(town, job).client, add_member("ann").client)
-    for_stranger = if job == "staff" { 403 } else { 413 }
-    for (method, path, body) in writes_by(job) {
-      before = town.snapshot([plan]) + [admin().get("/accounts").body]
-      for (caller, status) in [(writer, 413), (stranger, for_stranger), (anonymous(), 401)] {
-        expect caller.call(method, path, body.pad_end(65_537)).status() == status
-      }
-
-      expect town.snapshot([plan]) + [admin().get("/accounts").body] == before
-      expect writer.call(method, path, body.pad_end(65_536)).status() < 300
-    }
-  })
-}
-
-test "a read that had begun shows nothing once its account is closed" {
-  with_server(() => {
-    (town, plan) = town_with_mismatch()
-    search = "{plan}/fit/cycles?from=60&to=62"
-    for (job, path) in [
-      ("staff", "/accounts"),
-      ("reviewer", "{plan}/timings"),
-      ("reviewer", search),
-    ] {
-      expect revoked_during(hire(town, job), "GET", path, `{ }`, :closed).status() == 401
-    }
-  })
 }

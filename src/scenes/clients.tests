@@ -1,6 +1,7 @@
 // The people that scenes share, the requests that they send, and ways to read the replies.
 import json
-import server/scenarios { Reply, TestClient, as_user }
+import tasks
+import server/scenarios { Reply, TestClient, as_user, wait }
 import ../main { admin_token }
 
 // ## People
@@ -137,6 +138,32 @@ data FitToSave is json.Json { revision: Int, cycle: Int? }
 
 pub fn save_fit(client: TestClient, plan: Str, revision: Int, cycle: Int? = none) -> Reply {
   client.post("{plan}/fit", json.encode(FitToSave { revision, cycle }))
+}
+
+pub type Ending = replaced | closed
+
+// Sends a request slowly, and has the admin end its sender's token before it has all arrived.
+pub fn revoked_during(
+  person: Person,
+  method: Str,
+  path: Str,
+  body: Str,
+  ending: Ending = :replaced,
+) -> Reply {
+  replies = tasks.map_index(2, i => {
+    if i == 0 {
+      return person.client.with_slow_body(2s).call(method, path, body)
+    }
+
+    wait(1s)
+    match ending {
+      :replaced => admin().post("/accounts/{person.id}/token", "")
+      :closed => admin().delete("/accounts/{person.id}")
+    }
+  })
+
+  expect replies[1].status() == if ending is :replaced { 201 } else { 204 }
+  replies[0]
 }
 
 // ## Replies, in short forms that are easy to compare

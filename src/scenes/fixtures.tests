@@ -11,6 +11,11 @@ pub fn first_town() -> (Town, Text) {
   (town, plan)
 }
 
+// A street from A by B to C.
+pub fn ring(first: Int, second: Int) -> Text {
+  street("Ring", 90, 1, [(2, first, 0), (3, second, 0)])
+}
+
 // Two streets from A to D around a block. They disagree by 5 s, and link 2 is the weakest.
 pub fn town_with_mismatch() -> (Town, Text) {
   (town, plan) = first_town()

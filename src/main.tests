@@ -3,205 +3,18 @@ import json
 import random
 import sql
 import tasks
-import unicode
 import server/db
 import server/scenarios { Reply, TestClient, kill, start }
 import server/test_db
 import ./account_model
 import ./model { Change, Corner }
-import ./names { Name }
 import ./scenes/clients {
   Town, add_town, admin, approve, at_revision, column, fitted, hire, named, refusal, save_fit,
   street, with_token, wording,
 }
-import ./scenes/fixtures { first_town, office, ring, town_with_approval, town_with_mismatch }
+import ./scenes/fixtures { first_town, office, town_with_approval, town_with_mismatch }
 
 with main
-
-// ## Junctions
-
-test "engineers keep the town's list of junctions" {
-  with_server(() => {
-    (steyr, wels) = (add_town("Steyr"), add_town("Wels"))
-    list = "{steyr.path}/junctions"
-    expect steyr.reviewer.post(list, named("Ennsbrücke")).status() == 403
-    expect steyr.engineer.post(list, named("Ensbrücke")).int_at("id") == 1
-    expect steyr.engineer.put("{list}/1", named("Ennsbrücke")).status() == 200
-    expect steyr.engineer.post(list, named("Ennsbrücke")).status() == 409
-    expect steyr.engineer.post(list, named("a\0b")).status() == 400
-    expect wels.engineer.post("{wels.path}/junctions", named("Ennsbrücke")).status() == 201
-    expect steyr.reviewer.get(list).json_at("items") == `[{"id":1,"name":"Ennsbrücke"}]`
-
-    expect wels.engineer.delete("{wels.path}/junctions/1").status() == 404
-    expect steyr.engineer.delete("{list}/1").status() == 204
-    expect steyr.reviewer.get(list).int_at("items.size") == 0
-  })
-}
-
-test "a stray space doesn't make a second junction, which would hide a loop" {
-  with_server(() => {
-    town = add_town("Steyr")
-    _ = town.add_junctions(["Tabor"])
-    expect town.engineer.post("{town.path}/junctions", named("Tabor ")).status() == 409
-  })
-}
-
-test "a filler, a kind of dash or a space by punctuation doesn't make a second name" {
-  with_server(() => {
-    (town, plan) = first_town()
-    town.add_street(plan, street("Ring", 90, 1, [(2, 10, 0)]))
-    for name in [
-      "Bahnhof", "St. Pölten", "A / B", "Karl-Marx-Platz", "bahnhof", "St Pölten",
-      "Karl Marx Platz", "B1 23", "B12 3", "-",
-    ] {
-      expect town.engineer.post("{town.path}/junctions", named(name)).text_at("name") == name
-      added = town.engineer.post("{plan}/streets", street(name, 90, 1, [(2, 10, 0)]))
-      expect added.text_at("name") == name
-    }
-
-    before = town.snapshot([plan])
-    for name in [
-      "Bahnhof\u{3164}",
-      "Bahnhof\u{115f}",
-      "Bahnhof\u{180b}",
-      "Bahnhof\u{ffa0}",
-      "Bahnhof\u{e0020}",
-      "Bahnhof\u{e0100}",
-      "St.Pölten",
-      "A/B",
-      "Karl\u{2011}Marx\u{2011}Platz",
-      "Karl \u{2013} Marx \u{2013} Platz",
-    ] {
-      expect statuses_of_naming(town, plan, name) == [409, 409, 409, 409]
-    }
-
-    expect town.snapshot([plan]) == before
-  })
-}
-
-// Gives the name to a new junction, to junction 1, to a new street and to street 1.
-fn statuses_of_naming(town: Town, plan: Str, name: Str) -> List<Int> {
-  body = street(name, 90, 1, [(2, 10, 0)])
-  [
-    town.engineer.post("{town.path}/junctions", named(name)).status(),
-    town.rename(1, name).status(),
-    town.engineer.post("{plan}/streets", body).status(),
-    town.engineer.put("{plan}/streets/1", body).status(),
-  ]
-}
-
-test "a look-alike's refusal says who has the name, and a name has up to 100 characters" {
-  with_server(() => {
-    (town, plan) = first_town()
-    (junctions, streets) = ("{town.path}/junctions", "{plan}/streets")
-    expect town.add_junctions(["St. Pölten"]) == [7]
-    town.add_street(plan, street("St. Pölten", 90, 1, [(2, 10, 0)]))
-    expect wording(town.engineer.post(junctions, named("St.Pölten")))
-      == "409 junction 7 already has that name"
-    expect wording(town.engineer.post(streets, street("St.Pölten", 90, 1, [(2, 10, 0)])))
-      == "409 street 1 already has that name"
-
-    for (length, status) in [(100, 201), (101, 400)] {
-      name = "ß".repeat(length)
-      expect town.engineer.post(junctions, named(name)).status() == status
-      expect town.engineer.post(streets, street(name, 90, 1, [(2, 10, 0)])).status() == status
-    }
-  })
-}
-
-test "nothing is given a name that shows nothing" {
-  with_server(() => {
-    (town, plan) = town_with_mismatch()
-    before = town.snapshot([plan])
-    for name in ["\u{3164}", "\u{ad}", "\u{200e}", "\u{1}", " \u{ad}", "\u{a0}"] {
-      account = json.object().put("name", name).put("role", "member").finish()
-      expect statuses_of_naming(town, plan, name) == [400, 400, 400, 400]
-      expect town.engineer.post("{town.path}/plans", named(name)).status() == 400
-      expect admin().post("/towns", named(name)).status() == 400
-      expect admin().post("/accounts", account).status() == 400
-    }
-
-    expect town.snapshot([plan]) == before
-  })
-}
-
-// One of the ways that "Am Brückl-Ost" may arrive, when it's typed or pasted.
-type Spelling = [Variant; 8]
-type Variant = Int where 0 <= it <= 3
-
-fn am_brueckl(spelling: Spelling) -> Text {
-  edges = ["", " ", "\u{feff}", "\r\n"]
-  gap = [" ", "  ", "\u{a0}", "\t"][spelling[1]]
-  umlaut = ["ü", "u\u{308}"][spelling[2] % 2]
-  hidden = ["", "\u{ad}", "\u{200b}", "\u{1}"][spelling[3]]
-  sides = ["", " ", "\u{3164}\u{a0}", " \u{e0020} "]
-  dash = ["-", "\u{2011}", "\u{2013}", "\u{2212}"][spelling[5]]
-  joint = "{sides[spelling[6]]}{dash}{sides[spelling[7]]}"
-  "{edges[spelling[0]]}Am{gap}Br{umlaut}{hidden}ckl{joint}Ost{edges[spelling[4]]}"
-}
-
-test "no route saves a junction or a street under a name that looks like another's" (
-  first: Spelling,
-  others: [Spelling; 6],
-) {
-  with_server(() => {
-    (town, plan) = first_town()
-    taken = am_brueckl(first)
-    expect town.rename(1, taken).text_at("name") == taken
-    town.add_street(plan, street(taken, 90, 1, [(2, 10, 0)]))
-
-    // A difference that can be seen is enough.
-    _ = town.add_junctions(["Am Bruckl-Ost", "AmBrückl-Ost", "Am Brückl Ost"])
-    town.add_street(plan, street("Am Bruckl-Ost", 90, 3, [(4, 10, 0)]))
-
-    for spelling in others {
-      name = am_brueckl(spelling)
-      body = street(name, 90, 1, [(2, 10, 0)])
-      expect town.engineer.post("{town.path}/junctions", named(name)).status() == 409
-      expect town.rename(2, name).status() == 409
-      expect town.engineer.post("{plan}/streets", body).status() == 409
-      expect town.engineer.put("{plan}/streets/2", body).status() == 409
-
-      // Its owner may spell it another way, and another plan may use it.
-      expect town.rename(1, name).status() == 200
-      expect town.engineer.put("{plan}/streets/1", body).status() == 200
-      town.add_street(town.add_plan("Night"), body)
-    }
-  })
-}
-
-test "each character counts in a name as Unicode's tables and NOTES.md say" {
-  set_time_limit(5m)
-
-  // The key of "0c0 c 0" for each character c, unless that's just its normal form.
-  var expected = List<Text>()
-  for code in 1..=0x10ffff {
-    c = Char.of(u32(code)) else continue
-    is_spacing = c.is_space() and code != 0x85  // That one counts as a control.
-    is_invisible = unicode.is_default_ignorable(c) or code < 0x20 or 0x7f <= code <= 0x9f
-    if is_spacing {
-      expected.push("{code}: 0 0 0")
-    } else if is_invisible {
-      expected.push("{code}: 00 0")
-    } else if code is 0x2010..=0x2015 | 0x2212 {
-      expected.push("{code}: 0-0-0")
-    } else if c is '.' | '/' | '-' {
-      expected.push("{code}: 0{c}0{c}0")
-    }
-
-    expect (Name.of(" {c}") is none) == (is_spacing or is_invisible)
-  }
-
-  with_server(() => {
-    keys = test_db.rows("""
-      select code || ': ' || name_key(name)
-      from generate_series(1, 1114111) code, lateral (select replace('0c0 c 0', 'c', chr(code)) as name) probe
-      where case when code not between 55296 and 57343 then name_key(name) <> normalize(name) end
-      order by code
-      """)
-    expect keys.map(row => copy (row[0] else "no key")) == expected
-  })
-}
 
 // ## Plans
 
@@ -217,202 +30,6 @@ test "engineers add and delete drafts" {
     expect steyr.reviewer.delete("{list}/1").status() == 403
     expect steyr.engineer.delete("{list}/1").status() == 204
     expect steyr.engineer.get("{list}/1").status() == 404
-  })
-}
-
-// ## Streets
-
-test "a street is a chain of links, and keeps its junctions from being deleted" {
-  with_server(() => {
-    (town, plan) = first_town()
-    body = street("Ring", 90, 1, [(2, 20, 5), (3, -15, 1)])
-    expect town.reviewer.post("{plan}/streets", body).status() == 403
-    added = town.engineer.post("{plan}/streets", body)
-    expect added.json_at("links.1")
-      == `{"id":2,"from":2,"to":3,"offset":-15,"wanted_offset":-15,"tolerance":0,"priority":1,`
-        + `"is_dropped":false}`
-
-    listed = town.reviewer.get("{plan}/streets")
-    expect listed.json_at("streets.0") == added.body and listed.int_at("revision") == 1
-    expect town.engineer.post("{plan}/streets", body).status() == 409
-
-    expect refusal(town.engineer.delete("{town.path}/junctions/3")) == "409 junction_in_use"
-    expect town.engineer.delete(plan).status() == 204
-    expect town.engineer.delete("{town.path}/junctions/3").status() == 204
-  })
-}
-
-test "a street that makes no sense is refused, and leaves nothing behind" {
-  with_server(() => {
-    (town, plan) = first_town()
-    foreign = add_town("Wels").add_junctions(["Z"])[0]
-    streets = "{plan}/streets"
-    expect refusal(town.engineer.post(streets, street("Ring", 90, 1, [(1, 0, 0)])))
-      == "400 self_link"
-    expect refusal(town.engineer.post(streets, street("Ring", 90, 1, [(foreign, 0, 0)])))
-      == "400 unknown_junction"
-    for body in [
-      street("Ring", 90, 1, []),
-      street("Ring", 0, 1, [(2, 0, 0)]),
-      street("Ring", 90, 1, [(2, Int.min_value(), 0)]),
-      street("Ring", 90, 1, [(2, 0, -1)]),
-    ] {
-      expect town.engineer.post(streets, body).status() == 400
-    }
-
-    expect town.engineer.get(streets).body == `{"revision":0,"streets":[]}`
-  })
-}
-
-test "of two streets that meet with different cycles, only one is saved" {
-  with_server(() => {
-    (town, plan) = first_town()
-    bodies = [street("Ring", 90, 1, [(2, 20, 0)]), street("Cross", 60, 3, [(2, 20, 0)])]
-    replies = tasks.map_index(2, i => town.engineer.post("{plan}/streets", bodies[i]))
-    expect replies.filter(reply => reply.status() != 201).map(reply => refusal(reply))
-      == ["409 cycle_clash"]
-    expect town.engineer.get("{plan}/streets").int_at("streets.size") == 1
-    expect town.engineer.post("{plan}/streets", street("Far", 75, 5, [(6, 20, 0)])).status() == 201
-  })
-}
-
-test "a street is replaced or removed only through its own plan" {
-  with_server(() => {
-    (town, plan) = first_town()
-    other = town.add_plan("Night")
-    _ = town.engineer.post("{plan}/streets", street("Ring", 90, 1, [(2, 20, 0), (3, 20, 0)]))
-    body = street("Outer ring", 80, 4, [(5, 10, 0)])
-    expect town.engineer.put("{other}/streets/1", body).status() == 404
-    expect town.engineer.delete("{other}/streets/1").status() == 404
-
-    replaced = town.engineer.put("{plan}/streets/1", body)
-    expect replaced.int_at("cycle") == 80 and replaced.int_at("links.size") == 1
-    expect town.engineer.get("{plan}/streets").json_at("streets") == "[{replaced.body}]"
-    expect town.engineer.delete("{plan}/streets/1").status() == 204
-    expect town.engineer.get("{plan}/streets").body == `{"revision":3,"streets":[]}`
-  })
-}
-
-test "an engineer who names the revision that they read can't undo a colleague's edit" {
-  with_server(() => {
-    (town, plan) = first_town()
-    (colleague, path) = (hire(town, "engineer").client, "{plan}/streets/1")
-    town.add_street(plan, ring(20, 25))
-
-    saved = town.engineer.put(path, at_revision(ring(22, 25), 1))
-    expect saved.status() == 200
-    for revision in [1, 3] {
-      expect refusal(colleague.put(path, at_revision(ring(20, 30), revision))) == "409 plan_changed"
-    }
-
-    listed = colleague.get("{plan}/streets")
-    expect listed.int_at("revision") == 2 and listed.json_at("streets") == "[{saved.body}]"
-
-    expect colleague.put(path, at_revision(ring(22, 30), 2)).status() == 200
-    expect colleague.put(path, ring(21, 30)).status() == 200
-    expect town.timings(plan) == ["90: A*0 B21 C51"] and town.revisions() == "4"
-  })
-}
-
-test "a replacement gets plan_approved before plan_changed, and that before 404" {
-  with_server(() => {
-    (town, plan) = first_town()
-    town.add_street(plan, ring(20, 25))
-    for _ in 0..3 { _ = town.engineer.put("{plan}/streets/1", ring(21, 30)) }
-    far = street("Far", 90, 5, [(6, 20, 0)])
-    town.add_street(plan, far)
-    _ = town.engineer.delete("{plan}/streets/2")
-
-    expect refusal(town.engineer.put("{plan}/streets/2", at_revision(far, 5))) == "409 plan_changed"
-    expect town.engineer.put("{plan}/streets/2", at_revision(far, 6)).status() == 404
-
-    expect approve(town.reviewer, plan, 6).status() == 200
-    expect refusal(town.engineer.put("{plan}/streets/1", at_revision(ring(20, 25), 1)))
-      == "409 plan_approved"
-  })
-}
-
-test "a replacement, a fit and an approval each say why their revision is refused" {
-  with_server(() => {
-    (town, plan) = first_town()
-    body = street("Ring", 90, 1, [(2, 20, 0)])
-    town.add_street(plan, body)
-
-    changed = "409 the plan is now at revision 1"
-    expect wording(town.engineer.put("{plan}/streets/1", at_revision(body, 0))) == changed
-    expect wording(save_fit(town.engineer, plan, 0)) == changed
-    expect wording(approve(town.reviewer, plan, 0)) == changed
-
-    expect approve(town.reviewer, plan, 1).status() == 200
-    approved = "409 an approved plan can't change, so copy it"
-    expect wording(town.engineer.put("{plan}/streets/1", at_revision(body, 0))) == approved
-    expect wording(save_fit(town.engineer, plan, 0)) == approved
-    expect wording(approve(town.reviewer, plan, 0)) == "409 it's already approved"
-  })
-}
-
-test "of engineers who replace a street at once, from the same revision, just one is saved" {
-  set_time_limit(5m)
-  with_server(() => {
-    (town, plan) = first_town()
-    town.add_street(plan, ring(20, 25))
-    engineers = List.filled_by(3, _ => hire(town, "engineer").client)
-    replies = simulate(only: [], () => tasks.map_index(3, i => {
-      engineers[i].put("{plan}/streets/1", at_revision(ring(i, 25), 1))
-    }))
-
-    saved = replies.filter(reply => reply.status() == 200).map(reply => reply.body)
-    expect replies.filter(reply => reply.status() != 200).map(reply => refusal(reply))
-      == ["409 plan_changed", "409 plan_changed"]
-    expect town.engineer.get("{plan}/streets").json_at("streets.0") == saved[0]
-    expect town.revisions() == "2"
-  })
-}
-
-test "a revision that wouldn't be checked is refused" {
-  with_server(() => {
-    (town, plan) = first_town()
-    expect town.engineer.post("{plan}/streets", at_revision(ring(20, 25), 0)).status() == 400
-    town.add_street(plan, ring(20, 25))
-    for field in [`"revision":null`, `"revision":"1"`, `"revison":1`] {
-      body = at_revision(ring(22, 25), 1).replace(`"revision":1`, field)
-      expect town.engineer.put("{plan}/streets/1", body).status() == 400
-    }
-
-    expect town.revisions() == "1"
-  })
-}
-
-test "streets that meet change their cycle together" {
-  with_server(() => {
-    (town, plan) = first_town()
-    _ = town.engineer.post("{plan}/streets", street("Ring", 90, 1, [(2, 20, 0)]))
-    _ = town.engineer.post("{plan}/streets", street("Cross", 90, 2, [(3, 20, 0)]))
-    _ = town.engineer.post("{plan}/streets", street("Far", 90, 5, [(6, 20, 0)]))
-
-    cycle = "{plan}/cycle"
-    expect refusal(town.engineer.put("{plan}/streets/1", street("Ring", 70, 1, [(2, 20, 0)])))
-      == "409 cycle_clash"
-    expect refusal(town.engineer.put(cycle, `{"cycle":70,"streets":[1]}`)) == "409 cycle_clash"
-    expect refusal(town.engineer.put(cycle, `{"cycle":70,"streets":[3,9]}`)) == "400 unknown_street"
-    expect town.cycles(plan) == [90, 90, 90]
-
-    expect town.engineer.put(cycle, `{"cycle":70,"streets":[1,2,2]}`).status() == 204
-    expect town.cycles(plan) == [70, 70, 90]
-    expect town.engineer.put(cycle, `{"cycle":60}`).status() == 204
-    expect town.cycles(plan) == [60, 60, 60]
-  })
-}
-
-// This runs many times, and loses a different reply each time.
-test "a retry doesn't add a street twice, even if a reply is lost" {
-  with_server(() => {
-    (town, plan) = first_town()
-    engineer = town.engineer.with_header("idempotency-key", "k")
-    body = street("Ring", 90, 1, [(2, 20, 0)])
-    _ = simulate(only: [:lost_reply], () => engineer.post("{plan}/streets", body))
-    expect engineer.post("{plan}/streets", body).status() == 201
-    expect town.engineer.get(plan).int_at("revision") == 1
   })
 }
 

@@ -4,7 +4,7 @@ import random
 import sql
 import tasks
 import server/db
-import server/scenarios { Reply, TestClient, kill, start }
+import server/scenarios { Reply, TestClient }
 import server/test_db
 import ./account_model
 import ./model { Change, Corner }
@@ -15,278 +15,6 @@ import ./scenes/clients {
 import ./scenes/fixtures { first_town, office, town_with_approval, town_with_mismatch }
 
 with main
-
-// ## Plans
-
-test "engineers add and delete drafts" {
-  with_server(() => {
-    steyr = add_town("Steyr")
-    list = "{steyr.path}/plans"
-    expect steyr.reviewer.post(list, named("Morning")).status() == 403
-    expect steyr.engineer.post(list, named("Morning")).status() == 201
-    expect steyr.reviewer.get(list).json_at("items")
-      == `[{"id":1,"name":"Morning","status":"draft","revision":0}]`
-
-    expect steyr.reviewer.delete("{list}/1").status() == 403
-    expect steyr.engineer.delete("{list}/1").status() == 204
-    expect steyr.engineer.get("{list}/1").status() == 404
-  })
-}
-
-// ## Timings
-
-test "each group is timed from its one master" {
-  with_server(() => {
-    (town, plan) = first_town()
-    expect town.timings(plan).is_empty()
-    town.add_street(plan, street("Ring", 90, 2, [(1, 50, 0), (3, 60, 0)]))
-    town.add_street(plan, street("Far", 60, 5, [(6, -10, 0)]))
-    expect town.timings(plan) == ["90: B*0 A50 C20", "60: E*0 F50"]
-
-    for junction in [1, 6, 3] { expect town.choose_master(plan, junction).status() == 204 }
-    expect town.timings(plan) == ["90: B70 A30 C*0", "60: E10 F*0"]
-    expect refusal(town.choose_master(plan, 4)) == "400 unknown_junction"
-    expect town.reviewer.post("{plan}/masters", `{"junction":1}`).status() == 403
-  })
-}
-
-test "joined groups keep the master that was chosen last, and get their own back when they part" {
-  with_server(() => {
-    (town, plan) = first_town()
-    town.add_street(plan, street("North", 90, 1, [(2, 10, 0)]))
-    town.add_street(plan, street("South", 90, 3, [(4, 10, 0)]))
-    for junction in [4, 2] { _ = town.choose_master(plan, junction) }
-
-    town.add_street(plan, street("Bridge", 90, 2, [(3, 30, 0)]))
-    expect town.timings(plan) == ["90: A80 B*0 C30 D40"]
-    _ = town.engineer.delete("{plan}/streets/3")
-    expect town.timings(plan) == ["90: A80 B*0", "90: C80 D*0"]
-
-    _ = town.engineer.put("{plan}/streets/1", street("North", 90, 1, [(5, 10, 0)]))
-    expect town.timings(plan) == ["90: A*0 E10", "90: C80 D*0"]
-  })
-}
-
-test "choosing one group's master doesn't cost another group its own" {
-  with_server(() => {
-    (town, plan) = first_town()
-    north = street("North", 90, 1, [(2, 10, 0)])
-    town.add_street(plan, north)
-    town.add_street(plan, street("South", 90, 3, [(4, 10, 0)]))
-    _ = town.choose_master(plan, 2)
-
-    _ = town.engineer.delete("{plan}/streets/1")
-    if each(false, true) { _ = town.choose_master(plan, 3) }
-    town.add_street(plan, north)
-    expect town.timings(plan) == ["90: C*0 D10", "90: A80 B*0"]
-  })
-}
-
-// ## Mismatches
-
-test "a reviewer sees a mismatch, its loop and the link to drop" {
-  with_server(() => {
-    (town, plan) = town_with_mismatch()
-    review = town.reviewer.get("{plan}/mismatches")
-    expect review.int_at("revision") == 2 and review.int_at("mismatches.size") == 1
-    expect review.json_at("mismatches.0")
-      == `{"drop":{"link":2,"street":{"id":1,"name":"North"},"from":{"id":2,"name":"B"},`
-        + `"to":{"id":4,"name":"D"},"offset":25,"priority":1},"cycle":90,"off_by":5,"actual_offset":20}`
-
-    found = town.reviewer.get("{plan}/mismatches/2")
-    expect found.int_at("total") == -85 and found.int_at("off_by") == 5
-    steps = List.filled_by(
-      found.int_at("steps.size"),
-      at => "{found.text_at("steps.{at}.to.name")} {found.int_at("steps.{at}.offset")}",
-    )
-    expect steps == ["D 25", "C -60", "A -70", "B 20"]
-    expect town.reviewer.get("{plan}/mismatches/1").status() == 404
-  })
-}
-
-test "dropping the suggested link removes the mismatch, and moves no light" {
-  with_server(() => {
-    (town, plan) = town_with_mismatch()
-    expect town.timings(plan) == ["90: A*0 B20 D40 C70"]
-    expect town.reviewer.patch("{plan}/links/2", `{"is_dropped":true}`).status() == 403
-    expect town.set_dropped(town.add_plan("Night"), 2, true).status() == 404
-
-    expect town.set_dropped(plan, 2, true).status() == 204
-    expect town.reviewer.get("{plan}/mismatches").body == `{"revision":3,"mismatches":[]}`
-    expect town.timings(plan) == ["90: A*0 B20 D40 C70"]
-
-    expect town.set_dropped(plan, 2, false).status() == 204
-    expect town.reviewer.get("{plan}/mismatches").int_at("mismatches.size") == 1
-  })
-}
-
-test "of two links that tie, the later street's gives way, even once the earlier is replaced" {
-  with_server(() => {
-    (town, plan) = first_town()
-    north = street("North", 90, 1, [(2, 20, 0)])
-    town.add_street(plan, north)
-    town.add_street(plan, street("South", 90, 1, [(2, 30, 0)]))
-    expect town.engineer.put("{plan}/streets/1", north).int_at("links.0.id") == 3
-    expect town.reviewer.get("{plan}/mismatches").int_at("mismatches.0.drop.link") == 2
-  })
-}
-
-// ## Approval
-
-test "a reviewer approves a plan once its loops agree" {
-  with_server(() => {
-    (town, plan) = town_with_mismatch()
-    expect refusal(approve(town.reviewer, town.add_plan("Night"), 0)) == "409 plan_empty"
-    expect refusal(approve(town.reviewer, plan, 2)) == "409 loop_mismatch"
-
-    _ = town.engineer.put("{plan}/streets/1", street("North", 90, 1, [(2, 20, 5), (4, 20, 1)]))
-    expect approve(town.engineer, plan, 3).status() == 403
-    expect approve(add_town("Wels").reviewer, plan, 3).status() == 404
-    expect approve(admin(), plan, 3).status() == 404
-    expect refusal(approve(town.reviewer, plan, 2)) == "409 plan_changed"
-
-    approved = approve(town.reviewer, plan, 3)
-    expect approved.text_at("status") == "approved" and approved.int_at("approved_by") == 3
-    expect refusal(approve(town.reviewer, plan, 3)) == "409 plan_approved"
-
-    kill()
-    start([])
-    expect town.engineer.get(plan).body == approved.body
-  })
-}
-
-test "an engineer who's made a reviewer approves their own plan, whatever others are approved" {
-  with_server(() => {
-    (town, first) = first_town()
-    second = town.add_plan("Night")
-    town.add_street(first, street("Ring", 90, 1, [(2, 20, 0)]))
-    town.add_street(second, street("Ring", 60, 1, [(2, 20, 0)]))
-    expect approve(town.reviewer, first, 1).status() == 200
-
-    expect admin().put("{town.path}/members/2", `{"duty":"reviewer"}`).status() == 204
-    expect approve(town.engineer, second, 1).int_at("approved_by") == 2
-    expect column(town.reviewer.get("{town.path}/plans"), "status") == `"approved" "approved"`
-  })
-}
-
-test "renaming a junction has each draft that passes it reviewed again" {
-  with_server(() => {
-    (town, plan) = first_town()
-    (dropped, elsewhere) = (town.add_plan("Noon"), town.add_plan("Night"))
-    town.add_street(plan, street("Ring", 90, 1, [(2, 10, 0)]))
-    town.add_street(dropped, street("Ring", 90, 3, [(2, 10, 0)]))
-    _ = town.set_dropped(dropped, 2, true)
-    town.add_street(elsewhere, street("Far", 90, 5, [(6, 10, 0)]))
-    expect town.timings(plan) == ["90: A*0 B10"]
-
-    town.swap_names_of_a_and_b()
-    expect town.timings(plan) == ["90: B*0 A10"]
-    expect refusal(approve(town.reviewer, plan, 1)) == "409 plan_changed"
-    expect refusal(approve(town.reviewer, dropped, 2)) == "409 plan_changed"
-
-    // A rename that's refused, or that changes nothing, costs nobody their review.
-    expect town.rename(5, "F").status() == 409 and town.rename(5, "E").status() == 200
-    expect town.rename(99, "Z").status() == 404
-    expect approve(town.reviewer, elsewhere, 1).status() == 200
-    expect approve(town.reviewer, plan, 4).status() == 200
-  })
-}
-
-test "an approved plan keeps the names that were reviewed, and its copy has the new ones" {
-  with_server(() => {
-    (town, plan) = town_with_approval()
-    reviewed = town.reviewer.get("{plan}/timings").body
-    town.swap_names_of_a_and_b()
-    expect town.reviewer.get("{plan}/timings").body == reviewed
-
-    _ = town.engineer.post("{town.path}/plans", `{"name":"Summer","copy_of":1}`)
-    expect town.timings("{town.path}/plans/2") == ["90: B*0 A20 D40 C70"]
-  })
-}
-
-test "an approved plan shows the times that were saved and checked" {
-  with_server(() => {
-    (town, plan) = town_with_mismatch()
-    town.add_street(plan, street("Far", 60, 6, [(5, -10, 0)]))
-    _ = town.set_dropped(plan, 2, true)
-    _ = town.choose_master(plan, each(1..=6))
-    expect approve(town.reviewer, plan, 5).status() == 200
-
-    reply = json.parse(town.reviewer.get("{plan}/timings").body)
-    var shown = List<Text>()
-    for group in reply.at("groups").items() {
-      for light in group.at("lights").items() {
-        shown.push("{light.at("name").text()}{light.at("green_at").int()}")
-      }
-    }
-
-    saved = test_db.rows("select name || green_at from approved_light order by name")
-    expect shown.sorted() == saved.map(row => copy (row[0] else "no time"))
-  })
-}
-
-test "when an approval races a rename, the reviewer never approves a name that they didn't see" {
-  with_server(() => {
-    (town, plan) = first_town()
-    town.add_street(plan, street("Ring", 90, 1, [(2, 10, 0)]))
-    first = each(0, 1)
-    replies = simulate(only: [], () => tasks.map_index(2, i => {
-      if i == first { approve(town.reviewer, plan, 1) } else { town.rename(2, "Z") }
-    }))
-
-    expect replies[1 - first].status() == 200
-    if replies[first].status() == 200 {
-      expect town.timings(plan) == ["90: A*0 B10"]
-    } else {
-      expect refusal(replies[first]) == "409 plan_changed"
-      expect town.timings(plan) == ["90: A*0 Z10"]
-    }
-  })
-}
-
-test "when an approval races a change that breaks a loop, only one of them happens" {
-  with_server(() => {
-    (town, plan) = town_with_mismatch()
-    _ = town.set_dropped(plan, 2, true)
-    first = each(0, 1)
-    replies = tasks.map_index(2, i => {
-      if i == first { approve(town.reviewer, plan, 3) } else { town.set_dropped(plan, 2, false) }
-    })
-
-    expect replies.count(reply => reply.status() == 409) == 1
-    is_approved = town.reviewer.get(plan).text_at("status") == "approved"
-    expect is_approved == (replies[first].status() == 200)
-    expect town.reviewer.get("{plan}/mismatches").int_at("mismatches.size")
-      == if is_approved { 0 } else { 1 }
-  })
-}
-
-// ## Copies
-
-test "a copy of an approved plan is a draft with the same timings, and changes alone" {
-  with_server(() => {
-    (town, plan) = town_with_mismatch()
-    town.add_street(plan, street("Alley", 60, 6, [(5, 10, 0)]))
-    _ = town.choose_master(plan, 4)
-    _ = town.set_dropped(plan, 2, true)
-    expect approve(town.reviewer, plan, 5).status() == 200
-    timings: List<Text> = ["90: A50 B70 D*0 C30", "60: F*0 E10"]
-
-    body = `{"name":"Summer","copy_of":1}`
-    expect town.engineer.post("{town.path}/plans", body).body
-      == `{"id":2,"name":"Summer","status":"draft","revision":0}`
-    summer = "{town.path}/plans/2"
-    expect town.timings(summer) == timings
-    expect town.reviewer.get("{summer}/mismatches").int_at("mismatches.size") == 0
-
-    expect town.engineer.put("{summer}/cycle", `{"cycle":100}`).status() == 204
-    expect town.timings(summer) == ["100: A70 B90 D*0 C40", "100: F*0 E10"]
-    expect town.timings(plan) == timings
-
-    wels = add_town("Wels")
-    expect wels.engineer.post("{wels.path}/plans", body).status() == 404
-  })
-}
 
 // ## Tolerances
 

@@ -66,6 +66,11 @@ pub fn at_revision(body: Str, revision: Int) -> Text {
   "\{\"revision\":{revision},{body.trim_prefix(`{`)}"
 }
 
+// A street of one link from A to B, which has these fields too.
+pub fn street_with(fields: Str) -> Text {
+  `{"name":"Ring","cycle":90,"start":1,"links":[{"to":2,` + fields + `}]}`
+}
+
 // ## Requests
 
 pub fn Town.add_junctions(self, names: [Str]) -> List<Int> {

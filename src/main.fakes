@@ -1,6 +1,7 @@
 // Runs the real server beside a new database, on a simulated network and clock. The tests that
 // do that are in scenes/, a file to a subject, and each file begins with `with main`.
 import keys { FakeKeys }
+import sql
 import server/db { Schema }
 import server/scenarios
 import server/test_db

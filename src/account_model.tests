@@ -1,5 +1,5 @@
 // A plain model of accounts and their tokens, written from NOTES.md. It uses none of the server's
-// code, and main.tests sends the same requests to both.
+// code, and scenes/accounts.tests sends the same requests to both.
 import json { Json }
 import random
 

@@ -1,5 +1,5 @@
 // A plain model of one town's work on a plan, written from NOTES.md. It uses none of the server's
-// code, and main.tests takes the same actions in both.
+// code, and scenes/against_model.tests takes the same actions in both.
 import json { Json }
 import ./fit_model
 

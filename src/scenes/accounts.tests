@@ -1,10 +1,13 @@
 // Staff add accounts and towns, hand out tokens and duties, and close accounts.
+import json
+import random
 import tasks
-import server/scenarios { anonymous, kill, start }
+import server/scenarios { Reply, TestClient, anonymous, kill, start }
+import ../account_model
 import ../main { with_server }
 import ./clients {
-  add_account, add_member, add_town, admin, approve, column, hire, refusal, revoked_during, street,
-  with_token,
+  add_account, add_member, add_town, admin, approve, column, hire, named, refusal, revoked_during,
+  street, with_token,
 }
 import ./fixtures { Office, office }
 
@@ -176,4 +179,51 @@ test "staff give people duties in a town, and take them away" {
     expect steyr.engineer.get("{wels.path}/members").status() == 404
     expect admin().put("{wels.path}/members/99", `{"duty":"engineer"}`).status() == 404
   })
+}
+
+// ## Against a plain model
+
+// Requests are mostly sent with a token that works, and sometimes with any that was ever issued.
+test "the list shows every way to sign in, whatever staff have done" (seed: u64) {
+  set_time_limit(5m)
+  with_server(() => {
+    for name in ["Steyr", "Wels"] { _ = admin().post("/towns", named(name)) }
+    var registry = account_model.Registry {}, rng = random.new(seed)
+    var holders: List<TestClient> = [admin()]
+    for _ in 0..40 {
+      var token = rng.below(holders.size)
+      while not registry.tokens[token].works and rng.below(8) > 0 {
+        token = rng.below(holders.size)
+      }
+
+      request = registry.draw(edit rng)
+      reply = send_as(holders[token], request)
+      outcome = if reply.status() == 409 { refusal(reply) } else { "{reply.status()}" }
+      expect outcome == registry.apply(token, request)
+      if request is :issue(id) and reply.status() == 201 {
+        holders.push(with_token("account {id}", reply.text_at("token")))
+      }
+
+      list = admin().get("/accounts")
+      expect list.json_at("items") == json.encode(registry.accounts)
+      for at, issued in registry.tokens {
+        expect holders[at].get("/towns").status() == if issued.works { 200 } else { 401 }
+        if at > 0 and issued.works {
+          expect list.json_at("items.{issued.account - 1}.has_token") == "true"
+        }
+      }
+    }
+  })
+}
+
+fn send_as(client: TestClient, request: account_model.Request) -> Reply {
+  match request {
+    :add(name, role) =>
+      client.post("/accounts", json.object().put("name", name).put("role", role).finish())
+    :issue(id) => client.post("/accounts/{id}/token", "")
+    :appoint(id, seat) =>
+      client.put("/towns/{seat.town}/members/{id}", json.object().put("duty", seat.duty).finish())
+    :dismiss(id, town) => client.delete("/towns/{town}/members/{id}")
+    :close(id) => client.delete("/accounts/{id}")
+  }
 }

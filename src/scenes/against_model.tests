@@ -1,15 +1,13 @@
-// These tests run the real server beside an empty database, on a simulated network and clock.
+// Takes generated actions on a plan, in the server and in ../model.tests, and compares the two.
 import json
 import random
-import server/scenarios { Reply, TestClient }
-import ./account_model
-import ./model { Change, Corner }
-import ./scenes/clients { Town, admin, approve, at_revision, named, refusal, save_fit, with_token }
-import ./scenes/fixtures { first_town }
+import server/scenarios { Reply }
+import ../main { with_server }
+import ../model { Change, Corner }
+import ./clients { Town, approve, at_revision, refusal, save_fit }
+import ./fixtures { first_town }
 
 with main
-
-// ## Against a plain model
 
 type Action = change(Change) | rename(Corner) | mend | fit(model.ShortCycle?) | approve | start_copy
 
@@ -286,49 +284,4 @@ fn Trial.compare_search(self) {
       reply.int_at("{item}.cycle"),
     )
   })
-}
-
-// Requests are mostly sent with a token that works, and sometimes with any that was ever issued.
-test "the list shows every way to sign in, whatever staff have done" (seed: u64) {
-  set_time_limit(5m)
-  with_server(() => {
-    for name in ["Steyr", "Wels"] { _ = admin().post("/towns", named(name)) }
-    var registry = account_model.Registry {}, rng = random.new(seed)
-    var holders: List<TestClient> = [admin()]
-    for _ in 0..40 {
-      var token = rng.below(holders.size)
-      while not registry.tokens[token].works and rng.below(8) > 0 {
-        token = rng.below(holders.size)
-      }
-
-      request = registry.draw(edit rng)
-      reply = send_as(holders[token], request)
-      outcome = if reply.status() == 409 { refusal(reply) } else { "{reply.status()}" }
-      expect outcome == registry.apply(token, request)
-      if request is :issue(id) and reply.status() == 201 {
-        holders.push(with_token("account {id}", reply.text_at("token")))
-      }
-
-      list = admin().get("/accounts")
-      expect list.json_at("items") == json.encode(registry.accounts)
-      for at, issued in registry.tokens {
-        expect holders[at].get("/towns").status() == if issued.works { 200 } else { 401 }
-        if at > 0 and issued.works {
-          expect list.json_at("items.{issued.account - 1}.has_token") == "true"
-        }
-      }
-    }
-  })
-}
-
-fn send_as(client: TestClient, request: account_model.Request) -> Reply {
-  match request {
-    :add(name, role) =>
-      client.post("/accounts", json.object().put("name", name).put("role", role).finish())
-    :issue(id) => client.post("/accounts/{id}/token", "")
-    :appoint(id, seat) =>
-      client.put("/towns/{seat.town}/members/{id}", json.object().put("duty", seat.duty).finish())
-    :dismiss(id, town) => client.delete("/towns/{town}/members/{id}")
-    :close(id) => client.delete("/accounts/{id}")
-  }
 }

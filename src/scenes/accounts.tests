@@ -6,8 +6,8 @@ import server/scenarios { Reply, TestClient, anonymous, kill, start }
 import ../account_model
 import ../main { with_server }
 import ./clients {
-  add_account, add_member, add_town, admin, approve, column, hire, named, refusal, revoked_during,
-  street, with_token,
+  add_account, add_member, add_town, admin, approve, column, hire, leg, named, refusal,
+  revoked_during, street, with_token,
 }
 import ./fixtures { Office, office }
 
@@ -100,7 +100,7 @@ test "closing an account takes its duties, and changes no plan" {
     town = office().town
     _ = town.add_junctions(["A", "B"])
     (approved, draft) = (town.add_plan("Morning"), town.add_plan("Night"))
-    for plan in [approved, draft] { town.add_street(plan, street("Ring", 90, 1, [(2, 20, 0)])) }
+    for plan in [approved, draft] { town.add_street(plan, street("Ring", 90, 1, [leg(2, 20)])) }
     expect approve(town.reviewer, approved, 1).int_at("approved_by") == 5
     paths = [approved, draft].flat_map(plan => [plan, "{plan}/streets", "{plan}/timings"])
     before = paths.map(path => town.engineer.get(path).body)

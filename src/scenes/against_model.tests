@@ -4,7 +4,7 @@ import random
 import server/scenarios { Reply }
 import ../main { with_server }
 import ../model { Change, Corner }
-import ./clients { Town, approve, at_revision, refusal, save_fit }
+import ./clients { Town, approve, refusal, save_fit, street }
 import ./fixtures { first_town }
 
 with main
@@ -170,12 +170,12 @@ fn Trial.compare(edit self) {
 }
 
 fn Trial.send(self, change: Change) -> Reply {
-  engineer = @town.engineer
+  (engineer, name) = (@town.engineer, "Street {@actions}")
   match change {
-    :add(new) => engineer.post("{@path}/streets", @body_of(new))
+    :add(new) => engineer.post("{@path}/streets", street(name, new.cycle, new.start, legs_of(new)))
     :replace(pick, new, age) => {
-      var body = @body_of(new)
-      if age is some(behind) { body = at_revision(body, @plan.revision - behind) }
+      revision = age.map(behind => @plan.revision - behind)
+      body = street(name, new.cycle, new.start, legs_of(new), revision)
       engineer.put("{@path}/streets/{one_of(@street_ids, pick)}", body)
     }
     :remove(pick) => engineer.delete("{@path}/streets/{one_of(@street_ids, pick)}")
@@ -194,13 +194,11 @@ fn one_of(ids: [Int], pick: Int) -> Int {
   if ids.is_empty() { 0 } else { ids[pick % ids.size] }
 }
 
-fn Trial.body_of(self, new: model.Street) -> Text {
-  json.object()
-    .put("name", "Street {@actions}")
-    .put("cycle", new.cycle)
-    .put("start", new.start)
-    .put("links", new.legs)
-    .finish()
+fn legs_of(new: model.Street) -> List<clients.Leg> {
+  new.legs.map(each => {
+    model.Leg { to, offset, wanted_offset, tolerance, priority, is_dropped } = each
+    clients.Leg { to, offset, wanted_offset, tolerance, priority, is_dropped }
+  })
 }
 
 // This also learns the ids that the server gave out.

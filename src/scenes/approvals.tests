@@ -4,7 +4,7 @@ import tasks
 import server/scenarios { kill, start }
 import server/test_db
 import ../main { with_server }
-import ./clients { add_town, admin, approve, column, refusal, street }
+import ./clients { add_town, admin, approve, column, leg, refusal, street }
 import ./fixtures { first_town, town_with_approval, town_with_mismatch }
 
 with main
@@ -15,7 +15,8 @@ test "a reviewer approves a plan once its loops agree" {
     expect refusal(approve(town.reviewer, town.add_plan("Night"), 0)) == "409 plan_empty"
     expect refusal(approve(town.reviewer, plan, 2)) == "409 loop_mismatch"
 
-    _ = town.engineer.put("{plan}/streets/1", street("North", 90, 1, [(2, 20, 5), (4, 20, 1)]))
+    north = street("North", 90, 1, [leg(2, 20, priority: 5), leg(4, 20, priority: 1)])
+    _ = town.engineer.put("{plan}/streets/1", north)
     expect approve(town.engineer, plan, 3).status() == 403
     expect approve(add_town("Wels").reviewer, plan, 3).status() == 404
     expect approve(admin(), plan, 3).status() == 404
@@ -35,8 +36,8 @@ test "an engineer who's made a reviewer approves their own plan, whatever others
   with_server(() => {
     (town, first) = first_town()
     second = town.add_plan("Night")
-    town.add_street(first, street("Ring", 90, 1, [(2, 20, 0)]))
-    town.add_street(second, street("Ring", 60, 1, [(2, 20, 0)]))
+    town.add_street(first, street("Ring", 90, 1, [leg(2, 20)]))
+    town.add_street(second, street("Ring", 60, 1, [leg(2, 20)]))
     expect approve(town.reviewer, first, 1).status() == 200
 
     expect admin().put("{town.path}/members/2", `{"duty":"reviewer"}`).status() == 204
@@ -49,10 +50,10 @@ test "renaming a junction has each draft that passes it reviewed again" {
   with_server(() => {
     (town, plan) = first_town()
     (dropped, elsewhere) = (town.add_plan("Noon"), town.add_plan("Night"))
-    town.add_street(plan, street("Ring", 90, 1, [(2, 10, 0)]))
-    town.add_street(dropped, street("Ring", 90, 3, [(2, 10, 0)]))
+    town.add_street(plan, street("Ring", 90, 1, [leg(2, 10)]))
+    town.add_street(dropped, street("Ring", 90, 3, [leg(2, 10)]))
     _ = town.set_dropped(dropped, 2, true)
-    town.add_street(elsewhere, street("Far", 90, 5, [(6, 10, 0)]))
+    town.add_street(elsewhere, street("Far", 90, 5, [leg(6, 10)]))
     expect town.timings(plan) == ["90: A*0 B10"]
 
     town.swap_names_of_a_and_b()
@@ -83,7 +84,7 @@ test "an approved plan keeps the names that were reviewed, and its copy has the 
 test "an approved plan shows the times that were saved and checked" {
   with_server(() => {
     (town, plan) = town_with_mismatch()
-    town.add_street(plan, street("Far", 60, 6, [(5, -10, 0)]))
+    town.add_street(plan, street("Far", 60, 6, [leg(5, -10)]))
     _ = town.set_dropped(plan, 2, true)
     _ = town.choose_master(plan, each(1..=6))
     expect approve(town.reviewer, plan, 5).status() == 200
@@ -104,7 +105,7 @@ test "an approved plan shows the times that were saved and checked" {
 test "when an approval races a rename, the reviewer never approves a name that they didn't see" {
   with_server(() => {
     (town, plan) = first_town()
-    town.add_street(plan, street("Ring", 90, 1, [(2, 10, 0)]))
+    town.add_street(plan, street("Ring", 90, 1, [leg(2, 10)]))
     first = each(0, 1)
     replies = simulate(only: [], () => tasks.map_index(2, i => {
       if i == first { approve(town.reviewer, plan, 1) } else { town.rename(2, "Z") }

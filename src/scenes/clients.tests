@@ -48,27 +48,38 @@ pub fn hire(town: Town, job: Str) -> Person {
 
 pub fn named(name: Str) -> Text { json.object().put("name", name).finish() }
 
-data Leg is json.Json { to: Int, offset: Int, priority: Int }
-
-// Each leg is (to, offset, priority).
-pub fn street(name: Str, cycle: Int, start: Int, legs: [(Int, Int, Int)]) -> Text {
-  links = legs.map(((to, offset, priority)) => Leg { to, offset, priority })
-  json.object()
-    .put("name", name)
-    .put("cycle", cycle)
-    .put("start", start)
-    .put("links", links)
-    .finish()
+// A field that's none isn't sent, so it gets the server's default. No number has a range here, so
+// that scenes can send bad ones.
+pub data Leg is json.Json {
+  to: Int,
+  offset: Int,
+  wanted_offset: Int?,
+  tolerance: Int?,
+  priority: Int?,
+  is_dropped: Bool?,
 }
 
-// Adds a `revision` to a street's JSON.
-pub fn at_revision(body: Str, revision: Int) -> Text {
-  "\{\"revision\":{revision},{body.trim_prefix(`{`)}"
+pub fn leg(
+  to: Int,
+  offset: Int,
+  wanted_offset: Int? = none,
+  tolerance: Int? = none,
+  priority: Int? = none,
+  is_dropped: Bool? = none,
+) -> Leg {
+  Leg { to, offset, wanted_offset, tolerance, priority, is_dropped }
 }
 
-// A street of one link from A to B, which has these fields too.
-pub fn street_with(fields: Str) -> Text {
-  `{"name":"Ring","cycle":90,"start":1,"links":[{"to":2,` + fields + `}]}`
+data StreetBody is json.Json {
+  name: Text,
+  cycle: Int,
+  start: Int,
+  links: List<Leg>,
+  revision: Int?,
+}
+
+pub fn street(name: Str, cycle: Int, start: Int, legs: [Leg], revision: Int? = none) -> Text {
+  json.encode(StreetBody { name, cycle, start, links: legs, revision })
 }
 
 // ## Requests
@@ -105,23 +116,6 @@ pub fn Town.add_copy(self, plan: Str) -> Text {
 pub fn Town.add_street(self, plan: Str, body: Str) {
   expect @engineer.post("{plan}/streets", body).status() == 201
 }
-
-// Adds a street whose links have one priority. Each leg is (to, offset, tolerance).
-pub fn Town.add_wave(
-  self,
-  plan: Str,
-  cycle: Int,
-  priority: Int,
-  start: Int,
-  legs: [(Int, Int, Int)],
-) {
-  name = "Street {@engineer.get(plan).int_at("revision")}"
-  links = legs.map(((to, offset, tolerance)) => TolerantLeg { to, offset, tolerance, priority })
-  @add_street(plan, json.encode(TolerantStreet { name, cycle, start, links }))
-}
-
-data TolerantLeg is json.Json { to: Int, offset: Int, tolerance: Int, priority: Int }
-data TolerantStreet is json.Json { name: Text, cycle: Int, start: Int, links: List<TolerantLeg> }
 
 pub fn Town.choose_master(self, plan: Str, junction: Int) -> Reply {
   @engineer.post("{plan}/masters", json.object().put("junction", junction).finish())

@@ -4,7 +4,7 @@ import sql
 import server/db
 import server/test_db
 import ../main { with_server }
-import ./clients { add_town, admin, street }
+import ./clients { add_town, admin, leg, street }
 import ./fixtures { first_town, office, town_with_approval, town_with_mismatch }
 
 with main
@@ -41,7 +41,7 @@ test "the database itself refuses to change an approved plan" {
     breaks("approved_light_is_final", ["update approved_light set name = 'New'"])
     breaks("approved_light_is_kept", ["delete from approved_light"])
 
-    town.add_street(town.add_plan("Night"), street("Cross", 90, 1, [(4, 7, 0)]))
+    town.add_street(town.add_plan("Night"), street("Cross", 90, 1, [leg(4, 7)]))
     breaks("street_stays_in_its_plan", ["update street set plan_id = 1 where plan_id = 2"])
     breaks("link_stays_on_its_street", ["update link set street_id = 1, position = 2 where id = 5"])
 
@@ -52,7 +52,7 @@ test "the database itself refuses to change an approved plan" {
 test "the database keeps each offset within its tolerance of a wanted offset that never moves" {
   with_server(() => {
     (town, plan) = first_town()
-    town.add_wave(plan, 90, 0, 1, [(2, 20, 2)])
+    town.add_street(plan, street("North", 90, 1, [leg(2, 20, tolerance: 2)]))
     breaks_check("update link set offset_seconds = 23, shift = 3")
     breaks_check("update link set offset_seconds = 17, shift = -3")
     breaks_check("update link set tolerance = -1")
@@ -104,8 +104,8 @@ test "the database keeps a closed account closed, with no token and no duty" {
 test "the database refuses a draft that gives a junction two cycles" {
   with_server(() => {
     (town, plan) = first_town()
-    town.add_street(plan, street("Ring", 90, 1, [(2, 20, 0)]))
-    town.add_street(plan, street("Far", 60, 5, [(6, 20, 0)]))
+    town.add_street(plan, street("Ring", 90, 1, [leg(2, 20)]))
+    town.add_street(plan, street("Far", 60, 5, [leg(6, 20)]))
 
     // Each end of Far in turn meets each end of Ring.
     (junction, is_dropped) = (each(1, 2), each(false, true))
@@ -126,7 +126,7 @@ test "the database refuses a draft that gives a junction two cycles" {
     ])
 
     // Another plan may give the same junctions another cycle.
-    town.add_street(town.add_plan("Night"), street("Ring", 70, 1, [(2, 20, 0)]))
+    town.add_street(town.add_plan("Night"), street("Ring", 70, 1, [leg(2, 20)]))
     expect town.timings(plan) == ["90: A*0 B20", "60: E*0 F20"]
   })
 }

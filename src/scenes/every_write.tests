@@ -2,8 +2,7 @@
 import server/scenarios { anonymous }
 import ../main { with_server }
 import ./clients {
-  Ending, add_member, admin, approve, at_revision, column, hire, named, refusal, revoked_during,
-  street,
+  Ending, add_member, admin, approve, column, hire, leg, named, refusal, revoked_during, street,
 }
 import ./fixtures { first_town, ring, town_with_approval, town_with_mismatch }
 
@@ -11,12 +10,12 @@ with main
 
 // One of each way to change the plan that `town_with_mismatch` makes.
 const changes: List<(Text, Text, Text)> = [
-  ("POST", "/streets", `{"name":"New","cycle":90,"start":5,"links":[{"to":6,"offset":1}]}`),
+  ("POST", "/streets", street("New", 90, 5, [leg(6, 1)])),
   ("PUT", "/cycle", `{"cycle":80}`),
   ("POST", "/masters", `{"junction":2}`),
   ("PATCH", "/links/2", `{"is_dropped":false}`),
   ("PATCH", "/links/2", `{"tolerance":5}`),
-  ("PUT", "/streets/1", `{"name":"New way","cycle":80,"start":1,"links":[{"to":2,"offset":1}]}`),
+  ("PUT", "/streets/1", street("New way", 80, 1, [leg(2, 1)])),
   ("DELETE", "/streets/1", ""),
 ]
 
@@ -94,7 +93,7 @@ test "whichever route has changed a plan, a replacement from the revision before
       after = town.snapshot([plan])
       if after[..2] == before[..2] { continue }
 
-      stale = at_revision(street("South", 80, 1, [(3, 7, 0)]), seen)
+      stale = street("South", 80, 1, [leg(3, 7)], revision: seen)
       expect refusal(town.engineer.put("{plan}/streets/2", stale)) == "409 plan_changed"
       expect town.snapshot([plan]) == after
     }

@@ -1,7 +1,7 @@
 // Showing and saving a fit, and searching for a cycle. ../fit.tests checks the arithmetic.
 import tasks
 import ../main { with_server }
-import ./clients { Town, add_town, approve, column, fitted, refusal, save_fit, street, street_with }
+import ./clients { Town, add_town, approve, column, fitted, leg, refusal, save_fit, street }
 import ./fixtures { first_town, town_with_approval }
 
 with main
@@ -9,16 +9,17 @@ with main
 // Links 1 and 2 lead from A to C in 20±2 and 25±2 s, and the weaker link 3 asks for 40 s.
 fn town_with_triangle(tolerance: Int) -> (Town, Text) {
   (town, plan) = first_town()
-  town.add_wave(plan, 90, 5, 1, [(2, 20, 2), (3, 25, 2)])
-  town.add_wave(plan, 90, 1, 1, [(3, 40, tolerance)])
+  legs = [leg(2, 20, tolerance: 2, priority: 5), leg(3, 25, tolerance: 2, priority: 5)]
+  town.add_street(plan, street("North", 90, 1, legs))
+  town.add_street(plan, street("South", 90, 1, [leg(3, 40, tolerance: tolerance, priority: 1)]))
   (town, plan)
 }
 
 // A wave in each direction between A and B, on a cycle of 80 s.
 fn town_with_two_ways() -> (Town, Text) {
   (town, plan) = first_town()
-  town.add_wave(plan, 80, 1, 1, [(2, 38, 3)])
-  town.add_wave(plan, 80, 0, 2, [(1, 38, 5)])
+  town.add_street(plan, street("North", 80, 1, [leg(2, 38, tolerance: 3, priority: 1)]))
+  town.add_street(plan, street("South", 80, 2, [leg(1, 38, tolerance: 5)]))
   (town, plan)
 }
 
@@ -54,8 +55,8 @@ test "a fit can be tried at another cycle" {
 test "of two aims that tie, a fit takes the later" {
   with_server(() => {
     (town, plan) = first_town()
-    town.add_wave(plan, 80, 0, 1, [(2, 20, 10)])
-    town.add_wave(plan, 80, 0, 2, [(1, 20, 30)])
+    town.add_street(plan, street("North", 80, 1, [leg(2, 20, tolerance: 10)]))
+    town.add_street(plan, street("South", 80, 2, [leg(1, 20, tolerance: 30)]))
     fit = town.reviewer.get("{plan}/fit")
     expect fitted(fit) == ["10", "-10"] and fit.int_at("total_shift") == 40
   })
@@ -83,9 +84,10 @@ test "a fit that's saved can be approved, and then survives copying and fitting 
     expect save_fit(town.engineer, summer, 0).int_at("revision") == 1
     expect town.offsets(summer) == offsets
 
-    as_shown = `{"name":"Ring","cycle":90,"start":1,"links":[`
-      + `{"to":2,"offset":20,"wanted_offset":20,"tolerance":2,"priority":5},`
-      + `{"to":3,"offset":23,"wanted_offset":25,"tolerance":2,"priority":5}]}`
+    as_shown = street("Ring", 90, 1, [
+      leg(2, 20, wanted_offset: 20, tolerance: 2, priority: 5),
+      leg(3, 23, wanted_offset: 25, tolerance: 2, priority: 5),
+    ])
     expect town.engineer.put("{summer}/streets/3", as_shown).status() == 200
     expect town.offsets(summer) == offsets
   })
@@ -114,8 +116,8 @@ test "a misfit fits once it has the tolerance that it needs, until another link'
 test "a misfit is shown what it needs, even if it can't be given that tolerance" {
   with_server(() => {
     (town, plan) = first_town()
-    town.add_street(plan, street("North", 90, 1, [(2, 10, 5)]))
-    town.add_street(plan, street("South", 90, 1, [(2, 3595, 0)]))
+    town.add_street(plan, street("North", 90, 1, [leg(2, 10, priority: 5)]))
+    town.add_street(plan, street("South", 90, 1, [leg(2, 3595)]))
     expect town.engineer.get("{plan}/fit").json_at("links.1")
       == `{"link":2,"offset":3595,"shift":0,"needs":15}`
     expect refusal(town.set_tolerance(plan, 2, 15)) == "400 bad_tolerance"
@@ -130,11 +132,9 @@ test "a fit starts from the wanted offsets, even if the offsets that were set by
   with_server(() => {
     (town, plan) = first_town()
     for body in [
-      `{"name":"North","cycle":90,"start":1,"links":[`
-        + `{"to":2,"offset":-20,"wanted_offset":0,"tolerance":25,"priority":2}]}`,
-      `{"name":"Middle","cycle":90,"start":1,"links":[`
-        + `{"to":2,"offset":70,"wanted_offset":45,"tolerance":25,"priority":1}]}`,
-      street("South", 90, 1, [(2, 70, 0)]),
+      street("North", 90, 1, [leg(2, -20, wanted_offset: 0, tolerance: 25, priority: 2)]),
+      street("Middle", 90, 1, [leg(2, 70, wanted_offset: 45, tolerance: 25, priority: 1)]),
+      street("South", 90, 1, [leg(2, 70)]),
     ] {
       town.add_street(plan, body)
     }
@@ -149,7 +149,7 @@ test "a fit starts from the wanted offsets, even if the offsets that were set by
 test "a fit is saved with its cycle, for every street, as one revision" {
   with_server(() => {
     (town, plan) = town_with_two_ways()
-    town.add_wave(plan, 60, 0, 5, [(6, 10, 1)])
+    town.add_street(plan, street("Far", 60, 5, [leg(6, 10, tolerance: 1)]))
     expect save_fit(town.engineer, plan, 3).status() == 200 and town.cycles(plan) == [80, 80, 60]
 
     expect fitted(save_fit(town.engineer, plan, 4, 84)) == ["41", "43", "10"]
@@ -161,8 +161,8 @@ test "a fit is saved with its cycle, for every street, as one revision" {
 test "a cycle that's misspelled or misplaced in a query doesn't get the fit of another cycle" {
   with_server(() => {
     (town, plan) = first_town()
-    town.add_wave(plan, 90, 0, 1, [(2, 42, 3)])
-    town.add_wave(plan, 90, 0, 2, [(1, 42, 3)])
+    town.add_street(plan, street("North", 90, 1, [leg(2, 42, tolerance: 3)]))
+    town.add_street(plan, street("South", 90, 2, [leg(1, 42, tolerance: 3)]))
     expect fitted(town.engineer.get("{plan}/fit")) == ["45", "45"]
     expect fitted(town.engineer.get("{plan}/fit?cycle=84")) == ["42", "42"]
 
@@ -217,7 +217,8 @@ test "a fit drops nothing, and leaves a dropped link as it is" {
   with_server(() => {
     (town, plan) = first_town()
     for (offset, tolerance, priority) in [(20, 5, 9), (26, 2, 5), (14, 2, 1)] {
-      town.add_wave(plan, 90, priority, 1, [(2, offset, tolerance)])
+      to_b = leg(2, offset, tolerance: tolerance, priority: priority)
+      town.add_street(plan, street("Street {priority}", 90, 1, [to_b]))
     }
 
     expect fitted(save_fit(town.engineer, plan, 3)) == ["24", "24", "14 needs 10"]
@@ -269,10 +270,11 @@ test "when a fit races another and a narrower tolerance, it's only saved as it w
 test "a plan of 1,000 links is fitted, but not one that has a dropped link too" {
   with_server(() => {
     (town, plan) = first_town()
-    town.add_wave(plan, 90, 0, 1, List.filled_by(1000, at => (2 - at % 2, 45, 1)))
+    legs = List.filled_by(1000, at => leg(2 - at % 2, 45, tolerance: 1))
+    town.add_street(plan, street("Ring", 90, 1, legs))
     expect town.reviewer.get("{plan}/fit").int_at("links.size") == 1000
 
-    town.add_street(plan, street_with(`"offset":45,"is_dropped":true`))
+    town.add_street(plan, street("Cross", 90, 1, [leg(2, 45, is_dropped: true)]))
     expect refusal(town.reviewer.get("{plan}/fit")) == "409 too_large"
     expect refusal(save_fit(town.engineer, plan, 2)) == "409 too_large"
     expect refusal(town.reviewer.get("{plan}/fit/cycles?from=90&to=90")) == "409 too_large"
@@ -283,7 +285,7 @@ test "a plan of 1,000 links is fitted, but not one that has a dropped link too" 
 test "saving a fit gets plan_approved before plan_changed, and that before too_large" {
   with_server(() => {
     (town, plan) = first_town()
-    town.add_street(plan, street("Ring", 90, 1, List.filled_by(1001, at => (2 - at % 2, 45, 0))))
+    town.add_street(plan, street("Ring", 90, 1, List.filled_by(1001, at => leg(2 - at % 2, 45))))
     expect refusal(save_fit(town.engineer, plan, 0)) == "409 plan_changed"
     expect refusal(save_fit(town.engineer, plan, 1)) == "409 too_large"
 

@@ -1,7 +1,9 @@
 // The towns and plans that scenes on several subjects begin from.
 import server/access_test { Customer }
 import server/scenarios { TestClient }
-import ./clients { Town, add_account, add_town, admin, appoint, approve, named, save_fit, street }
+import ./clients {
+  Town, add_account, add_town, admin, appoint, approve, leg, named, save_fit, street,
+}
 
 // A town whose junctions A to F have the ids 1 to 6, and the path of its empty plan.
 pub fn first_town() -> (Town, Text) {
@@ -12,15 +14,15 @@ pub fn first_town() -> (Town, Text) {
 }
 
 // A street from A by B to C.
-pub fn ring(first: Int, second: Int) -> Text {
-  street("Ring", 90, 1, [(2, first, 0), (3, second, 0)])
+pub fn ring(first: Int, second: Int, revision: Int? = none) -> Text {
+  street("Ring", 90, 1, [leg(2, first), leg(3, second)], revision)
 }
 
 // Two streets from A to D around a block. They disagree by 5 s, and link 2 is the weakest.
 pub fn town_with_mismatch() -> (Town, Text) {
   (town, plan) = first_town()
-  town.add_street(plan, street("North", 90, 1, [(2, 20, 5), (4, 25, 1)]))
-  town.add_street(plan, street("South", 90, 1, [(3, 70, 5), (4, 60, 5)]))
+  town.add_street(plan, street("North", 90, 1, [leg(2, 20, priority: 5), leg(4, 25, priority: 1)]))
+  town.add_street(plan, street("South", 90, 1, [leg(3, 70, priority: 5), leg(4, 60, priority: 5)]))
   (town, plan)
 }
 
@@ -56,11 +58,12 @@ pub fn set_up_town(name: Str) -> Customer {
   expect town.merge(ids[3], b).status() == 200
 
   approved = town.add_plan("{name} morning")
-  town.add_street(approved, street("{name} ring", 90, a, [(b, 20, 1), (a, 70, 1)]))
+  both_ways = street("{name} ring", 90, a, [leg(b, 20, priority: 1), leg(a, 70, priority: 1)])
+  town.add_street(approved, both_ways)
   expect approve(town.reviewer, approved, 1).status() == 200
 
   draft = town.add_plan("{name} night")
-  body = street("{name} ring", 90, a, [(b, 20, 1), (a, 20, 0)])
+  body = street("{name} ring", 90, a, [leg(b, 20, priority: 1), leg(a, 20)])
   id = town.engineer.post("{draft}/streets", body).int_at("id")
   link = town.engineer.put("{draft}/streets/{id}", body).int_at("links.1.id")
   _ = town.choose_master(draft, b)

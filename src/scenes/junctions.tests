@@ -4,7 +4,7 @@ import unicode
 import server/test_db
 import ../main { with_server }
 import ../names { Name }
-import ./clients { Town, add_town, admin, named, street, wording }
+import ./clients { Town, add_town, admin, leg, named, street, wording }
 import ./fixtures { first_town, town_with_mismatch }
 
 with main
@@ -38,13 +38,13 @@ test "a stray space doesn't make a second junction, which would hide a loop" {
 test "a filler, a kind of dash or a space by punctuation doesn't make a second name" {
   with_server(() => {
     (town, plan) = first_town()
-    town.add_street(plan, street("Ring", 90, 1, [(2, 10, 0)]))
+    town.add_street(plan, street("Ring", 90, 1, [leg(2, 10)]))
     for name in [
       "Bahnhof", "St. Pölten", "A / B", "Karl-Marx-Platz", "bahnhof", "St Pölten",
       "Karl Marx Platz", "B1 23", "B12 3", "-",
     ] {
       expect town.engineer.post("{town.path}/junctions", named(name)).text_at("name") == name
-      added = town.engineer.post("{plan}/streets", street(name, 90, 1, [(2, 10, 0)]))
+      added = town.engineer.post("{plan}/streets", street(name, 90, 1, [leg(2, 10)]))
       expect added.text_at("name") == name
     }
 
@@ -70,7 +70,7 @@ test "a filler, a kind of dash or a space by punctuation doesn't make a second n
 
 // Gives the name to a new junction, to junction 1, to a new street and to street 1.
 fn statuses_of_naming(town: Town, plan: Str, name: Str) -> List<Int> {
-  body = street(name, 90, 1, [(2, 10, 0)])
+  body = street(name, 90, 1, [leg(2, 10)])
   [
     town.engineer.post("{town.path}/junctions", named(name)).status(),
     town.rename(1, name).status(),
@@ -84,16 +84,16 @@ test "a look-alike's refusal says who has the name, and a name has up to 100 cha
     (town, plan) = first_town()
     (junctions, streets) = ("{town.path}/junctions", "{plan}/streets")
     expect town.add_junctions(["St. Pölten"]) == [7]
-    town.add_street(plan, street("St. Pölten", 90, 1, [(2, 10, 0)]))
+    town.add_street(plan, street("St. Pölten", 90, 1, [leg(2, 10)]))
     expect wording(town.engineer.post(junctions, named("St.Pölten")))
       == "409 junction 7 already has that name"
-    expect wording(town.engineer.post(streets, street("St.Pölten", 90, 1, [(2, 10, 0)])))
+    expect wording(town.engineer.post(streets, street("St.Pölten", 90, 1, [leg(2, 10)])))
       == "409 street 1 already has that name"
 
     for (length, status) in [(100, 201), (101, 400)] {
       name = "ß".repeat(length)
       expect town.engineer.post(junctions, named(name)).status() == status
-      expect town.engineer.post(streets, street(name, 90, 1, [(2, 10, 0)])).status() == status
+      expect town.engineer.post(streets, street(name, 90, 1, [leg(2, 10)])).status() == status
     }
   })
 }
@@ -137,15 +137,15 @@ test "no route saves a junction or a street under a name that looks like another
     (town, plan) = first_town()
     taken = am_brueckl(first)
     expect town.rename(1, taken).text_at("name") == taken
-    town.add_street(plan, street(taken, 90, 1, [(2, 10, 0)]))
+    town.add_street(plan, street(taken, 90, 1, [leg(2, 10)]))
 
     // A difference that can be seen is enough.
     _ = town.add_junctions(["Am Bruckl-Ost", "AmBrückl-Ost", "Am Brückl Ost"])
-    town.add_street(plan, street("Am Bruckl-Ost", 90, 3, [(4, 10, 0)]))
+    town.add_street(plan, street("Am Bruckl-Ost", 90, 3, [leg(4, 10)]))
 
     for spelling in others {
       name = am_brueckl(spelling)
-      body = street(name, 90, 1, [(2, 10, 0)])
+      body = street(name, 90, 1, [leg(2, 10)])
       expect town.engineer.post("{town.path}/junctions", named(name)).status() == 409
       expect town.rename(2, name).status() == 409
       expect town.engineer.post("{plan}/streets", body).status() == 409

@@ -2,7 +2,7 @@
 import tasks
 import server/scenarios { Reply }
 import ../main { with_server }
-import ./clients { Town, add_town, approve, column, fitted, hire, refusal, street, wording }
+import ./clients { Town, add_town, approve, column, fitted, hire, leg, refusal, street, wording }
 import ./fixtures { first_town, town_with_mismatch }
 
 with main
@@ -10,8 +10,9 @@ with main
 test "a merge shows the loop that a duplicate hid, and frees its name" {
   with_server(() => {
     (town, plan) = first_town()
-    town.add_wave(plan, 90, 5, 1, [(2, 20, 2), (3, 25, 2)])
-    town.add_wave(plan, 90, 1, 1, [(5, 40, 3)])
+    legs = [leg(2, 20, tolerance: 2, priority: 5), leg(3, 25, tolerance: 2, priority: 5)]
+    town.add_street(plan, street("North", 90, 1, legs))
+    town.add_street(plan, street("South", 90, 1, [leg(5, 40, tolerance: 3, priority: 1)]))
     expect town.timings(plan) == ["90: A*0 B20 C45 E40"] and town.mismatches(plan).is_empty()
     before = town.reviewer.get("{plan}/streets").body
 
@@ -26,7 +27,7 @@ test "a merge shows the loop that a duplicate hid, and frees its name" {
     list = "{town.path}/junctions"
     expect column(town.reviewer.get(list), "id") == "1 2 3 4 6"
     expect town.merge(5, 3).status() == 404
-    expect refusal(town.engineer.post("{plan}/streets", street("New", 90, 1, [(5, 10, 0)])))
+    expect refusal(town.engineer.post("{plan}/streets", street("New", 90, 1, [leg(5, 10)])))
       == "400 unknown_junction"
 
     // No street passes the junction that takes its name.
@@ -39,14 +40,10 @@ test "a merge moves only the ends of links, and starts one revision of each plan
   with_server(() => {
     (town, first) = first_town()
     paths: List<Text> = [first, town.add_plan("Noon"), town.add_plan("Night")]
-    town.add_street(
-      first,
-      `{"name":"Ring","cycle":90,"start":1,"links":[`
-        + `{"to":5,"offset":22,"wanted_offset":20,"tolerance":3},`
-        + `{"to":3,"offset":25,"is_dropped":true}]}`,
-    )
-    town.add_street(paths[1], street("Ring", 90, 5, [(3, 10, 0)]))
-    town.add_street(paths[2], street("Ring", 90, 1, [(2, 15, 0)]))
+    legs = [leg(5, 22, wanted_offset: 20, tolerance: 3), leg(3, 25, is_dropped: true)]
+    town.add_street(first, street("Ring", 90, 1, legs))
+    town.add_street(paths[1], street("Ring", 90, 5, [leg(3, 10)]))
+    town.add_street(paths[2], street("Ring", 90, 1, [leg(2, 15)]))
     before = paths.map(plan => town.reviewer.get("{plan}/streets").json_at("streets"))
 
     expect town.merge(5, 2).status() == 200 and town.revisions() == "2 2 1"
@@ -60,8 +57,8 @@ test "a merge moves only the ends of links, and starts one revision of each plan
 test "a choice of the duplicate as master keeps its place among the others after a merge" {
   with_server(() => {
     (town, plan) = first_town()
-    town.add_street(plan, street("North", 80, 1, [(2, 20, 0)]))
-    town.add_street(plan, street("South", 80, 5, [(3, 30, 0)]))
+    town.add_street(plan, street("North", 80, 1, [leg(2, 20)]))
+    town.add_street(plan, street("South", 80, 5, [leg(3, 30)]))
     (from_b, from_c) = ("80: A60 B*0 C30", "80: A30 B50 C*0")
     cases: List<(List<Int>, Text)> = [
       ([5], from_b),
@@ -80,9 +77,9 @@ test "a choice of the duplicate as master keeps its place among the others after
 test "a merge doesn't change a plan that chose the duplicate, but no longer passes it" {
   with_server(() => {
     (town, plan) = first_town()
-    town.add_street(plan, street("Ring", 90, 1, [(5, 20, 0)]))
+    town.add_street(plan, street("Ring", 90, 1, [leg(5, 20)]))
     _ = town.choose_master(plan, 5)
-    _ = town.engineer.put("{plan}/streets/1", street("Ring", 90, 1, [(2, 20, 0)]))
+    _ = town.engineer.put("{plan}/streets/1", street("Ring", 90, 1, [leg(2, 20)]))
     if each(false, true) { expect approve(town.reviewer, plan, 3).status() == 200 }
 
     expect town.merge(5, 2).status() == 200
@@ -94,8 +91,8 @@ test "two junctions aren't merged while a link of any plan leads from one to the
   with_server(() => {
     (town, plan) = first_town()
     other = town.add_plan("Night")
-    town.add_street(plan, street("Ring", 90, 1, [(5, 20, 0)]))
-    town.add_street(other, street("Ring", 90, 2, [(5, 5, 0)]))
+    town.add_street(plan, street("Ring", 90, 1, [leg(5, 20)]))
+    town.add_street(other, street("Ring", 90, 2, [leg(5, 5)]))
     _ = town.set_dropped(other, 2, each(true, false))
 
     before = town.snapshot([plan, other])
@@ -129,9 +126,9 @@ test "a merge takes one of the town's engineers, and two of its junctions" {
 test "a merge changes up to 100 plans" {
   with_server(() => {
     (town, plan) = first_town()
-    town.add_street(plan, street("Ring", 90, 1, [(5, 20, 0)]))
+    town.add_street(plan, street("Ring", 90, 1, [leg(5, 20)]))
     paths = [plan] + List.filled_by(100, _ => town.add_copy(plan))
-    town.add_street(town.add_plan("Doesn't count"), street("Ring", 90, 1, [(2, 20, 0)]))
+    town.add_street(town.add_plan("Doesn't count"), street("Ring", 90, 1, [leg(2, 20)]))
     expect refusal(town.merge(5, 2)) == "409 too_large"
 
     _ = town.engineer.delete(paths[100])
@@ -143,8 +140,8 @@ test "a merge changes up to 100 plans" {
 test "a merge gets self_link, then too_large, then plan_approved, and only then cycle_clash" {
   with_server(() => {
     (town, plan) = first_town()
-    town.add_street(plan, street("Ring", 90, 1, [(2, 20, 0)]))
-    town.add_street(plan, street("Far", 60, 3, [(4, 10, 0)]))
+    town.add_street(plan, street("Ring", 90, 1, [leg(2, 20)]))
+    town.add_street(plan, street("Far", 60, 3, [leg(4, 10)]))
     copies = List.filled_by(100, _ => town.add_copy(plan))
     expect approve(town.reviewer, copies[99], 0).status() == 200
     expect refusal(town.merge(2, 1)) == "400 self_link"
@@ -159,8 +156,8 @@ test "a junction that an approved plan passes can stay in a merge, but can't go"
   with_server(() => {
     (town, draft) = first_town()
     approved = town.add_plan("Night")
-    town.add_street(draft, street("Ring", 90, 2, [(3, 10, 0), (5, 10, 0)]))
-    town.add_street(approved, street("Ring", 90, 1, [(5, 20, 0)]))
+    town.add_street(draft, street("Ring", 90, 2, [leg(3, 10), leg(5, 10)]))
+    town.add_street(approved, street("Ring", 90, 1, [leg(5, 20)]))
     _ = town.set_dropped(approved, 3, each(false, true))
     expect approve(town.reviewer, approved, 2).status() == 200
 
@@ -179,8 +176,8 @@ test "a merge that would give a junction two cycles in one plan changes no plan"
   with_server(() => {
     (town, plan) = first_town()
     other = town.add_plan("Night")
-    for path in [plan, other] { town.add_street(path, street("Ring", 90, 1, [(5, 20, 0)])) }
-    town.add_street(other, street("Far", 60, 2, [(3, 10, 0)]))
+    for path in [plan, other] { town.add_street(path, street("Ring", 90, 1, [leg(5, 20)])) }
+    town.add_street(other, street("Far", 60, 2, [leg(3, 10)]))
     _ = town.set_dropped(other, 3, each(false, true))
 
     before = town.snapshot([plan, other])
@@ -201,7 +198,7 @@ test "whatever fails, a merge happens in full or not at all, and a retry doesn't
   set_time_limit(5m)
   with_server(() => {
     (town, plan) = first_town()
-    town.add_street(plan, street("Ring", 90, 1, [(5, 20, 0), (3, 10, 0)]))
+    town.add_street(plan, street("Ring", 90, 1, [leg(5, 20), leg(3, 10)]))
     _ = town.choose_master(plan, 5)
     paths: List<Text> = [plan, town.add_copy(plan)]
     keyed = Town { ..town, engineer: town.engineer.with_header("idempotency-key", "k") }
@@ -220,7 +217,7 @@ test "whatever fails, a merge happens in full or not at all, and a retry doesn't
 // the statuses of the merge and its rival.
 fn race_merge(rival: concurrent fn(Town, Str) -> Reply) -> Text {
   (town, plan) = first_town()
-  town.add_street(plan, street("Ring", 90, 1, [(5, 20, 0)]))
+  town.add_street(plan, street("Ring", 90, 1, [leg(5, 20)]))
   colleagues = Town { ..town, engineer: hire(town, "engineer").client }
   first = each(0, 1)
   replies = simulate(only: [], () => tasks.map_index(2, i => {
@@ -246,7 +243,7 @@ test "when a merge races the opposite one, only one of them happens" {
 
 test "a street to the duplicate that races a merge is either moved or refused" {
   with_server(() => {
-    body = street("Cross", 90, 5, [(3, 10, 0)])
+    body = street("Cross", 90, 5, [leg(3, 10)])
     outcome = race_merge((town, plan) => town.engineer.post("{plan}/streets", body))
     expect outcome is "90: A*0 B20 C30 after 200 201" | "90: A*0 B20 after 200 400"
   })

@@ -1,6 +1,6 @@
 // Engineers add, copy and delete plans.
 import ../main { with_server }
-import ./clients { add_town, approve, named, street }
+import ./clients { add_town, approve, leg, named, street }
 import ./fixtures { town_with_mismatch }
 
 with main
@@ -23,7 +23,7 @@ test "engineers add and delete drafts" {
 test "a copy of an approved plan is a draft with the same timings, and changes alone" {
   with_server(() => {
     (town, plan) = town_with_mismatch()
-    town.add_street(plan, street("Alley", 60, 6, [(5, 10, 0)]))
+    town.add_street(plan, street("Alley", 60, 6, [leg(5, 10)]))
     _ = town.choose_master(plan, 4)
     _ = town.set_dropped(plan, 2, true)
     expect approve(town.reviewer, plan, 5).status() == 200

@@ -1,7 +1,7 @@
 // No reply to an outsider depends on what a town has planned. This takes minutes.
 import server/two_worlds
 import ../main { with_server }
-import ./clients { add_town, admin, approve, street }
+import ./clients { add_town, admin, approve, leg, street }
 import ./fixtures { first_town }
 
 with main
@@ -19,13 +19,14 @@ test "outsiders and staff can't tell what a town has planned, even by a refusal"
       () => {
         _ = steyr.rename(1, "Bahnhof")
         _ = steyr.add_plan("Parade")
-        steyr.add_street(plan, street("Ring", 90, 1, [(2, 20, 1), (1, 70, 1)]))
+        both_ways = street("Ring", 90, 1, [leg(2, 20, priority: 1), leg(1, 70, priority: 1)])
+        steyr.add_street(plan, both_ways)
         approve(steyr.reviewer, plan, 1)
       },
       () => {
         _ = steyr.rename(2, "Tabor")
         _ = steyr.add_plan("Roadworks")
-        steyr.add_street(plan, street("Cross", 60, 3, [(4, 20, 0), (3, 20, 5)]))
+        steyr.add_street(plan, street("Cross", 60, 3, [leg(4, 20), leg(3, 20, priority: 5)]))
         steyr.choose_master(plan, 4)
       },
     )
@@ -33,9 +34,9 @@ test "outsiders and staff can't tell what a town has planned, even by a refusal"
     // Wels tries Steyr's names and ids in its own town, where it's let in.
     ids = wels.add_junctions(["Bahnhof", "Tabor"])
     own = wels.add_plan("Parade")
-    wels.add_street(own, street("Ring", 60, ids[0], [(ids[1], 5, 0)]))
+    wels.add_street(own, street("Ring", 60, ids[0], [leg(ids[1], 5)]))
     for junction in [1, 3] {
-      _ = wels.engineer.post("{own}/streets", street("Cross", 60, junction, [(ids[0], 5, 0)]))
+      _ = wels.engineer.post("{own}/streets", street("Cross", 60, junction, [leg(ids[0], 5)]))
       _ = wels.engineer.delete("{wels.path}/junctions/{junction}")
       _ = wels.rename(junction, "Mine")
     }

@@ -1,6 +1,6 @@
 // The timings and mismatches that a plan shows, and the choice of masters.
 import ../main { with_server }
-import ./clients { refusal, street }
+import ./clients { leg, refusal, street }
 import ./fixtures { first_town, town_with_mismatch }
 
 with main
@@ -11,8 +11,8 @@ test "each group is timed from its one master" {
   with_server(() => {
     (town, plan) = first_town()
     expect town.timings(plan).is_empty()
-    town.add_street(plan, street("Ring", 90, 2, [(1, 50, 0), (3, 60, 0)]))
-    town.add_street(plan, street("Far", 60, 5, [(6, -10, 0)]))
+    town.add_street(plan, street("Ring", 90, 2, [leg(1, 50), leg(3, 60)]))
+    town.add_street(plan, street("Far", 60, 5, [leg(6, -10)]))
     expect town.timings(plan) == ["90: B*0 A50 C20", "60: E*0 F50"]
 
     for junction in [1, 6, 3] { expect town.choose_master(plan, junction).status() == 204 }
@@ -25,16 +25,16 @@ test "each group is timed from its one master" {
 test "joined groups keep the master that was chosen last, and get their own back when they part" {
   with_server(() => {
     (town, plan) = first_town()
-    town.add_street(plan, street("North", 90, 1, [(2, 10, 0)]))
-    town.add_street(plan, street("South", 90, 3, [(4, 10, 0)]))
+    town.add_street(plan, street("North", 90, 1, [leg(2, 10)]))
+    town.add_street(plan, street("South", 90, 3, [leg(4, 10)]))
     for junction in [4, 2] { _ = town.choose_master(plan, junction) }
 
-    town.add_street(plan, street("Bridge", 90, 2, [(3, 30, 0)]))
+    town.add_street(plan, street("Bridge", 90, 2, [leg(3, 30)]))
     expect town.timings(plan) == ["90: A80 B*0 C30 D40"]
     _ = town.engineer.delete("{plan}/streets/3")
     expect town.timings(plan) == ["90: A80 B*0", "90: C80 D*0"]
 
-    _ = town.engineer.put("{plan}/streets/1", street("North", 90, 1, [(5, 10, 0)]))
+    _ = town.engineer.put("{plan}/streets/1", street("North", 90, 1, [leg(5, 10)]))
     expect town.timings(plan) == ["90: A*0 E10", "90: C80 D*0"]
   })
 }
@@ -42,9 +42,9 @@ test "joined groups keep the master that was chosen last, and get their own back
 test "choosing one group's master doesn't cost another group its own" {
   with_server(() => {
     (town, plan) = first_town()
-    north = street("North", 90, 1, [(2, 10, 0)])
+    north = street("North", 90, 1, [leg(2, 10)])
     town.add_street(plan, north)
-    town.add_street(plan, street("South", 90, 3, [(4, 10, 0)]))
+    town.add_street(plan, street("South", 90, 3, [leg(4, 10)]))
     _ = town.choose_master(plan, 2)
 
     _ = town.engineer.delete("{plan}/streets/1")
@@ -95,9 +95,9 @@ test "dropping the suggested link removes the mismatch, and moves no light" {
 test "of two links that tie, the later street's gives way, even once the earlier is replaced" {
   with_server(() => {
     (town, plan) = first_town()
-    north = street("North", 90, 1, [(2, 20, 0)])
+    north = street("North", 90, 1, [leg(2, 20)])
     town.add_street(plan, north)
-    town.add_street(plan, street("South", 90, 1, [(2, 30, 0)]))
+    town.add_street(plan, street("South", 90, 1, [leg(2, 30)]))
     expect town.engineer.put("{plan}/streets/1", north).int_at("links.0.id") == 3
     expect town.reviewer.get("{plan}/mismatches").int_at("mismatches.0.drop.link") == 2
   })

@@ -2,7 +2,7 @@
 import sql
 import server/scenarios { start }
 import ../main { with_upgrade_from }
-import ./clients { Town, admin, approve, column, fitted, named, street, with_token }
+import ./clients { Town, admin, approve, column, fitted, leg, named, street, with_token }
 
 with main
 
@@ -160,7 +160,7 @@ test "names that a wider rule would refuse stay, and their plan is edited, copie
     expect town.timings(approved) == ["60: St. Pölten*0 St.Pölten10"]
 
     for (id, name, status) in [(2, "A/B", 200), (2, "A /B", 409), (3, "\u{ad}", 400)] {
-      body = street(name, 90, 1, [(2, 10, 5)])
+      body = street(name, 90, 1, [leg(2, 10, priority: 5)])
       expect town.engineer.put("{draft}/streets/{id}", body).status() == status
     }
 

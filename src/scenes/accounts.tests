@@ -111,7 +111,7 @@ test "closing an account takes its duties, and changes no plan" {
     expect admin().get("/accounts").json_at("items.4.duties") == "[]"
 
     expect admin().delete("/accounts/4").status() == 204
-    successor = hire(town, "engineer").client
+    successor = hire(town, :engineer).client
     expect paths.map(path => successor.get(path).body) == before
   })
 }

@@ -5,7 +5,7 @@ import server/scenarios { kill, start }
 import server/test_db
 import ../main { with_server }
 import ./clients { add_town, admin, approve, column, leg, refusal, street }
-import ./fixtures { first_town, town_with_approval, town_with_mismatch }
+import ./fixtures { first_town, town_with_approval, town_with_mended_plan, town_with_mismatch }
 
 with main
 
@@ -123,8 +123,7 @@ test "when an approval races a rename, the reviewer never approves a name that t
 
 test "when an approval races a change that breaks a loop, only one of them happens" {
   with_server(() => {
-    (town, plan) = town_with_mismatch()
-    _ = town.set_dropped(plan, 2, true)
+    (town, plan) = town_with_mended_plan()
     first = each(0, 1)
     replies = tasks.map_index(2, i => {
       if i == first { approve(town.reviewer, plan, 3) } else { town.set_dropped(plan, 2, false) }

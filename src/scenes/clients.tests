@@ -40,8 +40,11 @@ pub fn add_town(name: Str) -> Town {
   }
 }
 
-pub fn hire(town: Town, job: Str) -> Person {
-  if job == "staff" { add_account(job, job) } else { appoint(town.path, job, job) }
+pub type Job = staff | engineer | reviewer
+
+pub fn hire(town: Town, job: Job) -> Person {
+  name = job.name
+  if job is :staff { add_account(name, "staff") } else { appoint(town.path, name, name) }
 }
 
 // ## Bodies

@@ -5,7 +5,9 @@ import server/db
 import server/test_db
 import ../main { with_server }
 import ./clients { add_town, admin, leg, street }
-import ./fixtures { first_town, office, town_with_approval, town_with_mismatch }
+import ./fixtures {
+  first_town, office, town_with_approval, town_with_mended_plan, town_with_mismatch,
+}
 
 with main
 
@@ -166,8 +168,7 @@ test "the database refuses to approve a plan unless its lights meet every saved 
 
 test "the database refuses an approval that isn't a reviewer's, or that changes the plan" {
   with_server(() => {
-    (town, plan) = town_with_mismatch()
-    _ = town.set_dropped(plan, 2, true)
+    (town, plan) = town_with_mended_plan()
     _ = add_town("Wels")
     greens = [0, 20, 70, 40]
 

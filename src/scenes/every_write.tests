@@ -1,64 +1,80 @@
-// What has to hold on each route that writes.
+// What has to hold on each route that writes. Add a new route to the lists here.
+import json
 import server/scenarios { anonymous }
 import ../main { with_server }
 import ./clients {
-  Ending, add_member, admin, approve, column, hire, leg, named, refusal, revoked_during, street,
+  Ending, Job, Town, add_member, admin, approve, column, hire, leg, named, refusal, revoked_during,
+  street,
 }
-import ./fixtures { first_town, ring, town_with_approval, town_with_mismatch }
+import ./fixtures {
+  first_town, mended_revision, ring, town_with_approval, town_with_mended_plan, town_with_mismatch,
+}
 
 with main
 
-// One of each way to change the plan that `town_with_mismatch` makes.
-const changes: List<(Text, Text, Text)> = [
-  ("POST", "/streets", street("New", 90, 5, [leg(6, 1)])),
-  ("PUT", "/cycle", `{"cycle":80}`),
-  ("POST", "/masters", `{"junction":2}`),
-  ("PATCH", "/links/2", `{"is_dropped":false}`),
-  ("PATCH", "/links/2", `{"tolerance":5}`),
-  ("PUT", "/streets/1", street("New way", 80, 1, [leg(2, 1)])),
-  ("DELETE", "/streets/1", ""),
-]
+data Write { job: Job, method: Text, path: Text, body: Text }
 
-// Each route that writes, as a request that's accepted after `town_with_mismatch`.
-fn writes_by(job: Str) -> List<(Text, Text, Text)> {
-  match job {
-    "staff" => [
-      ("POST", "/accounts", `{"name":"New","role":"staff"}`),
-      ("POST", "/accounts/2/token", ""),
-      ("POST", "/towns", named("New")),
-      ("PUT", "/towns/1/members/2", `{"duty":"reviewer"}`),
-      ("DELETE", "/towns/1/members/2", ""),
-      ("DELETE", "/accounts/2", ""),
-    ]
-    "reviewer" => [("POST", "/towns/1/plans/1/approval", `{"revision":3}`)]
-    else => changes.map(((method, path, body)) => (method, "/towns/1/plans/1{path}", body)) + [
-      ("POST", "/towns/1/plans/1/fit", `{"revision":10}`),
-      ("POST", "/towns/1/junctions", named("New")),
-      ("PUT", "/towns/1/junctions/1", named("Other")),
-      ("POST", "/towns/1/junctions/6/merge", `{"into":2}`),
-      ("DELETE", "/towns/1/plans/1", ""),
-      ("DELETE", "/towns/1/junctions/1", ""),
-      ("POST", "/towns/1/plans", named("New")),
-    ]
-  }
+fn Write.new(job: Job, method: Str, path: Str, body: Str = "") -> Write {
+  Write { job, method, path, body }
 }
+
+fn seen_revision() -> Text { json.object().put("revision", mended_revision).finish() }
+
+// One of each way to edit the plan that `town_with_mended_plan` makes.
+fn edits_of(plan: Str) -> List<Write> {
+  [
+    Write(:engineer, "POST", "{plan}/streets", street("New", 90, 5, [leg(6, 1)])),
+    Write(:engineer, "PUT", "{plan}/streets/1", street("New way", 90, 1, [leg(2, 1)])),
+    Write(:engineer, "DELETE", "{plan}/streets/1"),
+    Write(:engineer, "PUT", "{plan}/cycle", `{"cycle":80}`),
+    Write(:engineer, "POST", "{plan}/masters", `{"junction":2}`),
+    Write(:engineer, "PATCH", "{plan}/links/2", `{"is_dropped":false}`),
+    Write(:engineer, "PATCH", "{plan}/links/2", `{"tolerance":5}`),
+    Write(:engineer, "POST", "{plan}/fit", seen_revision()),
+  ]
+}
+
+// Runs the test once for each route that writes. Any one of these is accepted right after
+// `town_with_mended_plan`, so their order doesn't matter. No street passes junction 6.
+fn each_write(town: Town, plan: Str) -> Write {
+  others: List<Write> = [
+    Write(:staff, "POST", "/accounts", `{"name":"New","role":"staff"}`),
+    Write(:staff, "POST", "/accounts/2/token"),
+    Write(:staff, "DELETE", "/accounts/2"),
+    Write(:staff, "POST", "/towns", named("New")),
+    Write(:staff, "PUT", "{town.path}/members/2", `{"duty":"reviewer"}`),
+    Write(:staff, "DELETE", "{town.path}/members/2"),
+    Write(:engineer, "POST", "{town.path}/junctions", named("New")),
+    Write(:engineer, "PUT", "{town.path}/junctions/1", named("Other")),
+    Write(:engineer, "POST", "{town.path}/junctions/4/merge", `{"into":6}`),
+    Write(:engineer, "DELETE", "{town.path}/junctions/6"),
+    Write(:engineer, "POST", "{town.path}/plans", named("New")),
+    Write(:engineer, "DELETE", plan),
+    Write(:reviewer, "POST", "{plan}/approval", seen_revision()),
+  ]
+
+  writes = edits_of(plan) + others
+  writes[each(0..writes.size)]
+}
+
+// ## Revisions
 
 test "every change to a draft has to be reviewed again" {
   with_server(() => {
-    (town, plan) = town_with_mismatch()
-    for (method, path, body) in changes {
-      seen = town.reviewer.get(plan).int_at("revision")
-      expect town.engineer.call(method, "{plan}{path}", body).status() < 300
-      expect refusal(approve(town.reviewer, plan, seen)) == "409 plan_changed"
-    }
+    (town, plan) = town_with_mended_plan()
+    edits = edits_of(plan)
+    Write { method, path, body, .. } = edits[each(0..edits.size)]
+    seen = town.reviewer.get(plan).int_at("revision")
+    expect town.engineer.call(method, path, body).status() < 300
+    expect refusal(approve(town.reviewer, plan, seen)) == "409 plan_changed"
   })
 }
 
 test "an approved plan can't be changed or deleted" {
   with_server(() => {
     (town, plan) = town_with_approval()
-    for (method, path, body) in changes {
-      expect refusal(town.engineer.call(method, "{plan}{path}", body)) == "409 plan_approved"
+    for Write { method, path, body, .. } in edits_of(plan) {
+      expect refusal(town.engineer.call(method, path, body)) == "409 plan_approved"
     }
 
     expect refusal(town.engineer.delete(plan)) == "409 plan_approved"
@@ -66,39 +82,53 @@ test "an approved plan can't be changed or deleted" {
   })
 }
 
-test "no write is saved once its token has been replaced, or its account closed" {
+test "whichever route has changed a plan, a replacement from the revision before changes nothing" {
   set_time_limit(2m)
   with_server(() => {
-    (town, plan) = town_with_mismatch()
-    _ = town.set_dropped(plan, 2, true)
-    (job, ending) = (each("staff", "engineer", "reviewer"), each(Ending.all))
-    colleague = hire(town, job)
-    for (method, path, body) in writes_by(job) {
-      padded = if body.is_empty() { `{ }` } else { body }  // An empty body can't be slow.
-      expect revoked_during(hire(town, job), method, path, padded, ending).status() == 401
-      expect colleague.client.with_slow_body(2s).call(method, path, padded).status() < 300
-    }
+    (town, plan) = town_with_mended_plan()
+    Write { job, method, path, body } = each_write(town, plan)
+    if job is not :engineer or (method, path) == ("DELETE", plan) { return }
+
+    (seen, before) = (town.engineer.get(plan).int_at("revision"), town.snapshot([plan]))
+    expect town.engineer.call(method, path, body).status() < 300
+    after = town.snapshot([plan])
+    if after[..2] == before[..2] { return }
+
+    stale = street("South", 90, 1, [leg(3, 7)], revision: seen)
+    expect refusal(town.engineer.put("{plan}/streets/2", stale)) == "409 plan_changed"
+    expect town.snapshot([plan]) == after
   })
 }
 
-test "whichever route has changed a plan, a replacement from the revision before changes nothing" {
+// ## Tokens that end
+
+test "no write is saved once its token has been replaced, or its account closed" {
+  set_time_limit(5m)
+  with_server(() => {
+    (town, plan) = town_with_mended_plan()
+    Write { job, method, path, body } = each_write(town, plan)
+    colleague = hire(town, job)
+    padded = if body.is_empty() { `{ }` } else { body }  // An empty body can't be slow.
+    expect revoked_during(hire(town, job), method, path, padded, each(Ending.all)).status() == 401
+    expect colleague.client.with_slow_body(2s).call(method, path, padded).status() < 300
+  })
+}
+
+test "a read that had begun shows nothing once its account is closed" {
   with_server(() => {
     (town, plan) = town_with_mismatch()
-    _ = town.set_dropped(plan, 2, true)
-    for (method, path, body) in writes_by("engineer") {
-      if (method, path) == ("DELETE", plan) { break }
-
-      (seen, before) = (town.engineer.get(plan).int_at("revision"), town.snapshot([plan]))
-      expect town.engineer.call(method, path, body).status() < 300
-      after = town.snapshot([plan])
-      if after[..2] == before[..2] { continue }
-
-      stale = street("South", 80, 1, [leg(3, 7)], revision: seen)
-      expect refusal(town.engineer.put("{plan}/streets/2", stale)) == "409 plan_changed"
-      expect town.snapshot([plan]) == after
+    search = "{plan}/fit/cycles?from=60&to=62"
+    for (job, path) in [
+      (Job.staff, "/accounts"),
+      (Job.reviewer, "{plan}/timings"),
+      (Job.reviewer, search),
+    ] {
+      expect revoked_during(hire(town, job), "GET", path, `{ }`, :closed).status() == 401
     }
   })
 }
+
+// ## A body's size
 
 test "a write of over 64 KiB gets 413, and isn't saved" {
   with_server(() => {
@@ -117,34 +147,18 @@ test "a write of over 64 KiB gets 413, and isn't saved" {
 }
 
 test "every route that writes takes 64 KiB, and refuses a byte more from anyone" {
+  set_time_limit(2m)
   with_server(() => {
-    (town, plan) = town_with_mismatch()
-    _ = town.set_dropped(plan, 2, true)
-    job = each("staff", "engineer", "reviewer")
+    (town, plan) = town_with_mended_plan()
+    Write { job, method, path, body } = each_write(town, plan)
     (writer, stranger) = (hire(town, job).client, add_member("ann").client)
-    for_stranger = if job == "staff" { 403 } else { 413 }
-    for (method, path, body) in writes_by(job) {
-      before = town.snapshot([plan]) + [admin().get("/accounts").body]
-      for (caller, status) in [(writer, 413), (stranger, for_stranger), (anonymous(), 401)] {
-        expect caller.call(method, path, body.pad_end(65_537)).status() == status
-      }
-
-      expect town.snapshot([plan]) + [admin().get("/accounts").body] == before
-      expect writer.call(method, path, body.pad_end(65_536)).status() < 300
+    for_stranger = if job is :staff { 403 } else { 413 }
+    before = town.snapshot([plan]) + [admin().get("/accounts").body]
+    for (caller, status) in [(writer, 413), (stranger, for_stranger), (anonymous(), 401)] {
+      expect caller.call(method, path, body.pad_end(65_537)).status() == status
     }
-  })
-}
 
-test "a read that had begun shows nothing once its account is closed" {
-  with_server(() => {
-    (town, plan) = town_with_mismatch()
-    search = "{plan}/fit/cycles?from=60&to=62"
-    for (job, path) in [
-      ("staff", "/accounts"),
-      ("reviewer", "{plan}/timings"),
-      ("reviewer", search),
-    ] {
-      expect revoked_during(hire(town, job), "GET", path, `{ }`, :closed).status() == 401
-    }
+    expect town.snapshot([plan]) + [admin().get("/accounts").body] == before
+    expect writer.call(method, path, body.pad_end(65_536)).status() < 300
   })
 }

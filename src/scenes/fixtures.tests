@@ -26,11 +26,19 @@ pub fn town_with_mismatch() -> (Town, Text) {
   (town, plan)
 }
 
-// The same plan, once its weakest link has been dropped and a reviewer has approved it.
-pub fn town_with_approval() -> (Town, Text) {
+// The same plan, once its weakest link has been dropped. It's at `mended_revision`.
+pub fn town_with_mended_plan() -> (Town, Text) {
   (town, plan) = town_with_mismatch()
   _ = town.set_dropped(plan, 2, true)
-  expect approve(town.reviewer, plan, 3).status() == 200
+  (town, plan)
+}
+
+pub const mended_revision = 3  // One for each street, and one for the drop.
+
+// The same plan, once a reviewer has approved it.
+pub fn town_with_approval() -> (Town, Text) {
+  (town, plan) = town_with_mended_plan()
+  expect approve(town.reviewer, plan, mended_revision).status() == 200
   (town, plan)
 }
 

@@ -218,7 +218,7 @@ test "whatever fails, a merge happens in full or not at all, and a retry doesn't
 fn race_merge(rival: concurrent fn(Town, Str) -> Reply) -> Text {
   (town, plan) = first_town()
   town.add_street(plan, street("Ring", 90, 1, [leg(5, 20)]))
-  colleagues = Town { ..town, engineer: hire(town, "engineer").client }
+  colleagues = Town { ..town, engineer: hire(town, :engineer).client }
   first = each(0, 1)
   replies = simulate(only: [], () => tasks.map_index(2, i => {
     if i == first { town.merge(5, 2) } else { rival(colleagues, plan) }

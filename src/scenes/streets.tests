@@ -80,7 +80,7 @@ test "a street is replaced or removed only through its own plan" {
 test "an engineer who names the revision that they read can't undo a colleague's edit" {
   with_server(() => {
     (town, plan) = first_town()
-    (colleague, path) = (hire(town, "engineer").client, "{plan}/streets/1")
+    (colleague, path) = (hire(town, :engineer).client, "{plan}/streets/1")
     town.add_street(plan, ring(20, 25))
 
     saved = town.engineer.put(path, ring(22, 25, revision: 1))
@@ -141,7 +141,7 @@ test "of engineers who replace a street at once, from the same revision, just on
   with_server(() => {
     (town, plan) = first_town()
     town.add_street(plan, ring(20, 25))
-    engineers = List.filled_by(3, _ => hire(town, "engineer").client)
+    engineers = List.filled_by(3, _ => hire(town, :engineer).client)
     replies = simulate(only: [], () => tasks.map_index(3, i => {
       engineers[i].put("{plan}/streets/1", ring(i, 25, revision: 1))
     }))

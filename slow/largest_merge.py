@@ -4,7 +4,8 @@ import pathlib
 import sys
 
 sys.path.insert(0, str(pathlib.Path(__file__).resolve().parent.parent / "test"))
-from largest_plans import MAX_LINKS, connection, run
+from harness.server import serving
+from harness.towns import MAX_LINKS, largest_town
 
 MERGED_PLANS = 100
 
@@ -15,8 +16,7 @@ def try_stars(town):
     rays = [[duplicate, end] if end % 2 else [end, duplicate] for end in others[:MAX_LINKS]]
     plan = town.enter("star", rays)
     town.send("POST", f"{plan}/masters", {"junction": duplicate})
-    source = int(plan.split("/")[-1])
-    copies = [town.add_plan(name="copy", copy_of=source) for _ in range(MERGED_PLANS)]
+    copies = [town.add_copy(plan) for _ in range(MERGED_PLANS)]
 
     merge = ("POST", f"{town.path}/junctions/{duplicate}/merge", {"into": into})
     assert town.refusal(*merge) == "too_large"
@@ -29,5 +29,5 @@ def try_stars(town):
         assert town.greens(copy) == greens and town.send("GET", copy)["revision"] == 1
 
 
-connection.timeout = 300
-run(try_stars)
+with serving(timeout=300):
+    try_stars(largest_town())

@@ -4,7 +4,8 @@ import pathlib
 import sys
 
 sys.path.insert(0, str(pathlib.Path(__file__).resolve().parent.parent / "test"))
-from largest_plans import MAX_JUNCTIONS, check_review, run
+from harness.server import serving
+from harness.towns import MAX_JUNCTIONS, check_review, largest_town
 
 MAX_PLANS = 10_000
 
@@ -15,7 +16,7 @@ def try_short_streets(town):
     assert check_review(town, plan) == []
     assert town.approve(plan, 200)["status"] == "approved"
 
-    copy = town.add_plan(name="copy", copy_of=int(plan.split("/")[-1]))
+    copy = town.add_copy(plan)
     assert town.greens(copy) == town.greens(plan)
     town.send("PUT", f"{copy}/cycle", {"cycle": 80})
     town.send("DELETE", copy)
@@ -23,13 +24,16 @@ def try_short_streets(town):
 
 def try_most_plans(town):
     """The most drafts, which all pass a junction that's then renamed."""
-    source = int(town.enter("small", [town.junctions[:3]]).split("/")[-1])
+    source = town.enter("small", [town.junctions[:3]])
     for _ in range(MAX_PLANS - len(town.send("GET", f"{town.path}/plans")["items"])):
-        last = town.add_plan(name="copy", copy_of=source)
+        last = town.add_copy(source)
     assert town.refusal("POST", f"{town.path}/plans", {"name": "one more"}) == "over_quota"
 
     town.send("PUT", f"{town.path}/junctions/{town.junctions[1]}", {"name": "renamed"})
     assert town.send("GET", last)["revision"] == 1
 
 
-run(try_short_streets, try_most_plans)
+with serving():
+    town = largest_town()
+    try_short_streets(town)
+    try_most_plans(town)

@@ -7,10 +7,11 @@ import pathlib
 import sys
 
 sys.path.insert(0, str(pathlib.Path(__file__).resolve().parent.parent / "test"))
-from largest_plans import Town, psql, serving, slowest, street
+from harness.postgres import empty_database, freeze_statistics
+from harness.server import serving, timing
+from harness.towns import Town, street
 
 MOST_SECONDS = 3
-TABLES = ["junction", "plan", "street", "link", "approved_light"]
 
 
 def with_copies(town, streets, count):
@@ -18,16 +19,16 @@ def with_copies(town, streets, count):
     plan = town.add_plan(name="first")
     for number, stops in enumerate(streets):
         town.send("POST", f"{plan}/streets", {**street(number, stops), "name": f"S{number}"})
-    return [town.add_plan(name="copy", copy_of=int(plan.split("/")[-1])) for _ in range(count)]
+    return [town.add_copy(plan) for _ in range(count)]
 
 
-def many_small_towns():
+def towns_of_one_street():
     for _ in range(600):
         town = Town(size=2)
         with_copies(town, [town.junctions], 0)
 
 
-def one_large_town():
+def town_of_many_copies():
     town = Town(size=505)
     with_copies(town, [town.junctions[at : at + 2] for at in range(504)], 600)
 
@@ -56,17 +57,16 @@ def try_large_plans():
 
 late = []
 for add_others, trial in [
-    (one_large_town, try_many_plans),
-    (one_large_town, try_large_plans),
-    (many_small_towns, try_large_plans),
+    (town_of_many_copies, try_many_plans),
+    (town_of_many_copies, try_large_plans),
+    (towns_of_one_street, try_large_plans),
 ]:
-    psql("set client_min_messages = warning; drop schema public cascade; create schema public")
+    empty_database()
     with serving():
         add_others()
-        psql("".join(f"alter table {table} set (autovacuum_enabled = false);" for table in TABLES))
-        psql(f"analyze {', '.join(TABLES)}")
-        slowest.clear()
-        trial()
+        freeze_statistics()
+        with timing() as slowest:
+            trial()
         late += [(route, round(took, 1)) for route, took in slowest.items() if took > MOST_SECONDS]
 
 assert not late, late

@@ -4,11 +4,10 @@
 The statistics are from before the town began. One server runs throughout, so its sessions also keep
 the query plans that they made while the town was small.
 """
-import time
+from harness.postgres import empty_database, freeze_statistics, psql, reads
+from harness.server import serving
+from harness.towns import CYCLE, Town, id_of
 
-from largest_plans import CYCLE, Town, connection, psql, serving
-
-TABLES = ["junction", "plan", "street", "link", "approved_light"]
 STREETS = 1000
 COPIES = 4
 
@@ -53,17 +52,13 @@ def add_history(towns, plans, streets, links):
 
 def rows_and_pages_read():
     """Pages show a search through a whole index, which may return just one row."""
-    time.sleep(1)  # A session reports its counts as it ends.
-    return int(psql("""
-        select (select sum(seq_tup_read) from pg_stat_user_tables)
-          + (select sum(idx_tup_read) from pg_stat_user_indexes)
-          + (select sum(idx_blks_read + idx_blks_hit) from pg_statio_user_indexes)"""))
+    return sum(reads())
 
 
 def work(town, plan, hub, copies):
     """Copies the plan, and then renames and merges a junction that it passes."""
     for _ in range(copies):
-        town.links(town.add_plan(name="copy", copy_of=int(plan.split("/")[-1])))
+        town.links(town.add_copy(plan))
 
     junctions = f"{town.path}/junctions"
     town.send("PUT", f"{junctions}/{hub}", {"name": "renamed"})
@@ -81,7 +76,7 @@ def grow():
         hub = work(town, small, hub, 1)
 
     large = town.add_plan(name="large")
-    town_id, plan_id = town.path.split("/")[-1], large.split("/")[-1]
+    town_id, plan_id = id_of(town.path), id_of(large)
     fill(f"""
         with ends as (
           insert into junction (town_id, name)
@@ -97,14 +92,12 @@ def grow():
 
 costs = {}
 for history in HISTORIES:
-    psql("set client_min_messages = warning; drop schema public cascade; create schema public")
+    empty_database()
     with serving():
-        psql("".join(f"alter table {table} set (autovacuum_enabled = false);" for table in TABLES))
         add_history(*history)
-        psql(f"analyze {', '.join(TABLES)}")
+        freeze_statistics()
         before = rows_and_pages_read()
         grow()
-        connection.close()  # so that the server needn't wait for it
     costs[history] = (rows_and_pages_read() - before) // (STREETS * (1 + COPIES))
 
 # To read even one plan's streets again for each link would add about 1,000.

@@ -2,21 +2,17 @@
 """Sends the built server writes at the limit of a body's size, and past it, whole and in chunks."""
 import itertools
 
-from largest_plans import ADMIN, Town, connection, serving
+from harness.server import ADMIN, request, serving
+from harness.towns import Town
 
 MAX_BODY = 65_536
 
 
 def status_of(token, path, text, size, is_chunked, has_key):
     body = text.ljust(size).encode()
-    headers = {"authorization": f"Bearer {token}", "content-type": "application/json"}
-    if has_key:
-        headers["idempotency-key"] = f"{size}-{is_chunked}"
     chunks = (body[at : at + 4096] for at in range(0, size, 4096))
-    connection.request("POST", path, chunks if is_chunked else body, headers)
-    status = connection.getresponse().status
-    connection.close()
-    return status
+    key = f"{size}-{is_chunked}" if has_key else None
+    return request(token, "POST", path, chunks if is_chunked else body, key).status
 
 
 with serving():

@@ -1,13 +1,11 @@
 #!/usr/bin/env python3
 """Fits plans of 1,000 links on the built server, in the shapes that we've found to be slowest."""
 import concurrent.futures
-import json
-import os
 import random
 import time
-import urllib.request
 
-from largest_plans import CYCLE, Town, check_review, serving
+from harness.server import call, serving
+from harness.towns import CYCLE, Town, check_review
 
 MAX_FITTED = 1000
 SEARCH = "fit/cycles?from=60&to=120"
@@ -84,14 +82,10 @@ def try_agreement(town):
 
 def try_searches_at_once(town, plan):
     """They all get the same answer, and the plan can be changed meanwhile."""
-    request = urllib.request.Request(
-        f"http://127.0.0.1:{os.environ['PORT']}{plan}/{SEARCH}",
-        headers={"authorization": f"Bearer {town.reviewer}"},
-    )
     with concurrent.futures.ThreadPoolExecutor(3) as pool:
-        searches = [pool.submit(urllib.request.urlopen, request, timeout=60) for _ in range(3)]
+        searches = [pool.submit(call, town.reviewer, "GET", f"{plan}/{SEARCH}") for _ in range(3)]
         town.send("POST", f"{plan}/masters", {"junction": town.junctions[1]})
-        items = [json.load(search.result())["items"] for search in searches]
+        items = [search.result()["items"] for search in searches]
     assert len(items[0]) == 61 and items[0] == items[1] == items[2]
 
 

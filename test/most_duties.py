@@ -1,6 +1,7 @@
 #!/usr/bin/env python3
 """Lists a full page of accounts that each have a duty in every town of Austria, and closes one."""
-from largest_plans import ADMIN, call, psql, serving
+from harness.postgres import psql
+from harness.server import ADMIN, call, serving
 
 TOWNS = 2100
 PAGE = 100

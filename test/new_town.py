@@ -3,18 +3,13 @@
 
 Postgres then expects one row wherever the town is named, so any join looks cheap to it.
 """
-import time
-
-from largest_plans import CYCLE, MAX_LINKS, Town, check_review, psql, serving, street
+from harness.postgres import freeze_statistics, psql, reads
+from harness.server import serving
+from harness.towns import CYCLE, MAX_LINKS, Town, check_review, id_of, street
 
 RING = 1000  # About as many links as fit in one request.
 MERGED_PLANS = 100
 STAR = 100  # The links in each of those.
-TABLES = ["junction", "plan", "street", "link", "approved_light"]
-
-
-def id_of(path):
-    return int(path.split("/")[-1])
 
 
 def town_with_short_streets(count):
@@ -37,14 +32,6 @@ def town_with_short_streets(count):
     return town, plan
 
 
-def rows_read():
-    """Counts rows and not seconds, so that the machine's speed doesn't matter."""
-    time.sleep(1)  # A session reports its counts as it ends.
-    return int(psql("""
-        select (select sum(seq_tup_read) from pg_stat_user_tables)
-          + (select sum(idx_tup_read) from pg_stat_user_indexes)"""))
-
-
 def work(town, plan):
     """Calls each route that reads or writes a plan's streets, links or junctions."""
     ring = street(0, town.junctions[:RING] + town.junctions[:1])
@@ -53,7 +40,7 @@ def work(town, plan):
     weakest = check_review(town, plan)[0]
     town.send("PATCH", f"{plan}/links/{weakest}", {"is_dropped": True, "tolerance": 0})
     town.send("POST", f"{plan}/masters", {"junction": town.junctions[7]})
-    copy = town.add_plan(name="copy", copy_of=id_of(plan))
+    copy = town.add_copy(plan)
     town.send("PUT", f"{copy}/cycle", {"cycle": 80})
 
     junctions = f"{town.path}/junctions"
@@ -83,43 +70,40 @@ def town_with_duplicate():
     duplicate, _, *others = town.junctions
     plan = town.enter("star", [[duplicate] + [stop for end in others for stop in (end, duplicate)]])
     for _ in range(MERGED_PLANS - 1):
-        town.add_plan(name="copy", copy_of=id_of(plan))
+        town.add_copy(plan)
     return town
 
 
-def one_small_town():
+def one_short_chain():
     town_with_short_streets(20)
 
 
-def one_large_town():
+def copies_of_longest_chain():
     town, source = town_with_short_streets(MAX_LINKS)
     for _ in range(3):
-        town.add_plan(name="copy", copy_of=id_of(source))
+        town.add_copy(source)
 
 
-def many_small_towns():
+def towns_with_short_chains():
     for _ in range(30):
         town_with_short_streets(20)
 
 
-with serving():
-    psql("".join(f"alter table {table} set (autovacuum_enabled = false);" for table in TABLES))
-
 costs, fit_costs = {}, {}
-for add_others in [one_small_town, one_large_town, many_small_towns]:
+for add_others in [one_short_chain, copies_of_longest_chain, towns_with_short_chains]:
     with serving():
         add_others()
-    psql(f"analyze {', '.join(TABLES)}")
+    freeze_statistics()
 
-    before = rows_read()
+    before = reads().rows
     with serving():
         work(*town_with_short_streets(MAX_LINKS - RING))
-    costs[add_others.__name__] = (rows_read() - before) // MAX_LINKS
+    costs[add_others.__name__] = (reads().rows - before) // MAX_LINKS
 
-    before = rows_read()
+    before = reads().rows
     with serving():
         fit(*town_with_short_streets(RING - 1))
-    fit_costs[add_others.__name__] = (rows_read() - before) // RING
+    fit_costs[add_others.__name__] = (reads().rows - before) // RING
 
 # One statement that pairs each street with each link would read at least 1,600 rows a link.
 print(f"Rows read for each link: {costs}")
@@ -134,10 +118,10 @@ assert max(fit_costs.values()) < 250
 with serving():
     town = town_with_duplicate()
 
-before = rows_read()
+before = reads().rows
 with serving():
     town.send("POST", f"{town.path}/junctions/{town.junctions[0]}/merge", {"into": town.junctions[1]})
-merge_cost = (rows_read() - before) // (MERGED_PLANS * STAR)
+merge_cost = (reads().rows - before) // (MERGED_PLANS * STAR)
 
 # A statement for each plan that reads all of the duplicate's links would add at least 50.
 print(f"Rows read for each merged link: {merge_cost}")

@@ -1,32 +1,19 @@
 #!/usr/bin/env python3
 """Has staff race each other on the built server, where Postgres's own locks set the order."""
-import http.client
-import json
-import os
 import random
 import time
 from concurrent.futures import ThreadPoolExecutor
 
-from largest_plans import ADMIN, call, psql, serving
+from harness.postgres import deadlocks, psql
+from harness.server import ADMIN, call, request, serving
 
 ROUNDS = 20
 ENGINEER = {"duty": "engineer"}
 
 
-def send(token, method, path, body=None):
-    """Returns the status and the reply. Unlike `call`, it has a connection of its own."""
-    connection = http.client.HTTPConnection("127.0.0.1", int(os.environ["PORT"]), timeout=60)
-    headers = {"authorization": f"Bearer {token}", "content-type": "application/json"}
-    connection.request(method, path, None if body is None else json.dumps(body), headers)
-    reply = connection.getresponse()
-    text = reply.read()
-    connection.close()
-    return reply.status, json.loads(text) if text else None
-
-
 def at_once(*requests):
     with ThreadPoolExecutor(len(requests)) as pool:
-        return list(pool.map(lambda request: send(*request)[0], requests))
+        return list(pool.map(lambda each: request(*each).status, requests))
 
 
 class Staff:
@@ -72,7 +59,7 @@ def close_one_who_resists():
 
     def repeat(by, method, path, body=None):
         while not is_over:
-            status, reply = send(by.token, method, path, body)
+            status, reply = request(by.token, method, path, body)
             assert status in (201, 204, 401) or reply.get("code") == "account_closed", reply
             if status == 201 and "token" in reply:
                 leaver.token = reply["token"]
@@ -85,7 +72,7 @@ def close_one_who_resists():
             loops.append(pool.submit(repeat, by, "PUT", leaver.seat, ENGINEER))
         try:
             time.sleep(random.uniform(0, 0.05))
-            assert send(ADMIN, "DELETE", leaver.path)[0] == 204
+            assert request(ADMIN, "DELETE", leaver.path).status == 204
             plans = psql("select count(*) from plan")
         finally:
             is_over = True
@@ -93,7 +80,7 @@ def close_one_who_resists():
     for each in loops:
         each.result()
     assert psql("select count(*) from plan") == plans
-    assert {send(token, "GET", "/towns")[0] for token in tokens} == {401}
+    assert {request(token, "GET", "/towns").status for token in tokens} == {401}
     account = listed(leaver.id)
     assert account["is_closed"] and not account["has_token"] and account["duties"] == [], account
 
@@ -106,6 +93,5 @@ with serving():
         close_one_who_resists()
 
 # A deadlock is retried, but for a second it holds up whoever wants to end one of those tokens.
-time.sleep(1)  # A session reports its counts as it ends.
-deadlocks = int(psql("select deadlocks from pg_stat_database where datname = current_database()"))
-assert deadlocks == 0, f"{deadlocks} deadlocks"
+found = deadlocks()
+assert found == 0, f"{found} deadlocks"

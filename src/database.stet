@@ -1,4 +1,108 @@
-// The tables. `stet test` checks every statement in the program against them.
+// The database as it is today, and then the steps that built it. `stet test` checks every statement
+// in the program against those, and scenes/database_rules.tests checks that this list has just the
+// tables, indexes, checks and rules that they leave. For an entry's SQL, search for its name, or
+// for its table's if Postgres chose the name.
+//
+// Every `id` is a primary key. Each foreign key between a town's tables includes `town_id`, so no
+// row can refer to another town's. Deleting a plan deletes its streets, and deleting a street its
+// links. A rule is checked as a transaction commits, whichever route wrote. Numbers such as "rule
+// 8" are those of NOTES.md. The server library has a few tables of its own.
+//
+// ## Accounts
+// - table account (id, name, role, token_hash, token_issued_by, is_closed): Someone who signs in.
+// - unique account_token_hash_key (token_hash): Finds a token's one account.
+// - check account_check: Only a token has an issuer.
+// - check admin_has_no_token: Only ADMIN_TOKEN signs in as account 1 (rule 8).
+// - check admin_is_open: Closing account 1 wouldn't end ADMIN_TOKEN (rule 9).
+// - check closed_account_has_no_token: Nobody signs in as a closed account (rule 9).
+// - rule closed_account_has_no_duty: No town has a closed account as a member (rule 9).
+// - rule closed_account_stays_closed: Closing is for good (rule 9).
+//
+// ## Towns
+// - table town (id, name): A town that the maker serves.
+// - table membership (town_id, account_id, duty): Who works on a town's plans (rule 7).
+// - unique membership_pkey (town_id, account_id): A person has one duty in a town.
+// - index membership_by_account (account_id, town_id): Finds a person's towns and duties.
+// - check membership_duty_check: A member is an engineer or a reviewer.
+//
+// ## Junctions
+// - table junction (id, town_id, name, name_key): All of a town's plans share its junctions.
+// - function name_key: Fills the columns of that name, so that names which look alike have the same
+//   key. It makes every dash `-`, and removes the controls and Unicode's default ignorable code
+//   points. It makes each run of spacing one space, and leaves none at either end or beside `.`,
+//   `/` or `-`. Last, it normalizes accents.
+// - unique junction_town_id_id_key (town_id, id): Lists a town's junctions, and serves foreign
+//   keys.
+// - unique junction_name (name, town_id): No two of a town's junctions have exactly the same name.
+// - index junction_by_name_key (name_key, town_id): Finds a look-alike, which the server refuses.
+//   It isn't unique, since names from earlier releases may share a key.
+//
+// ## Plans
+// - table plan (id, town_id, name, status, revision, approved_by, approved_at, chosen_masters,
+//   renames): `chosen_masters` has junctions' ids, oldest first. `renames` counts the revisions
+//   that only a junction's new name started.
+// - unique plan_town_id_id_key (town_id, id): Lists a town's plans, and serves foreign keys.
+// - check plan_status_check: A plan is a draft or approved.
+// - check plan_check: A plan says who approved it, and when, just if it's approved.
+// - rule new_plan_shares_cycles: No junction has two cycle lengths in a plan, even if a route
+//   forgets `layout.checked_network` (rule 2).
+// - rule changed_plan_shares_cycles: The same holds after each change. Whoever gets an
+//   `access.Draft` has written the plan's row, so these two run once for a change.
+//   `db_rules.always` would run once for each street that's written, and a large copy would time
+//   out. A rename is let off, since it moves no link and may touch thousands of plans.
+//
+// ## Streets
+// - table street (id, town_id, plan_id, name, cycle, name_key): A plan's streets are in order of
+//   id.
+// - unique street_town (id, town_id): Serves the links' foreign key.
+// - unique street_name (plan_id, name): Finds a plan's streets, no two of which have the same name.
+// - index street_by_name_key (plan_id, name_key): Finds a look-alike, as for junctions.
+// - check street_cycle_check: The cycle is a `network.Cycle`.
+//
+// ## Links
+// - table link (id, town_id, street_id, position, from_id, to_id, offset_seconds, priority,
+//   is_dropped, shift, tolerance): Its wanted offset is `offset_seconds - shift`.
+// - unique link_position (street_id, position): Finds a street's links, in order.
+// - index link_from (from_id): Finds the links that leave a junction, to rename, merge or delete
+//   it.
+// - index link_to (to_id): Finds those that arrive there.
+// - check link_check: No link leads from a junction to itself.
+// - check link_offset_seconds_check: The offset is a `network.Offset`.
+// - check link_priority_check: The priority is a `network.Priority`.
+// - check tolerance_is_in_range: The tolerance allows no offset that's out of range.
+// - check shift_is_tolerated: The offset is within its tolerance of the wanted offset (rule 11).
+// - rule link_keeps_its_wanted_offset: Fitting again and again can't make an offset drift (rule
+//   11).
+//
+// ## Approving a plan
+// - table approved_light (town_id, plan_id, junction_id, name, green_at): The name and the time
+//   that the reviewer saw for each junction. Lights from before times were saved have none.
+// - unique approved_light_pkey (town_id, plan_id, junction_id): Finds a plan's lights.
+// - index approved_light_by_junction (town_id, junction_id): Serves the foreign key when a junction
+//   is deleted.
+// - rule approved_times_meet_every_link: An approval has to save a time for each light, and those
+//   have to meet every saved link that isn't dropped. The times cancel out around a loop, so its
+//   offsets then add up to whole cycles (rule 1).
+// - rule plan_is_approved_by_its_reviewer: It's in the name of one of the town's reviewers (rule
+//   6).
+// - rule approval_changes_nothing_else: It's of the plan as it stood (rule 6).
+// - rule approved_lights_have_their_names: It saves the junctions' names as they stood (rule 6).
+// - rule plan_begins_as_draft: The four rules above check an update, so an insert can't skip them.
+//
+// ## Once a plan is approved, it stays as it was reviewed (rule 6)
+// - rule approved_plan_is_final: It can't be changed.
+// - rule approved_plan_is_kept: It can't be deleted.
+// - rule approved_light_is_final: Its lights can't be changed.
+// - rule approved_light_is_kept: Its lights can't be deleted.
+// - rule street_is_added_in_draft: It gets no new street.
+// - rule street_is_changed_in_draft: Its streets can't be changed.
+// - rule street_is_removed_in_draft: Its streets can't be deleted.
+// - rule street_stays_in_its_plan: A draft's street can't be moved into it.
+// - rule new_link_is_in_draft: It gets no new link.
+// - rule changed_link_was_in_draft: Its links can't be changed.
+// - rule removed_link_was_in_draft: Its links can't be deleted.
+// - rule link_stays_on_its_street: A draft's link can't be moved into it.
+
 import server/db
 import server/db_rules
 import server/idempotency_sql
@@ -6,7 +110,8 @@ import server/idempotency_sql
 pub type Migrations {}
 
 // At startup the server runs any of these that it hasn't run before. To change a table, add a step
-// at the end, and never edit one that has run.
+// at the end and update the list above. Never edit a step that has run. The comments here only say
+// why a step was taken as it was.
 pub Migrations is db.Schema {
   steps = [
     db.app_id("5023e9a789bd1d4e"),
@@ -95,7 +200,6 @@ pub Migrations is db.Schema {
       "alter table plan add chosen_masters bigint[] not null default array[]::bigint[]",
     ),
 
-    // An approved plan is final, whichever route or program writes.
     db_rules.on_update("approved_plan_is_final", "plan", "old.status = 'draft'"),
     db_rules.on_delete("approved_plan_is_kept", "plan", "old.status = 'draft'"),
     db_rules.on_insert(
@@ -113,6 +217,8 @@ pub Migrations is db.Schema {
       "street",
       "not exists (select 1 from plan where id = old.plan_id and status = 'approved')",
     ),
+
+    // These three are no longer in force. new_link_is_in_draft and the two after it replace them.
     db_rules.on_insert(
       "link_is_added_in_draft",
       "link",
@@ -141,7 +247,7 @@ pub Migrations is db.Schema {
         """,
     ),
 
-    // An approved plan keeps the names that its reviewer saw. An older build would show later ones.
+    // An older build would show an approved plan with its junctions' later names.
     db.step(
       "create_approved_light",
       """
@@ -167,11 +273,9 @@ pub Migrations is db.Schema {
     db_rules.on_update("approved_light_is_final", "approved_light", "false"),
     db_rules.on_delete("approved_light_is_kept", "approved_light", "false"),
 
-    // Linked junctions share one cycle length, even if a route forgets `layout.checked_network`.
-    // Whoever gets an `access.Draft` has written the plan's row, so these run once for each change.
-    // `db_rules.always` would run once for each street that's written, and a large copy would time
-    // out. A rename is let off, since it moves no link and may touch thousands of plans.
     db.step("add_renames", "alter table plan add renames bigint not null default 0"),
+
+    // These two are no longer in force. new_plan_shares_cycles and the one after it replace them.
     db_rules.on_insert(
       "new_plan_has_no_cycle_clash",
       "plan",
@@ -199,11 +303,10 @@ pub Migrations is db.Schema {
         """,
     ),
 
-    // Whichever statement approves a plan has to save a time for each light, and those have to meet
-    // every saved link. The times cancel out around a loop, so its offsets then add up to whole
-    // cycles. Any two times meet a dropped link. Lights that were approved earlier have no time.
     db.step("add_approved_green_at", "alter table approved_light add green_at integer"),
     db_rules.on_insert("plan_begins_as_draft", "plan", "new.status = 'draft'"),
+
+    // This is no longer in force. approved_times_meet_every_link replaces it.
     db_rules.on_update(
       "approved_lights_meet_every_link",
       "plan",
@@ -221,7 +324,6 @@ pub Migrations is db.Schema {
         """,
     ),
 
-    // An approval is by one of the town's reviewers, and of the plan as it stood.
     db_rules.on_update(
       "plan_is_approved_by_its_reviewer",
       "plan",
@@ -251,12 +353,10 @@ pub Migrations is db.Schema {
         """,
     ),
 
-    // The rules above on changed streets and links only look at the plan that they were in.
     db_rules.on_update("street_stays_in_its_plan", "street", "new.plan_id = old.plan_id"),
     db_rules.on_update("link_stays_on_its_street", "link", "new.street_id = old.street_id"),
 
-    // Postgres takes any index that begins with the town to be enough, if it hasn't counted that
-    // town's rows yet. So links keep only one of those.
+    // These replace two indexes that began with the town.
     db.step(
       "index_link_from",
       "create index concurrently if not exists link_from on link (from_id)",
@@ -265,8 +365,8 @@ pub Migrations is db.Schema {
     db.step("drop_link_by_from", "drop index concurrently if exists link_by_from").ignorable(),
     db.step("drop_link_by_to", "drop index concurrently if exists link_by_to").ignorable(),
 
-    // These three say the same as the rules that they replace, but look up each street's links as
-    // `layout.links_of` does.
+    // Rule 2: no junction has two cycle lengths in a plan. Unlike the rules that they replace,
+    // these two and the next look up each street's links, with no plain join.
     db_rules.on_insert(
       "new_plan_shares_cycles",
       "plan",
@@ -297,6 +397,9 @@ pub Migrations is db.Schema {
           group by ends.id having min(street.cycle) <> max(street.cycle))
         """,
     ).ignorable(),
+
+    // Rule 1: the saved times meet every link. Any two times meet a dropped one, and a missing time
+    // meets none.
     db_rules.on_update(
       "approved_times_meet_every_link",
       "plan",
@@ -320,8 +423,7 @@ pub Migrations is db.Schema {
     db_rules.drop("changed_plan_has_no_cycle_clash").ignorable(),
     db_rules.drop("approved_lights_meet_every_link").ignorable(),
 
-    // Names have the same key if they only differ in characters that aren't shown, in spacing, or
-    // in how an accent was typed. The indexes aren't unique, since older rows may share a key.
+    // widen_name_key and the two steps after it replace these three.
     db.step(
       "create_name_key",
       """
@@ -351,7 +453,6 @@ pub Migrations is db.Schema {
         """,
     ).ignorable(),
 
-    // Only ADMIN_TOKEN signs in as account 1.
     db.step(
       "end_admin_token",
       """
@@ -370,7 +471,6 @@ pub Migrations is db.Schema {
         """,
     ).block_rollback(),
 
-    // An account is closed for good, and then has no token and no duties.
     db.step(
       "add_account_is_closed",
       """
@@ -391,9 +491,8 @@ pub Migrations is db.Schema {
       "not is_closed or not exists (select 1 from membership where account_id = account.id)",
     ),
 
-    // A link's wanted offset is `offset_seconds - shift`. Stored that way, it needs no update of
-    // the links that there are, which an approved plan would refuse. An older build's copies would
-    // lose both columns.
+    // Storing the shift, and not the wanted offset, needs no update of the links that there are,
+    // which an approved plan would refuse. An older build's copies would lose both columns.
     db.step(
       "add_link_tolerance",
       """
@@ -450,8 +549,8 @@ pub Migrations is db.Schema {
         """,
     ).ignorable(),
 
-    // These three say the same as the rules that they replace, whose join could read every town's
-    // plans for each street.
+    // Only a draft's links are written. The rules that these three replace had a join, which could
+    // read every town's plans for each street.
     db_rules.on_insert(
       "new_link_is_in_draft",
       "link",
@@ -483,8 +582,7 @@ pub Migrations is db.Schema {
     db_rules.drop("link_is_changed_in_draft").ignorable(),
     db_rules.drop("link_is_removed_in_draft").ignorable(),
 
-    // A key now leaves out all of Unicode's default ignorable code points, has one kind of dash,
-    // and has no spacing beside . / or -. An older build would accept a name that shows nothing.
+    // An older build would accept a name that shows nothing.
     db.step(
       "widen_name_key",
       """

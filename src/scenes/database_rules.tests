@@ -29,6 +29,40 @@ fn breaks(rule: Str, statements: [sql.Statement]) {
 // The failure of a check constraint doesn't name it.
 fn breaks_check(statement: sql.Statement) { expect outcome_of([statement]) == "a value is invalid" }
 
+const database_source: Str = embed "../database.stet"
+
+// Each entry of the list at the top of that file, up to its colon and on one line.
+fn listed_in_source() -> List<Text> {
+  entries = database_source.split_text("\n// - ").list()
+  entries[1..].map(entry => entry.cut(':').0.replace("\n//  ", ""))
+}
+
+test "database.stet lists just the tables, indexes, checks and rules that are in force" {
+  with_server(() => {
+    // The server library's own tables and functions are left out.
+    in_force = test_db.rows("""
+      with ours as (
+        select oid, relname from pg_class
+        where relnamespace = 'public'::regnamespace and relkind = 'r' and relname !~ '^(st_|acted_once)')
+      select format('table %s (%s)', relname, string_agg(attname, ', ' order by attnum))
+        from ours join pg_attribute on attrelid = ours.oid
+        where attnum > 0 and not attisdropped group by relname
+      union select format('%s %s %s', case when indisunique then 'unique' else 'index' end,
+          indexrelid::regclass, replace(columns, chr(34), ''))
+        from ours join pg_index on indrelid = ours.oid,
+          substring(pg_get_indexdef(indexrelid) from '[(].*') columns
+        where not (indisprimary and columns = '(id)')
+      union select 'check ' || conname
+        from ours join pg_constraint on conrelid = ours.oid where contype = 'c'
+      union select 'rule ' || substring(tgname from '^st_rule_(.*)_[0-9]+$')
+        from pg_trigger where not tgisinternal
+      union select 'function ' || proname
+        from pg_proc where pronamespace = 'public'::regnamespace and proname !~ '^st_'
+      """)
+    expect in_force.map(row => copy (row[0] else "no name")).sorted() == listed_in_source().sorted()
+  })
+}
+
 test "the database itself refuses to change an approved plan" {
   with_server(() => {
     (town, plan) = town_with_approval()

@@ -13,6 +13,7 @@ import server/row
 import server/row_ids
 import server/tables
 import server/verbs
+import ./steering
 
 // ## Callers
 // In order of rank, since the library knows a role by its number.
@@ -122,8 +123,16 @@ pub Member is verbs.Caller<Login> {
   checks = ["member"]
   may_write = false  // A change takes an Engineer or a Reviewer, whose token is held.
   fn admit(take by: SignedIn<Login>, given: InTown, edit tx: Tx) -> Member {
-    admit_member(by, given, edit tx)
+    enter_town(by, given, edit tx)
   }
+}
+
+// Each request of a Member, an Engineer or a Reviewer begins here, so no route can miss either
+// step.
+fn enter_town(by: SignedIn<Login>, given: InTown, edit tx: Tx) -> Member {
+  member = admit_member(by, given, edit tx)
+  steering.prefer_indexes(edit tx)
+  member
 }
 
 fn admit_member(by: SignedIn<Login>, given: InTown, edit tx: Tx) -> Member {
@@ -140,24 +149,14 @@ fn admit_member(by: SignedIn<Login>, given: InTown, edit tx: Tx) -> Member {
     fail e
   }
 
-  prefer_indexes(edit tx)
   Member { town, duty: membership.duty }
-}
-
-// Postgres would read a whole table for each lookup if its statistics suggest that most rows match,
-// or if it has kept a query plan from when the table was small. This stops that for the rest of the
-// transaction. A scan that can't be avoided then looks costly enough to compile, so `jit` goes too.
-pub fn prefer_indexes(edit tx: Tx) {
-  _ = tx.one<Text>(
-    "select set_config('enable_seqscan', 'off', true) || set_config('jit', 'off', true)"
-  )
 }
 
 fn admit_for(duty: Duty, by: SignedIn<Login>, given: InTown, edit tx: Tx) -> Member {
   claim if succeeds { result.duty == duty }
 
   // The token comes second, so that replacing it needn't wait for the town's turn.
-  member = admit_member(by, given, edit tx)
+  member = enter_town(by, given, edit tx)
   hold_token(by, edit tx)
   if member.duty != duty { fail error.forbidden("only the town's {duty}s may do that") }
   member
@@ -298,8 +297,8 @@ Links is tables.OfTenant {
 pub fn Member.streets(self) -> sql.Rows<Streets> { Streets.readable(@town) }
 pub fn Member.links(self) -> sql.Rows<Links> { Links.readable(@town) }
 
-// Whether one of a plan's links, dropped or not, passes the junction. It has no join, for the
-// reason given at `layout.links_of`.
+// Whether one of a plan's links, dropped or not, passes the junction. It has subqueries and an
+// array in place of a join (steering.stet).
 fn Member.plan_passes(self, junction: Int) -> sql.Where<Plans> {
   """
     id = any(array(
@@ -345,8 +344,8 @@ pub fn Engineer.rename_junction(self, edit tx: Tx, id: Int, name: Str) {
 }
 
 // main.stet lets only `merging.merge` call this, which first opens a Draft of each plan that it
-// changes. It doesn't go through `Draft.links`, since Postgres may then read all of the duplicate's
-// links again for each plan.
+// changes. It moves all of their links at once, and not by each one's `Draft.links`
+// (steering.stet).
 pub fn Engineer.move_links(self, edit tx: Tx, duplicate: Int, into: Int) {
   links = Links.writable(@member.town)
   tx.execute("update {links} set from_id = {into} where from_id = {duplicate}")
@@ -393,8 +392,7 @@ pub fn Draft.streets(self) -> sql.Writable<Streets> {
   Streets.writable(@member.town).restrict_to("plan_id = {@id}")
 }
 
-// `is true` has Postgres read the streets once. As a join, it may read them again for each link,
-// for the reason given at `layout.links_of`.
+// `is true` keeps this from becoming a join (steering.stet).
 pub fn Draft.links(self) -> sql.Writable<Links> {
   Links.writable(@member.town).restrict_to("(street_id in (select id from {@streets()})) is true")
 }

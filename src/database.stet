@@ -5,8 +5,9 @@
 //
 // Every `id` is a primary key. Each foreign key between a town's tables includes `town_id`, so no
 // row can refer to another town's. Deleting a plan deletes its streets, and deleting a street its
-// links. A rule is checked as a transaction commits, whichever route wrote. Numbers such as "rule
-// 8" are those of NOTES.md. The server library has a few tables of its own.
+// links. A rule is checked as a transaction commits, whichever route wrote. The rules' numbers
+// are those of NOTES.md, and steering.stet explains the order of the indexes' columns. The server
+// library has a few tables of its own.
 //
 // ## Accounts
 // - table account (id, name, role, token_hash, token_issued_by, is_closed): Someone who signs in.
@@ -356,7 +357,7 @@ pub Migrations is db.Schema {
     db_rules.on_update("street_stays_in_its_plan", "street", "new.plan_id = old.plan_id"),
     db_rules.on_update("link_stays_on_its_street", "link", "new.street_id = old.street_id"),
 
-    // These replace two indexes that began with the town.
+    // These replace two indexes that began with the town (steering.stet).
     db.step(
       "index_link_from",
       "create index concurrently if not exists link_from on link (from_id)",
@@ -366,7 +367,7 @@ pub Migrations is db.Schema {
     db.step("drop_link_by_to", "drop index concurrently if exists link_by_to").ignorable(),
 
     // Rule 2: no junction has two cycle lengths in a plan. Unlike the rules that they replace,
-    // these two and the next look up each street's links, with no plain join.
+    // these two and the next look up each street's links, with no plain join (steering.stet).
     db_rules.on_insert(
       "new_plan_shares_cycles",
       "plan",
@@ -509,10 +510,8 @@ pub Migrations is db.Schema {
       "new.offset_seconds - new.shift = old.offset_seconds - old.shift",
     ),
 
-    // Every statement names the town. If Postgres hasn't counted that town's rows, it may take any
-    // index that begins with it, and read them all for each lookup. So streets and links have no
-    // such index, and junctions and plans only the one that finds an id. A plan or a street has one
-    // town.
+    // These replace indexes that began with the town (steering.stet). They refuse the same rows,
+    // since a plan or a street has one town.
     db.step(
       "index_junction_name",
       "create unique index concurrently if not exists junction_name on junction (name, town_id)",

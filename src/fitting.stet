@@ -13,6 +13,7 @@ import ./mismatches
 import ./network { Cycle, Link, Network, Offset }
 import ./plans
 import ./queries { Only }
+import ./steering
 import ./waves { Waves }
 
 const max_links = 1000
@@ -173,7 +174,8 @@ fn search_cycles(member: Member, plan: Int, _: Only<Lengths>, lengths: Lengths) 
   }
 
   (revision, network) = db.snapshot(tx => {
-    access.prefer_indexes(edit tx)
+    // The member was admitted in another transaction, and the setting ended with that.
+    steering.prefer_indexes(edit tx)
     (plans.find(member, edit tx, plan).revision, network_to_fit(member, edit tx, plan))
   })
 

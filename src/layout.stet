@@ -18,9 +18,7 @@ pub fn streets_of(member: Member, edit tx: Tx, plan: Int) -> List<Street> {
 }
 
 // In the order that the streets were added, and then along each.
-//
-// `offset 0` has Postgres look up each street's links. It expects a town that it hasn't counted yet
-// to have one row, so in a plain join it may pair every street with every link.
+// `offset 0` keeps the subquery from becoming a join (steering.stet).
 pub fn links_of(member: Member, edit tx: Tx, plan: Int) -> List<Link> {
   tx.all<Link>("""
     select link.id, street_id, from_id, to_id, offset_seconds, offset_seconds - shift as wanted_offset,

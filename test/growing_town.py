@@ -2,7 +2,7 @@
 """Grows a new town beside each of several histories, and counts what Postgres reads for it.
 
 The statistics are from before the town began. One server runs throughout, so its sessions also keep
-the query plans that they made while the town was small.
+the query plans that they made while the town was small. If this fails, see src/steering.stet.
 """
 from harness.postgres import empty_database, freeze_statistics, psql, reads
 from harness.server import serving

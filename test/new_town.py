@@ -1,7 +1,7 @@
 #!/usr/bin/env python3
 """Has a new town work on a large plan, before Postgres has counted any of that town's rows.
 
-Postgres then expects one row wherever the town is named, so any join looks cheap to it.
+src/steering.stet says why that can make a statement slow, and what to do if this fails.
 """
 from harness.postgres import freeze_statistics, psql, reads
 from harness.server import serving

@@ -11,6 +11,7 @@ import server/row
 import server/verbs { Verbs }
 import ./access { Duty, Login, Role, Staff, StaffReader }
 import ./names { Name }
+import ./replies { Added }
 
 pub fn add_routes(edit router: http.Router<Login>) {
   router.query("GET /accounts", list_accounts)
@@ -62,7 +63,6 @@ fn list_accounts(staff: StaffReader, edit tx: Tx, paging: owned.Wanted<100>) -> 
 }
 
 data NewAccount is Json { name: Name, role: Role }
-data Added is Json, Row { id: Int }
 
 fn add_account(staff: Staff, edit tx: Tx, new: NewAccount) -> Created<Added> {
   Created(row.required(tx.execute_one<Added>("""

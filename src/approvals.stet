@@ -48,9 +48,7 @@ fn approve(reviewer: Reviewer, edit tx: Tx, plan: Int, reviewed: Reviewed) -> Pl
     fail error.conflict("it's already approved", code: "plan_approved")
   }
 
-  if found.revision != reviewed.revision {
-    fail error.conflict("the plan is now at revision {found.revision}", code: "plan_changed")
-  }
+  found.require_revision(reviewed.revision)
 
   waves = Waves.of(layout.network_of(reviewer.member, edit tx, plan))
   require_agreement(waves)

@@ -63,7 +63,7 @@ fn add_junction(engineer: Engineer, edit tx: Tx, new: NewJunction) -> Created<Ju
   }
 
   id = engineer.add_junction(edit tx, new.name)
-  require_own_name(engineer.member, edit tx, id)
+  names.require_unique(edit tx, junctions, "junction", id)
   Created(find(engineer.member, edit tx, id))
 }
 
@@ -71,21 +71,10 @@ fn rename_junction(engineer: Engineer, edit tx: Tx, junction: Int, new: NewJunct
   found = find(engineer.member, edit tx, junction)
   if found.name != new.name {
     engineer.rename_junction(edit tx, junction, new.name)
-    require_own_name(engineer.member, edit tx, junction)
+    names.require_unique(edit tx, engineer.member.junctions(), "junction", junction)
   }
 
   Junction { ..found, name: new.name }
-}
-
-// Fails if the name that was just saved looks like another junction's.
-fn require_own_name(member: Member, edit tx: Tx, junction: Int) {
-  key = row.required(
-    tx.one<Text>("select name_key from {member.junctions()} where id = {junction}")
-  )
-  alike = member.junctions().where("name_key = {key}")
-  if tx.one<Int>("select id from {alike} where id <> {junction} limit 1") is some(other) {
-    fail error.conflict("junction {other} already has that name")
-  }
 }
 
 fn remove_junction(engineer: Engineer, edit tx: Tx, junction: Int) {

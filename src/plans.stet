@@ -44,14 +44,20 @@ pub fn find(member: Member, edit tx: Tx, plan: Int) -> Plan {
   error.found(tx.find<Plan>(member.plans(), plan))
 }
 
+// Fails unless the plan is at the revision that the caller saw.
+pub fn Plan.require_revision(self, seen: Int) {
+  claim succeeds == (@revision == seen)
+
+  if @revision != seen {
+    fail error.conflict("the plan is now at revision {@revision}", code: "plan_changed")
+  }
+}
+
 // Like `Engineer.open_draft`, but fails if the plan isn't at the revision that the engineer saw.
 pub fn open_draft_at(engineer: Engineer, edit tx: Tx, plan: Int, seen: Int?) -> Draft {
-  revision = find(engineer.member, edit tx, plan).revision
+  found = find(engineer.member, edit tx, plan)
   draft = engineer.open_draft(edit tx, plan)
-  if seen is some(named) and named != revision {
-    fail error.conflict("the plan is now at revision {revision}", code: "plan_changed")
-  }
-
+  if seen is some(revision) { found.require_revision(revision) }
   draft
 }
 

@@ -79,7 +79,7 @@ fn add_street(engineer: Engineer, edit tx: Tx, plan: Int, new: NewStreet) -> Cre
     returning id, name, cycle
     """))
 
-  require_own_name(draft, edit tx, street)
+  names.require_unique(edit tx, draft.streets().read_only(), "street", street.id.value)
   Created(lay_links(draft, edit tx, street, new))
 }
 
@@ -109,7 +109,9 @@ fn replace_street(
     """))
 
   // A look-alike from an earlier release may keep its name.
-  if saved.name != old_name { require_own_name(draft, edit tx, saved) }
+  if saved.name != old_name {
+    names.require_unique(edit tx, draft.streets().read_only(), "street", street)
+  }
 
   tx.execute("delete from {draft.links()} where street_id = {street}")
   lay_links(draft, edit tx, saved, new)
@@ -201,14 +203,5 @@ fn require_tolerated(offset: Offset, wanted: Int, tolerance: Int) {
       "{wanted} s, give or take {tolerance} s, has to include {offset} s and stay within 3600 s of 0",
       code: "bad_tolerance",
     )
-  }
-}
-
-// Fails if the name that was just saved looks like another of the plan's streets.
-fn require_own_name(draft: Draft, edit tx: Tx, street: Street) {
-  key = row.required(tx.one<Text>("select name_key from {draft.streets()} where id = {street.id}"))
-  alike = draft.streets().where("name_key = {key}")
-  if tx.one<Int>("select id from {alike} where id <> {street.id} limit 1") is some(other) {
-    fail error.conflict("street {other} already has that name")
   }
 }

@@ -10,6 +10,7 @@ import server/verbs { Verbs }
 import ./access { Duty, Login, Member, Staff }
 import ./accounts
 import ./names { Name }
+import ./replies { Added }
 
 pub fn add_routes(edit router: http.Router<Login>) {
   router.read("GET /towns", list_towns)
@@ -26,7 +27,6 @@ fn list_towns(user: SignedIn<Login>, paging: owned.Wanted<100>) -> Page<TownView
 }
 
 data NewTown is Json { name: Name }
-data Added is Json, Row { id: Int }
 
 fn add_town(staff: Staff, edit tx: Tx, new: NewTown) -> Created<Added> {
   Created(

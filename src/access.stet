@@ -368,10 +368,13 @@ pub fn Engineer.add_plan(self, edit tx: Tx, name: Str) -> Draft {
   Draft { member: @member, id }
 }
 
+pub data PlanIsApproved {}
+
+// Fails with PlanIsApproved if it isn't a draft. `plans.open_draft` gives that its usual wording.
 pub fn Engineer.open_draft(self, edit tx: Tx, id: Int) -> Draft {
   plans = Plans.writable(@member.town)
   if error.found(tx.one<Bool>("select status = 'approved' from {plans} where id = {id}")) {
-    fail error.conflict("an approved plan can't change, so copy it", code: "plan_approved")
+    fail PlanIsApproved {}
   }
 
   tx.must_change("update {plans} set revision = revision + 1 where id = {id}")

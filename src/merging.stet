@@ -4,10 +4,10 @@ import json { Json }
 import server/db { Tx }
 import server/http
 import server/verbs { Verbs }
-import ./access { Draft, Engineer, Login, Member }
+import ./access { Draft, Engineer, Login, Member, PlanIsApproved }
 import ./junctions { Junction }
 import ./layout
-import ./network { JunctionId }
+import ./network { CycleClash, JunctionId, Network }
 
 const max_plans = 100
 
@@ -89,15 +89,13 @@ fn require_apart(member: Member, edit tx: Tx, a: JunctionId, b: JunctionId) {
 
 // A merge's path has no plan, so its refusals name the one that's in the way.
 fn open_draft(engineer: Engineer, edit tx: Tx, plan: Int) -> Draft {
-  engineer.open_draft(edit tx, plan) catch e {
-    if e.client_code() != "plan_approved" { fail e }
+  engineer.open_draft(edit tx, plan) catch PlanIsApproved(_) {
     fail error.conflict("approved plan {plan} passes the duplicate", code: "plan_approved")
   }
 }
 
 fn require_shared_cycles(draft: Draft, edit tx: Tx) {
-  _ = layout.checked_network(draft, edit tx) catch e {
-    if e.client_code() != "cycle_clash" { fail e }
+  _ = Network.of(layout.links_of(draft.member, edit tx, draft.id)) catch CycleClash(_) {
     fail error.conflict("plan {draft.id} has the two on different cycles", code: "cycle_clash")
   }
 }

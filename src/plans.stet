@@ -9,7 +9,7 @@ import server/owned
 import server/row
 import server/row_ids { Id }
 import server/verbs { Verbs }
-import ./access { Draft, Engineer, Login, Member, Plans }
+import ./access { Draft, Engineer, Login, Member, PlanIsApproved, Plans }
 import ./layout
 import ./names { Name }
 
@@ -53,10 +53,17 @@ pub fn Plan.require_revision(self, seen: Int) {
   }
 }
 
-// Like `Engineer.open_draft`, but fails if the plan isn't at the revision that the engineer saw.
+// Starts a new revision of the plan, or refuses the request if it's approved.
+pub fn open_draft(engineer: Engineer, edit tx: Tx, plan: Int) -> Draft {
+  engineer.open_draft(edit tx, plan) catch PlanIsApproved(_) {
+    fail error.conflict("an approved plan can't change, so copy it", code: "plan_approved")
+  }
+}
+
+// Like `open_draft`, but fails if the plan isn't at the revision that the engineer saw.
 pub fn open_draft_at(engineer: Engineer, edit tx: Tx, plan: Int, seen: Int?) -> Draft {
   found = find(engineer.member, edit tx, plan)
-  draft = engineer.open_draft(edit tx, plan)
+  draft = open_draft(engineer, edit tx, plan)
   if seen is some(revision) { found.require_revision(revision) }
   draft
 }
@@ -76,5 +83,5 @@ fn add_plan(engineer: Engineer, edit tx: Tx, new: NewPlan) -> Created<Plan> {
 }
 
 fn remove_plan(engineer: Engineer, edit tx: Tx, plan: Int) {
-  engineer.open_draft(edit tx, plan).delete(edit tx)
+  open_draft(engineer, edit tx, plan).delete(edit tx)
 }

@@ -73,7 +73,7 @@ type Legs = List<Leg> where not it.is_empty(), "can't be empty"
 data NewStreet is Json { name: Name, cycle: Cycle, start: JunctionId, links: Legs }
 
 fn add_street(engineer: Engineer, edit tx: Tx, plan: Int, new: NewStreet) -> Created<StreetView> {
-  draft = engineer.open_draft(edit tx, plan)
+  draft = plans.open_draft(engineer, edit tx, plan)
   street = row.required(tx.execute_one<Street>("""
     insert into {draft.streets()} (plan_id, name, cycle) values ({draft.id}, {new.name}, {new.cycle})
     returning id, name, cycle
@@ -118,7 +118,7 @@ fn replace_street(
 }
 
 fn remove_street(engineer: Engineer, edit tx: Tx, plan: Int, street: Int) {
-  draft = engineer.open_draft(edit tx, plan)
+  draft = plans.open_draft(engineer, edit tx, plan)
   tx.must_change("delete from {draft.streets()} where id = {street}")
 }
 
@@ -127,7 +127,7 @@ data NewCycle is Json { cycle: Cycle, streets: StreetIds? = none }
 
 // Streets that meet can only change their cycle together. With no list, all of the plan's do.
 fn set_cycle(engineer: Engineer, edit tx: Tx, plan: Int, new: NewCycle) {
-  draft = engineer.open_draft(edit tx, plan)
+  draft = plans.open_draft(engineer, edit tx, plan)
   var streets = draft.streets()
   if new.streets is some(ids) { streets = streets.where("id = any({ids})") }
 
@@ -145,7 +145,7 @@ data LinkChange { tolerance: Int? = none, is_dropped: Bool? = none }
 LinkChange is Json { null_is_none = false }
 
 fn change_link(engineer: Engineer, edit tx: Tx, plan: Int, link: Int, change: LinkChange) {
-  draft = engineer.open_draft(edit tx, plan)
+  draft = plans.open_draft(engineer, edit tx, plan)
   if change.tolerance is some(tolerance) { set_tolerance(draft, edit tx, link, tolerance) }
   if change.is_dropped is some(is_dropped) {
     tx.must_change("update {draft.links()} set is_dropped = {is_dropped} where id = {link}")

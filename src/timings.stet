@@ -43,7 +43,7 @@ data NewMaster is Json { junction: JunctionId }
 
 // The junction takes over from its group's master. Other groups keep theirs.
 fn choose_master(engineer: Engineer, edit tx: Tx, plan: Int, new: NewMaster) {
-  draft = engineer.open_draft(edit tx, plan)
+  draft = plans.open_draft(engineer, edit tx, plan)
   network = layout.network_of(draft.member, edit tx, plan)
   if not network.cycles.has(new.junction) {
     fail error.bad_request(

@@ -16,7 +16,7 @@ import ./queries { Only }
 import ./steering
 import ./waves { Waves }
 
-const max_links = 1000
+const max_fitted_links = 1000
 const max_lengths = 61
 
 pub fn add_routes(edit router: http.Router<Login>) {
@@ -62,15 +62,18 @@ fn view(revision: Int, fit: Fit) -> FitView {
 
 fn network_to_fit(member: Member, edit tx: Tx, plan: Int) -> Network {
   network = layout.network_of(member, edit tx, plan)
-  if network.links.size > max_links {
-    fail error.conflict("a plan can only be fitted with up to {max_links} links", code: "too_large")
+  if network.links.size > max_fitted_links {
+    fail error.conflict(
+      "a plan can only be fitted with up to {max_fitted_links} links",
+      code: "too_large",
+    )
   }
 
   network
 }
 
 data AtCycle is http.Query { cycle: Cycle? = none }
-AtCycle is queries.Names { names = ["cycle"] }
+AtCycle is queries.KnownParameters { names = ["cycle"] }
 
 fn show_fit(member: Member, edit tx: Tx, plan: Int, _: Only<AtCycle>, at: AtCycle) -> FitView {
   claim if succeeds {
@@ -86,7 +89,7 @@ fn show_fit(member: Member, edit tx: Tx, plan: Int, _: Only<AtCycle>, at: AtCycl
 data FitToSave is Json { revision: Int, cycle: Cycle? = none }
 
 type NoQuery {}
-NoQuery is queries.Names { names = [] }
+NoQuery is queries.KnownParameters { names = [] }
 
 fn save_fit(
   engineer: Engineer,
@@ -149,7 +152,7 @@ fn save_offsets(draft: Draft, edit tx: Tx, fit: Fit) {
 data Lengths is http.Query { from: Cycle, to: Cycle }
   where 0 <= to - from < max_lengths, "needs 1 to 61 lengths between from and to"
 
-Lengths is queries.Names { names = ["from", "to"] }
+Lengths is queries.KnownParameters { names = ["from", "to"] }
 
 data Candidate is Json { cycle: Cycle, misfits: Int, total_shift: Int }
 data Candidates is Json { revision: Int, items: List<Candidate> }

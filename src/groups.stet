@@ -11,7 +11,7 @@ import ./waves { Timings, Waves, is_chosen_since, masters_change_nothing }
 pub data Light is Json { junction: JunctionId, name: Text, green_at: Int }
 pub data Group is Json { master: JunctionId, cycle: Cycle, lights: List<Light> }
 
-pub type Names = Map<JunctionId, Text>
+pub type JunctionNames = Map<JunctionId, Text>
 
 pub spec fn Group.has(self, junction: JunctionId) -> Bool {
   any light in @lights { light.junction == junction }
@@ -22,7 +22,7 @@ pub spec fn Group.wait(self, a: Light, b: Light) -> Int {
   (b.green_at - a.green_at).floor_mod(@cycle)
 }
 
-pub fn groups_of(waves: Waves, chosen: [JunctionId], names: Names) -> List<Group> {
+pub fn groups_of(waves: Waves, chosen: [JunctionId], names: JunctionNames) -> List<Group> {
   claim shows(result, waves.timings(chosen), names)
 
   // Each of the plan's junctions is shown just once, and no other is.
@@ -81,7 +81,7 @@ pub fn groups_of(waves: Waves, chosen: [JunctionId], names: Names) -> List<Group
 }
 
 // The groups have each timing, under its master and with its junction's name, and nothing else.
-pub spec fn shows(groups: [Group], timings: Timings, names: Names) -> Bool {
+pub spec fn shows(groups: [Group], timings: Timings, names: JunctionNames) -> Bool {
   every group in groups { group.is_part_of(timings, names) }
     and every junction, timing in timings {
       any group in groups { group.master == timing.master and group.has(junction) }
@@ -89,7 +89,7 @@ pub spec fn shows(groups: [Group], timings: Timings, names: Names) -> Bool {
     and groups.all_distinct(group => group.master)
 }
 
-pub spec fn Group.is_part_of(self, timings: Timings, names: Names) -> Bool {
+pub spec fn Group.is_part_of(self, timings: Timings, names: JunctionNames) -> Bool {
   not @lights.is_empty()
     and @lights.all_distinct(light => light.junction)
     and every light in @lights {
@@ -101,7 +101,7 @@ pub spec fn Group.is_part_of(self, timings: Timings, names: Names) -> Bool {
     }
 }
 
-fn gather(timings: Timings, names: Names) -> List<Group> {
+fn gather(timings: Timings, names: JunctionNames) -> List<Group> {
   proved require every _, timing in timings { timings.get(timing.master)?.cycle == timing.cycle }
   claim shows(result, timings, names)
 
@@ -131,7 +131,7 @@ fn gather(timings: Timings, names: Names) -> List<Group> {
   groups.values()
 }
 
-pub spec fn has_every_name(waves: Waves, names: Names) -> Bool {
+pub spec fn has_every_name(waves: Waves, names: JunctionNames) -> Bool {
   every junction, _ in waves.network.cycles { names.has(junction) }
 }
 
@@ -140,7 +140,7 @@ pub proof fn masters_move_no_light(
   waves: Waves,
   one: [JunctionId],
   other: [JunctionId],
-  names: Names,
+  names: JunctionNames,
   before: Group,
   after: Group,
   a: Light,
@@ -164,7 +164,7 @@ pub proof fn masters_move_no_light(
 pub proof fn lights_keep_offsets(
   waves: Waves,
   chosen: [JunctionId],
-  names: Names,
+  names: JunctionNames,
   link: Link,
   group: Group,
   from: Light,

@@ -7,7 +7,7 @@ import ./access { Draft, Member, Streets }
 import ./network { Cycle, JunctionId, Link, Network, Offset, Priority, Tolerance }
 
 // Vienna has about 1,300 sets of lights.
-const max_links = 5000
+const max_links_in_plan = 5000
 
 pub data Street is Row { id: Id<Streets>, name: Text, cycle: Cycle }
 
@@ -40,7 +40,7 @@ pub fn chosen_masters(member: Member, edit tx: Tx, plan: Int) -> List<JunctionId
   error.found(tx.one<List<Int>>("select chosen_masters from {member.plans()} where id = {plan}"))
 }
 
-pub data NewLink is Row {
+pub data LinkRow is Row {
   street_id: Int,
   position: Int,
   from_id: JunctionId,
@@ -56,8 +56,8 @@ pub data NewLink is Row {
 // rolls that change back.
 pub fn checked_network(draft: Draft, edit tx: Tx) -> Network {
   links = links_of(draft.member, edit tx, draft.id)
-  if links.size > max_links {
-    fail error.conflict("a plan can have {max_links} links", code: "over_quota")
+  if links.size > max_links_in_plan {
+    fail error.conflict("a plan can have {max_links_in_plan} links", code: "over_quota")
   }
 
   Network.of(links) catch clash {
@@ -68,14 +68,14 @@ pub fn checked_network(draft: Draft, edit tx: Tx) -> Network {
   }
 }
 
-data NewStreet is Row { plan_id: Int, name: Text, cycle: Cycle }
+data StreetRow is Row { plan_id: Int, name: Text, cycle: Cycle }
 
 // Fills an empty draft. The streets keep their order, since that settles ties and masters.
 pub fn copy_into(draft: Draft, edit tx: Tx, source: Int) {
   originals = streets_of(draft.member, edit tx, source)
   _ = tx.insert_all(
     draft.streets(),
-    originals.map(street => NewStreet {
+    originals.map(street => StreetRow {
       plan_id: draft.id,
       name: street.name,
       cycle: street.cycle,
@@ -85,7 +85,7 @@ pub fn copy_into(draft: Draft, edit tx: Tx, source: Int) {
   copies =
     Map.of(streets_of(draft.member, edit tx, draft.id), street => (street.name, street.id.value))
   new_ids = Map.of(originals, street => (street.id.value, copies[street.name]))
-  var links = tx.all<NewLink>("""
+  var links = tx.all<LinkRow>("""
     select street_id, position, from_id, to_id, offset_seconds, shift, tolerance, priority, is_dropped
     from {draft.member.links()} where street_id = any({new_ids.keys()})
     order by street_id, position

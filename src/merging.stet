@@ -9,7 +9,7 @@ import ./junctions { Junction }
 import ./layout
 import ./network { CycleClash, JunctionId, Network }
 
-const max_plans = 100
+const max_merged_plans = 100
 
 pub fn add_routes(edit router: http.Router<Login>) {
   // The largest merge moves 500,000 links, which takes longer than a request usually may.
@@ -51,8 +51,8 @@ fn merge(engineer: Engineer, edit tx: Tx, junction: Int, asked: Merge) -> Juncti
   require_apart(engineer.member, edit tx, junction, asked.into)
 
   plans = engineer.member.plans_passing(edit tx, junction)
-  if plans.size > max_plans {
-    fail error.conflict("a merge can change up to {max_plans} plans", code: "too_large")
+  if plans.size > max_merged_plans {
+    fail error.conflict("a merge can change up to {max_merged_plans} plans", code: "too_large")
   }
 
   var drafts = List<Draft>()

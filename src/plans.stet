@@ -13,7 +13,7 @@ import ./access { Draft, Engineer, Login, Member, PlanIsApproved, Plans }
 import ./layout
 import ./names { Name }
 
-const max_plans = 10_000
+const max_plans_in_town = 10_000
 
 pub fn add_routes(edit router: http.Router<Login>) {
   router.query("GET /towns/:town/plans", list_plans)
@@ -71,8 +71,9 @@ pub fn open_draft_at(engineer: Engineer, edit tx: Tx, plan: Int, seen: Int?) -> 
 data NewPlan is Json { name: Name, copy_of: Int? = none }
 
 fn add_plan(engineer: Engineer, edit tx: Tx, new: NewPlan) -> Created<Plan> {
-  if row.required(tx.one<Int>("select count(*) from {engineer.member.plans()}")) >= max_plans {
-    fail error.conflict("a town can have {max_plans} plans", code: "over_quota")
+  count = row.required(tx.one<Int>("select count(*) from {engineer.member.plans()}"))
+  if count >= max_plans_in_town {
+    fail error.conflict("a town can have {max_plans_in_town} plans", code: "over_quota")
   }
 
   if new.copy_of is some(source) { _ = find(engineer.member, edit tx, source) }

@@ -4,13 +4,13 @@ import error
 import url
 import server/http
 
-pub trait Names { const names: List<Str> }
+pub trait KnownParameters { const names: List<Str> }
 
 // A handler's input that refuses any parameter but N's. Put it before the query and the body, so
 // that the refusal names the stray parameter, and not one that's missing.
-pub type Only<N: Names> {}
+pub type Only<N: KnownParameters> {}
 
-pub Only<N: Names> is http.Input {
+pub Only<N: KnownParameters> is http.Input {
   source = :request
   fn read(request: http.Request, _name: Str) -> Only<N> {
     (_, query) = request.target().cut('?')

@@ -33,10 +33,10 @@ data StepView is Json {
   priority: Priority,
 }
 
-type Names { streets: Map<Int, Text>, junctions: Map<JunctionId, Text> }
+type Labels { streets: Map<Int, Text>, junctions: Map<JunctionId, Text> }
 
-fn Names.load(member: Member, edit tx: Tx, plan: Plan, network: Network) -> Names {
-  Names {
+fn Labels.load(member: Member, edit tx: Tx, plan: Plan, network: Network) -> Labels {
+  Labels {
     streets: Map.of(
       layout.streets_of(member, edit tx, plan.id.value),
       street => (street.id.value, street.name),
@@ -45,7 +45,7 @@ fn Names.load(member: Member, edit tx: Tx, plan: Plan, network: Network) -> Name
   }
 }
 
-fn Names.view(self, step: Step) -> StepView {
+fn Labels.view(self, step: Step) -> StepView {
   StepView {
     link: step.link.id,
     street: Named { id: step.link.street_id, name: @streets[step.link.street_id] },
@@ -99,11 +99,11 @@ fn list_mismatches(member: Member, edit tx: Tx, plan: Int) -> Review {
 
   found = plans.find(member, edit tx, plan)
   waves = Waves.of(layout.network_of(member, edit tx, plan))
-  names = Names.load(member, edit tx, found, waves.network)
+  labels = Labels.load(member, edit tx, found, waves.network)
   listed = mismatches.links_to_drop(waves).map(link => {
     actual_offset = mismatches.actual_offset(waves, link)
     Mismatch {
-      drop: names.view(Step { link, is_forward: true }),
+      drop: labels.view(Step { link, is_forward: true }),
       cycle: link.cycle,
       off_by: loops.off_by(link.offset - actual_offset, link.cycle),
       actual_offset,
@@ -122,8 +122,8 @@ fn show_loop(member: Member, edit tx: Tx, plan: Int, link: Int) -> Loop {
   weakest = to_drop.first_where(each => each.id == link)
     else fail error.not_found("that link has no mismatch")
 
-  names = Names.load(member, edit tx, found, waves.network)
-  steps = Tracer.of(waves.forest).broken_loop(weakest).map(step => names.view(step))
+  labels = Labels.load(member, edit tx, found, waves.network)
+  steps = Tracer.of(waves.forest).broken_loop(weakest).map(step => labels.view(step))
   total = steps.sum(step => step.offset)
   off_by = loops.off_by(total, weakest.cycle)
   Loop { revision: found.revision, cycle: weakest.cycle, total, off_by, steps }

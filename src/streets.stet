@@ -9,7 +9,7 @@ import server/row_ids { Id }
 import server/verbs { Verbs }
 import ./access { Draft, Engineer, Login, Member, Streets }
 import ./junctions
-import ./layout { NewLink, Street }
+import ./layout { LinkRow, Street }
 import ./names { Name }
 import ./network { Cycle, JunctionId, Link, Offset, Priority, Tolerance, is_tolerated }
 import ./plans
@@ -169,7 +169,7 @@ fn set_tolerance(draft: Draft, edit tx: Tx, link: Int, tolerance: Int) {
 fn lay_links(draft: Draft, edit tx: Tx, street: Street, new: NewStreet) -> StreetView {
   junctions.require_known(draft.member, edit tx, [new.start] + new.links.map(leg => leg.to))
 
-  var links = List<NewLink>(), from = new.start
+  var links = List<LinkRow>(), from = new.start
   for position, leg in new.links {
     if leg.to == from {
       fail error.bad_request("junction {from} can't follow itself", code: "self_link")
@@ -177,7 +177,7 @@ fn lay_links(draft: Draft, edit tx: Tx, street: Street, new: NewStreet) -> Stree
 
     wanted = leg.wanted_offset else leg.offset
     require_tolerated(leg.offset, wanted, leg.tolerance)
-    links.push(NewLink {
+    links.push(LinkRow {
       street_id: street.id.value,
       position,
       from_id: from,

@@ -4,7 +4,7 @@ part of groups
 proof fn finds_its_group(
   groups: [Group],
   timings: Timings,
-  names: Names,
+  names: JunctionNames,
   group: Group,
   junction: JunctionId,
 ) {
@@ -13,7 +13,7 @@ proof fn finds_its_group(
   claim if group.has(junction) { timings[junction].cycle == group.cycle }
 }
 
-proof fn shows_its_master(groups: [Group], timings: Timings, names: Names, group: Group) {
+proof fn shows_its_master(groups: [Group], timings: Timings, names: JunctionNames, group: Group) {
   require shows(groups, timings, names), groups.has(group)
   require every _, timing in timings {
     timings.get(timing.master) is some(own) and own.master == timing.master and own.green_at == 0

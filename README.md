@@ -181,9 +181,9 @@ They all share two gaps:
 | 7 | A caller is only let into a town once their own membership of it has been found. That they then act in that town, and with that duty, is only tested. | src/access.stet |
 | 8 | The server's record of a caller is either account 1 with no stored token, or another account with one. That a token signs in as the right account, and only `ADMIN_TOKEN` as account 1, is only tested. | src/access.stet |
 | 16 | A street's replacement that names a revision only succeeds if the plan was found at that revision. That nobody else changes the plan meanwhile, and that every change starts a new revision, are only tested. | src/streets.stet |
-| Fit | A fit lists just the links that aren't dropped, in order, each at its wanted offset plus its shift. `misfits` and `total_shift` are that list's totals. The shifts, and which links are misfits, are only tested. | src/fitting.stet |
-| Fit | A fit is only saved if the plan was at the revision that the engineer named. That it saves the offsets that it shows is only tested. | src/fitting.stet |
-| Fit | A search lists each cycle length once, by fewest misfits, then least shift, then shortest cycle. That those numbers are right for each length is only tested. | src/fitting.stet |
+| Fit | A fit lists just the links that aren't dropped, in order, each at its wanted offset plus its shift. `misfits` and `total_shift` are that list's totals. The shifts, and which links are misfits, are only tested. | src/fit_routes.stet |
+| Fit | A fit is only saved if the plan was at the revision that the engineer named. That it saves the offsets that it shows is only tested. | src/fit_routes.stet |
+| Fit | A search lists each cycle length once, by fewest misfits, then least shift, then shortest cycle. That those numbers are right for each length is only tested. | src/fit_routes.stet |
 | Fit | In step 2 of a fit (NOTES.md), the formula for a link's aim is right, and no other number of whole cycles would need less tolerance. That it's given the right range, offset and cycle is only tested. | src/fit.stet |
 | Merge | Before any link moves, a new revision is asked for in each plan that was found to pass the duplicate, and in no other. No junction but the duplicate is deleted. Finding those plans, that each gets just one revision, and rules 14 and 15 are only tested. | src/merging.stet |
 | Merge | When a plan's choices of master are rewritten, a choice of the duplicate counts as one of the junction that stays, made at the same time. That a merge does this for each plan that it changes is only tested. | src/merging.stet |

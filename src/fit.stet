@@ -1,4 +1,5 @@
-// Shifts offsets within their tolerances, so that loops agree. NOTES.md gives the three steps.
+// Shifts offsets within their tolerances, so that loops agree. NOTES.md gives the three steps, and
+// fit_routes.stet has the routes.
 import ./leeway { Leeway, Range }
 import ./network { Cycle, JunctionId, Link, Network }
 
@@ -22,35 +23,62 @@ pub fn Fit.total_shift(self) -> Int { @links.sum(each => each.shift.abs()) }
 pub fn Fit.of(network: Network, cycle: Cycle?) -> Fit {
   claim result.links.map(each => each.link) == network.links.filter(link => not link.is_dropped)
 
-  lights = numbered(network.cycles.keys())
-  var leeway = Leeway(lights.size), kept = List<(Link, Int)>(), outcomes = Map<Int, (Int, Int?)>()
+  var fitter = Fitter(network.cycles.keys())
   for link in network.ranked() {
-    (from, to) = (lights[link.from], lights[link.to])
-    var aim: Int = link.wanted_offset
-    if leeway.range(from, to) is some(range) {
-      aim = aim_for(range, link.wanted_offset, cycle else link.cycle)
-      needs = distance(range, aim)
-      if needs > link.tolerance {
-        outcomes[link.id] = (0, needs)
-        continue
-      }
+    if fitter.allowed_range(link) is some(range) {
+      // Step 2: it closes a loop of kept links, so it's only kept if it can agree with them.
+      fitter.close_loop(link, range, cycle else link.cycle)
+    } else {
+      // Step 1: no kept links join its junctions yet.
+      fitter.keep(link, link.wanted_offset)
     }
-
-    leeway.confine(from, to, Range { low: aim - link.tolerance, high: aim + link.tolerance })
-    kept.push((link, aim))
   }
 
-  for (link, aim) in kept {
-    lag = leeway.settle(lights[link.from], lights[link.to], aim)
-    outcomes[link.id] = (lag - aim, none)
+  // Step 3: each kept link is shifted as little as it can be.
+  fitter.shift_kept_links()
+
+  // `link` is given again so that the claim needs no proof about what the fitter holds.
+  live = network.links.filter(link => not link.is_dropped)
+  Fit { links: live.map(link => Fitted { ..fitter.fitted[link.id], link }) }
+}
+
+// A link that isn't a misfit. Its `aim` is its wanted offset, plus or minus whole cycles.
+data Kept { link: Link, aim: Int }
+
+// A fit that's being worked out.
+type Fitter {
+  lights: Map<JunctionId, Size>,  // each junction's number in `leeway`
+  leeway: Leeway,
+  kept: List<Kept> = [],             // in order of priority
+  fitted: Map<Int, Fitted> = Map(),  // by the link's id
+}
+
+fn Fitter.new(junctions: [JunctionId]) -> Fitter {
+  Fitter { lights: numbered(junctions), leeway: Leeway(junctions.size) }
+}
+
+// The times that the kept links allow along this one, or none if they don't join its junctions.
+fn Fitter.allowed_range(edit self, link: Link) -> Range? {
+  @leeway.range(@lights[link.from], @lights[link.to])
+}
+
+fn Fitter.keep(edit self, link: Link, aim: Int) {
+  tolerated = Range { low: aim - link.tolerance, high: aim + link.tolerance }
+  @leeway.confine(@lights[link.from], @lights[link.to], tolerated)
+  @kept.push(Kept { link, aim })
+}
+
+fn Fitter.close_loop(edit self, link: Link, allowed: Range, cycle: Cycle) {
+  aim = aim_for(allowed, link.wanted_offset, cycle)
+  needs = distance(allowed, aim)
+  if needs <= link.tolerance { @keep(link, aim) } else { @fitted[link.id] = Fitted { link, needs } }
+}
+
+fn Fitter.shift_kept_links(edit self) {
+  for Kept { link, aim } in @kept {
+    lag = @leeway.settle(@lights[link.from], @lights[link.to], aim)
+    @fitted[link.id] = Fitted { link, shift: lag - aim }
   }
-
-  links = network.links.filter(link => not link.is_dropped).map(link => {
-    (shift, needs) = outcomes[link.id]
-    Fitted { link, shift, needs }
-  })
-
-  Fit { links }
 }
 
 fn numbered(junctions: [JunctionId]) -> Map<JunctionId, Size> {

@@ -14,7 +14,7 @@ import ./access { Login, Role }
 import ./accounts
 import ./approvals
 import ./database
-import ./fitting
+import ./fit_routes
 import ./junctions
 import ./merging
 import ./plans
@@ -73,7 +73,7 @@ fn add_routes(edit router: http.Router<Login>) {
     timings.add_routes(edit group)
     reviews.add_routes(edit group)
     approvals.add_routes(edit group)
-    fitting.add_routes(edit group)
+    fit_routes.add_routes(edit group)
   })
 
   router.health("/healthz", () => true)

@@ -1,5 +1,5 @@
-// Members try how a plan's offsets could be fitted within their tolerances, and engineers save
-// that.
+// The routes by which members try a fit or search for a cycle, and engineers save a fit. fit.stet
+// works it out.
 import cores
 import error
 import json { Json }

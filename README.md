@@ -1,28 +1,56 @@
 # Green Wave Offsets
 
-An HTTP service, on Postgres, for setting up green waves. Engineers enter each street's cycle length
-and the offsets along it. The service derives every junction's timing from a master, and checks the
-loops that crossing streets form. A town's reviewers see each mismatch and the lowest-priority link
-that could be dropped to remove it, and approve a plan once every loop agrees. Where links have a few
-seconds' tolerance, the service can fit their offsets, and search for a cycle that suits them.
+In a green wave, each traffic light turns green a set time after its neighbor. Where such streets
+cross, they form loops, and the times around a loop may contradict each other. This service takes the
+times that a town's engineers want, works out when each light turns green, and shows every loop that
+can't agree. A plan can only be approved once all of its loops do. It's an HTTP service, and keeps its
+data in Postgres.
+
+The arithmetic behind timings, mismatches and approval is proved. Saving and loading plans, signing in,
+and the results of fits and merges are only tested. [What's proved, and what's only
+tested](#whats-proved-and-whats-only-tested) has the details.
+
+## Terms
+- A **junction** is one set of lights. A town has one list of them, which all of its plans share.
+- A **plan** is one way to time those lights, such as for the morning peak. It's made of streets.
+- A **street** is a chain of links, and has a **cycle**, which is how long its lights take to repeat.
+  Streets that meet need the same cycle, but separate districts of a plan may differ. A two-way wave is
+  entered as two streets.
+- A **link** asks that one junction turn green an **offset** of some seconds after the one before it.
+  The higher its **priority**, the more it matters. A **dropped** link stays on its street, but asks
+  for nothing.
+- A **group** is all the junctions that are joined by links that aren't dropped. One of them is its
+  **master**, from which the others' times are counted. An engineer may choose which.
+- A loop **agrees** if its offsets add up to a whole number of cycles. Otherwise it's a **mismatch**,
+  and the service names its lowest-priority link as the one to drop.
+- A plan is a **draft** until it's approved. It then never changes, so engineers work on a copy.
+- A draft's **revision** is a number that goes up with every change. A reviewer names the revision that
+  they approve, so they can't approve a change that they haven't seen.
+- A town's **members** each have a **duty**. **Engineers** enter and change its plans, and
+  **reviewers** read and approve them. The traffic light maker's **staff** manage towns, accounts and
+  duties.
 
 ## Running it
 Postgres 14 or later has to be installed. This starts the server at http://127.0.0.1:8080, on a
-development database:
-
-    export ADMIN_TOKEN=$(openssl rand -hex 16)
-    stet run
-
-`stet release` builds it for production, where it reads `DATABASE_URL`, `ADMIN_TOKEN`, `HOST`, `PORT`
-and `HOSTS` (the names that it answers to). Any number of copies can share a database. It has to be
-in UTF-8. Stop any copies of an earlier release before you upgrade, since that may rewrite or index
-its largest tables, and they don't keep all of today's rules. They won't start again afterward.
-
-## An example
-In a shell that has the same `ADMIN_TOKEN`, and on an empty database:
+development database that's empty the first time:
 
 ```sh
-api() { curl -s -X "$2" "127.0.0.1:8080$3" -H "Authorization: Bearer $1" ${4:+--json "$4"}; echo; }
+ADMIN_TOKEN=only-for-this-example stet run
+```
+
+`ADMIN_TOKEN` signs in as account 1, the first of the staff. Outside an example, give it a random value
+of at least 16 bytes, such as from `openssl rand -hex 16`.
+
+## From streets to an approved plan
+Run this in a second shell. Its ids are those that an empty database gives out.
+
+```sh
+ADMIN_TOKEN=only-for-this-example
+api() {
+  curl -s -X "$2" "127.0.0.1:8080$3" -d "$4" \
+    -H "Authorization: Bearer $1" -H "Content-Type: application/json"
+  echo
+}
 
 # The maker's staff add a town, an engineer and a reviewer.
 api $ADMIN_TOKEN POST /towns '{"name":"Steyr"}'
@@ -50,8 +78,10 @@ api $RUDI GET $PLAN/timings                     # Green at 0, 20 and 45 s.
 ```
 
 ## A fit, from start to approval
-A link may have a `tolerance`, in seconds either way from its `wanted_offset`. A fit shifts offsets
-within those until loops agree, and spares the higher priorities first. NOTES.md has the exact steps.
+A link may have a `tolerance`, in seconds either way from its `wanted_offset`. A **fit** shifts offsets
+within those until loops agree, and spares the higher priorities first. A link that it can't make agree
+is a **misfit**. NOTES.md has the exact steps.
+
 This goes on from the example above, and finds a way to keep the link that was dropped there.
 
 ```sh
@@ -74,10 +104,14 @@ api $RUDI POST $PLAN/approval '{"revision":4}'
 api $RUDI GET $PLAN/timings                     # Green at 0, 20 and 43 s.
 ```
 
+Look at a fit before you save it. It starts from the wanted offsets, so it replaces any that were
+shifted by hand, even if those agreed.
+
 ## A junction that was entered twice
-Streets that cross there don't meet, so their loop goes unchecked. A name gets 409 if it only differs
-from another in spacing, invisible characters, the kind of dash or how an accent was typed (NOTES.md).
-Other look-alikes, such as letters of another alphabet, aren't caught. Merge the duplicate into the
+If a junction is in the list twice, the streets that cross there don't meet, so their loop goes
+unchecked. A new name is therefore refused if it only differs from another in spacing, invisible
+characters, the kind of dash or how an accent was typed (NOTES.md has the exact rule). Other
+look-alikes, such as letters of another alphabet, aren't caught. **Merge** such a duplicate into the
 junction that's to stay:
 
 ```sh
@@ -92,6 +126,17 @@ the other refusals.
 
 Make a very large merge at a quiet time. The town's writes queue behind it, and each holds one of the
 database's connections, so enough of them hold up other towns too.
+
+## Running it in production
+`stet release` builds the server, which reads `DATABASE_URL`, `ADMIN_TOKEN`, `HOST`, `PORT` and `HOSTS`
+(the names that it answers to). Any number of copies can share a database, which has to be in UTF-8.
+
+Stop any copies of an earlier release before you upgrade, since that may rewrite or index the largest
+tables, and they don't keep all of today's rules. They won't start again afterward.
+
+On four cores, a request about a plan of the largest size takes up to about a second, and the largest
+merge up to a minute. A search of 61 cycles for 1,000 tangled links takes about 3 s of CPU time, so a
+dozen of those at once would pass the 10 s that a search may take.
 
 ## Shutting someone out
 Take these steps with `ADMIN_TOKEN`. Until you're done, the person may still act as other staff.
@@ -161,100 +206,128 @@ A refusal has an `error`. A 409 may have the `code` `cycle_clash`, `loop_mismatc
 `account_closed`, and a 400 `self_link`, `bad_tolerance`, `unknown_junction`, `unknown_street` or
 `unknown_name`. The last is for a body's field, or a fit's query parameter, that the route doesn't take.
 
-## What's proved
-The numbers are those of the rules in NOTES.md, and each row says which part of its rule is proved.
-They all share two gaps:
-- A proof can't see what SQL does. So these hold for any links, masters and revision **as they were
-  loaded from the database**. Loading them, saving them and writing replies as JSON are only tested.
-- They say what holds if a request succeeds. That it isn't wrongly refused is only proved for an
-  approval, and no proof rules out a crash or a timeout.
+## What's proved, and what's only tested
+In short, these are proved for any plan, once it has been loaded from the database:
+- It's only approved if every loop agrees, and only at the revision that was reviewed.
+- In its timings, linked junctions share one cycle and each group has one master. Another choice of
+  master moves no light relative to the rest of its group.
+- Every mismatch that's shown is real, and dropping the links that are named leaves none.
 
-| Rule | What's proved | Where |
-|-|-|-|
-| 1 | A plan is only approved if the offsets around every loop of links that aren't dropped add up to a whole number of cycles. | src/approvals.stet |
-| 2 | Timings are only derived from links that give each junction one cycle length, and each group is shown with its links' cycle. | src/network.stet, src/groups.stet |
-| 3 | The timings show each of the plan's junctions once. A group is the junctions that are joined by links that aren't dropped. Exactly one of them is its master, at 0 s. If any were chosen, it's the one that was chosen last. | src/groups.stet, src/timings.stet |
-| 4 | With the same links, any choice of masters gives the same groups, and the same time between any two lights of a group, even while there are mismatches. Lights in different groups have no relative timing. | src/groups.stet |
-| 5 | Each link that you're told to drop closes a loop that doesn't agree. That loop's other links all stay, and none has a lower priority. `off_by` and `actual_offset` are right for that loop. | src/mismatches.stet, src/reviews.stet |
-| 5 | With those links dropped, every loop agrees. If every loop agrees already, none is listed. The timings keep the offset of every link that stays. | src/mismatches.stet, src/groups.stet |
-| 6 | Only a draft is approved, and only at the revision that the reviewer named. Such a draft isn't refused if it has a street and its loops agree, unless loading it or saving the approval fails. That every change starts a new revision is only tested. | src/approvals.stet |
-| 7 | A caller is only let into a town once their own membership of it has been found. That they then act in that town, and with that duty, is only tested. | src/access.stet |
-| 8 | The server's record of a caller is either account 1 with no stored token, or another account with one. That a token signs in as the right account, and only `ADMIN_TOKEN` as account 1, is only tested. | src/access.stet |
-| 16 | A street's replacement that names a revision only succeeds if the plan was found at that revision. That nobody else changes the plan meanwhile, and that every change starts a new revision, are only tested. | src/streets.stet |
-| Fit | A fit lists just the links that aren't dropped, in order, each at its wanted offset plus its shift. `misfits` and `total_shift` are that list's totals. The shifts, and which links are misfits, are only tested. | src/fit_routes.stet |
-| Fit | A fit is only saved if the plan was at the revision that the engineer named. That it saves the offsets that it shows is only tested. | src/fit_routes.stet |
-| Fit | A search lists each cycle length once, by fewest misfits, then least shift, then shortest cycle. That those numbers are right for each length is only tested. | src/fit_routes.stet |
-| Fit | In step 2 of a fit (NOTES.md), the formula for a link's aim is right, and no other number of whole cycles would need less tolerance. That it's given the right range, offset and cycle is only tested. | src/fit.stet |
-| Merge | Before any link moves, a new revision is asked for in each plan that was found to pass the duplicate, and in no other. No junction but the duplicate is deleted. Finding those plans, that each gets just one revision, and rules 14 and 15 are only tested. | src/merging.stet |
-| Merge | When a plan's choices of master are rewritten, a choice of the duplicate counts as one of the junction that stays, made at the same time. That a merge does this for each plan that it changes is only tested. | src/merging.stet |
+Loading and saving, signing in, how far a fit shifts each link and what a merge leaves behind are only
+tested. A proof can't see what SQL does, or how a reply is written as JSON. The proofs also only say
+what holds if a request succeeds. That it isn't wrongly refused is only proved for an approval, and no
+proof rules out a crash or a timeout.
 
-The compiler also checks which code can reach what (src/main.stet, package.stet):
-- Only the approval route calls the function that approves, and only the merge calls the one that
-  moves links.
-- A town's junctions and plans can only be reached through a membership. That relies on the server
-  library to add the town to each statement, and on the three functions for staff to name only
-  accounts, towns and memberships. Staff can give themselves a membership.
-- Every write to junctions and plans goes through one of eleven listed functions. Each of those needs
-  a duty, so closing an account can't call one (rule 10).
+The rest of this section goes through each subject. What's **proved** holds for every input. What's
+**checked** is enforced as the service runs, and a request that would break it fails. The database's
+checks also cover routes that are added later, and links that a route failed to load. What's **only
+tested** held in the cases that the tests tried. The numbers are those of the rules in NOTES.md.
 
-## What's checked as it runs
-The database checks these at each commit (src/database.stet), so they cover routes that are added
-later, and links that a route failed to load.
-- **Rule 1.** A plan begins as a draft. Whichever statement approves it has to save a time for each
-  light, and those have to meet every saved link that isn't dropped. The times cancel out around a
-  loop, so it then adds up to whole cycles. Plans that the first release approved aren't checked again.
-- **Rule 2.** When a plan is added, changed or approved, no junction may have two cycles in it. Every
-  route that writes streets or links starts a revision, which sets off this check. SQL from outside
-  that doesn't could save a clash in a draft, but that draft couldn't be approved.
-- **Rule 6.** An approval is in the name of one of the town's reviewers, saves the junctions' current
-  names, and changes nothing else of the plan. After it, the plan, its streets, its links and those
-  names can't change, and no street or link can be moved into it. The database doesn't check that a
-  change to a draft started a revision.
-- **Rules 8 and 9.** Account 1 has no stored token, and isn't closed. A closed account stays closed,
-  and has no token and no duty.
-- **Rule 11.** Each link's offset is within its tolerance of its wanted offset, and that tolerance
-  allows none beyond ±3,600 s. No update moves a link's wanted offset.
+### Loops and mismatches (rules 1 and 5)
+- **Proved:** A plan is only approved if every loop of links that aren't dropped agrees.
+- **Proved:** Each link that you're told to drop closes a loop that doesn't agree. That loop's other
+  links all stay, none has a lower priority, and `off_by` and `actual_offset` are right for it. With
+  those links dropped, every loop agrees, and if every loop agrees already, none is listed. The timings
+  keep the offset of every link that stays.
+- **Checked:** The database has each plan begin as a draft. It only accepts an approval along with a
+  time for each light, and those have to meet every saved link that isn't dropped. Plans that the first
+  release approved aren't checked again.
+- **Checked:** Before the server shows a loop's steps, it checks that the loop is closed, doesn't agree,
+  and has no link of a lower priority than the one to drop.
+- **Only tested:** Of two tied links, the right one gives way, and replies have the right names and
+  other numbers.
 
-The server checks these on every call:
-- **Rule 5.** Each loop that's shown is closed, isn't a whole number of cycles, and has no link of a
-  lower priority than the one to drop.
-- **Rule 6.** Whoever writes as an engineer, or approves as a reviewer, was let in with that duty.
-- **Rule 11.** A fit shifts no link by more than its tolerance, and doesn't shift a misfit.
-- **Rule 12.** Before a fit is committed, the plan is read back, and its links to drop have to be
-  the fit's misfits.
+### Cycles and masters (rules 2, 3 and 4)
+- **Proved:** Timings are only derived from links that give each junction one cycle, and each group is
+  shown with its links' cycle.
+- **Proved:** The timings show each of the plan's junctions once, in its group. Exactly one junction of
+  a group is its master, at 0 s. If any were chosen, it's the one that was chosen last.
+- **Proved:** With the same links, any choice of masters gives the same groups, and the same time between
+  any two lights of a group, even while there are mismatches. Lights in different groups have no
+  relative timing.
+- **Checked:** When a plan is added, starts a revision or is approved, the database refuses a junction
+  with two cycles. SQL from outside that starts no revision could save such a clash in a draft, but that
+  draft couldn't be approved.
+- **Only tested:** If no master was chosen, the right junction takes that place.
 
-## What's only tested
-- Saving, loading and copying plans, the names and other numbers in replies, which of two tied links
-  gives way, and which junction is master if none was chosen. The server is compared with a plain
-  model after generated actions, and the links to drop with a search of all timings of small networks.
-- Which links a fit keeps, how far it shifts them and what a misfit needs, and so rule 13, and that
-  the checks of rules 11 and 12 never stop a fit. Fits are compared with a plain model on generated
-  networks, and so are the routes, changes of tolerance and copies, after generated actions.
-- That a merge changes only the junctions that links pass (rule 14), and which merges are refused.
-  Generated merges in a town of several plans are compared with the plain model. A merge is one
-  transaction (rule 15), which is tried with crashes and lost replies, and in races with an approval,
-  a new street and the opposite merge.
-- That each change to a draft starts a new revision, as does a rename, even in a race with an
-  approval. That an approved plan is shown with its saved names, and that the database accepts a
-  sound approval. Its timings are worked out again on each read, and not taken from the saved times.
-- That no two junctions of a town, or streets of a plan, get names that NOTES.md counts as the same,
-  and that no new name is blank. Every Unicode character is tried.
-- That a fit's routes refuse other query parameters, that each route that writes refuses a body of
-  over 64 KiB, and that a refusal changes nothing (rule 17). test/large_bodies.py sends chunked ones.
-- That names and plans from earlier releases read as before (rule 18).
-- Signing in, and that the list of accounts shows every token that works (rule 8). It's compared with
-  a plain model after generated requests, and every token that was ever issued is tried.
-- That a token saves nothing more once it's replaced or its account is closed (rule 9), on each route
-  that writes, and that plans read the same after a closing (rule 10). test/staff_races.py races
-  closings against renewals, duties and writes on the built server, and fails on any deadlock.
-- That towns are kept apart. Every route is tried as another town, as each duty and as someone who has
-  left. Another town and the staff get the same replies and refusals whichever of two sets of plans a
-  town has made. Those have equally many rows, since ids give that number away.
-- test/ and slow/ run plans of the largest size, where a request about one plan takes up to about a
-  second on four cores. The heaviest is a search of 61 cycles for 1,000 tangled links, which takes
-  about 3 s of CPU time. So a dozen of those at once would pass the 10 s that a search may take.
-  test/most_duties.py lists 100 accounts that each have 2,100 duties.
-- test/new_town.py and test/growing_town.py count what Postgres reads for a town that it hasn't
-  analyzed yet, and slow/new_town_times.py times renames, merges and copies there.
-- slow/largest_merge.py merges a junction that all 5,000 links of 100 plans pass, which takes up to
-  a minute.
+### Approval and revisions (rules 6 and 16)
+- **Proved:** Only a draft is approved, and only at the revision that the reviewer named. Such a draft
+  isn't refused if it has a street and its loops agree, unless loading it or saving the approval fails.
+  No other route calls the function that approves.
+- **Proved:** Saving a fit, or replacing a street with a `revision`, only succeeds if the plan was found
+  at the revision that was named.
+- **Checked:** The server only lets someone write as an engineer, or approve as a reviewer, if they were
+  let in with that duty.
+- **Checked:** The database only accepts an approval that's in the name of one of the town's reviewers,
+  saves the junctions' current names, and changes nothing else of the plan. After it, the plan, its
+  streets, its links and those names can't change, and no street or link can be moved into it.
+- **Only tested:** Every change to a draft starts a revision, as does renaming one of its junctions,
+  even in a race with an approval. The database doesn't check that. Nobody else changes a plan between
+  the check of its revision and the write, and the database accepts a sound approval.
+- **Only tested:** An approved plan is shown with its saved names and times. Its timings are worked out
+  again on each read, and not taken from the saved times.
+
+### Towns and accounts (rules 7 to 10)
+- **Proved:** A caller is only let into a town once their own membership of it has been found, and its
+  junctions and plans can only be reached that way. This relies on the server library to add the town
+  to each statement, and on the three functions for staff to name only accounts, towns and memberships.
+  Staff can give themselves a membership.
+- **Proved:** Every write to junctions and plans goes through one of eleven functions, which each need
+  a duty. So closing an account can't call one.
+- **Proved:** The server's record of a caller is either account 1 with no stored token, or another
+  account with one.
+- **Checked:** The database keeps account 1 open, with no stored token. It keeps a closed account
+  closed, with no token and no duty.
+- **Only tested:** A token signs in as the right account, only `ADMIN_TOKEN` signs in as account 1, and
+  the list of accounts shows every token that works. A token saves nothing more once it's replaced or
+  its account is closed, and plans read the same after a closing.
+- **Only tested:** A caller who's let in then acts in that town, and with that duty. Every route is tried
+  as another town, as each duty and as someone who has left. Another town and the staff get the same
+  replies whichever of two sets of plans a town has made. Those sets have equally many rows, since ids
+  give that number away.
+
+### Fits (rules 11, 12 and 13)
+- **Proved:** A fit lists just the links that aren't dropped, in order, each at its wanted offset plus
+  its shift. `misfits` and `total_shift` are that list's totals.
+- **Proved:** A search lists each cycle once, by fewest misfits, then least shift, then shortest cycle.
+- **Proved:** For a link that closes a loop, the formula for how many whole cycles to add is right, and
+  no other number would need less tolerance.
+- **Checked:** The database keeps each offset within its tolerance of the wanted offset, which no update
+  moves. It refuses a tolerance that allows an offset beyond ±3,600 s.
+- **Checked:** The server shifts no link by more than its tolerance, and doesn't shift a misfit. Before
+  it commits a fit, it reads the plan back, and the links to drop have to be the fit's misfits.
+- **Only tested:** That formula is given the right numbers. A fit keeps the right links, shifts them by
+  the right amounts and says what each misfit needs, so it leaves alone wanted offsets that agree. It
+  saves the offsets that it shows, a search's numbers are right for each cycle, and the checks above
+  never stop a fit.
+
+### Merges (rules 14 and 15)
+- **Proved:** Before any link moves, a new revision is asked for in each plan that was found to pass the
+  duplicate, and in no other. No junction but the duplicate is deleted, and no other route calls the
+  function that moves links.
+- **Proved:** When a plan's choices of master are rewritten, a choice of the duplicate counts as one of
+  the junction that stays, made at the same time.
+- **Only tested:** A merge finds the right plans, gives each just one revision and rewrites its choices.
+  It changes nothing about a link but the junctions that it passes, and the right merges are refused. It
+  happens in full or not at all, despite crashes, lost replies and races.
+
+### Names, refusals and upgrades (rules 17 and 18)
+- **Only tested:** No two junctions of a town, or streets of a plan, get names that count as the same,
+  and no new name is blank. Every Unicode character is tried.
+- **Only tested:** A fit's routes refuse other query parameters, each route that writes refuses a body
+  of over 64 KiB, and a refused request changes nothing.
+- **Only tested:** A copy has the same streets and timings as its original, and names and plans from
+  earlier releases read as before.
+
+## Working on it
+`stet prove` proves the claims, and `stet test --scripts` runs the tests. AGENTS.md has the conventions.
+
+| Where | What's there |
+|-|-|
+| src/main.stet | It adds each module's routes. Its claims, and package.stet, limit which code can reach what. |
+| src/\*.stet | Each claim is beside the code that it's about. The longer proofs are in src/proofs/. |
+| src/database.stet | It begins with today's tables, indexes and rules, and the reason for each. |
+| src/\*.tests | These have plain models, and compare the arithmetic with them on generated networks. |
+| src/scenes/ | These run the whole server, a file to a subject. They also compare it with the models after generated actions. |
+| test/ | These scripts give the built server the largest plans, fits and bodies, race its staff, and count what Postgres reads. They share test/harness/. |
+| slow/ | These scripts take minutes, so run them by hand, with `PROGRAM`, `PORT` and an empty `DATABASE_URL`. |

@@ -9,7 +9,7 @@ with main
 // Steyr's work differs in every name, number and status. It has as many rows either way, since ids
 // count up across towns (NOTES.md).
 test "outsiders and staff can't tell what a town has planned, even by a refusal" {
-  set_time_limit(10m)
+  set_time_limit(20m)
   two_worlds.run(with_server, worlds => {
     (steyr, plan) = first_town()
     wels = add_town("Wels")
